@@ -1,0 +1,37 @@
+fn answer(operation: Operation, a: F64, b: F64, c: F64) -> F64? {
+  number = operation.apply(a, b, c)
+  if number.is_finite() { number } else { none }
+}
+
+test "operations give the usual answers" {
+  expect answer(:subtract, 5.0, 3.0, 0.0) == 2.0
+  expect answer(:remainder, -1.0, 4.0, 0.0) == 3.0
+  expect answer(:fract, -0.25, 0.0, 0.0) == 0.75
+  expect answer(:floor, -0.25, 0.0, 0.0) == -1.0
+  expect answer(:less, 1.0, 1.0, 0.0) == 0.0
+  expect answer(:at_most, 1.0, 1.0, 0.0) == 1.0
+  expect answer(:greater, 1.0, 1.0, 0.0) == 0.0
+  expect answer(:at_least, 1.0, 1.0, 0.0) == 1.0
+  expect answer(:step, 0.5, 0.4, 0.0) == 0.0
+  expect answer(:step, 0.5, 0.5, 0.0) == 1.0
+  expect answer(:pow, -2.0, 3.0, 0.0) == -8.0
+  expect answer(:atan2, 0.0, 1.0, 0.0) == 0.0
+  expect answer(:clamp, 7.0, 0.0, 2.0) == 2.0
+  expect answer(:clamp, -7.0, 0.0, 2.0) == 0.0
+  expect answer(:mix, 2.0, 6.0, 0.25) == 3.0
+  expect answer(:smoothstep, 0.0, 4.0, 1.0) == 0.15625
+  expect answer(:smoothstep, 4.0, 0.0, -1.0) == 1.0
+  expect answer(:smoothstep, 2.0, 2.0, 2.0) == 1.0
+  expect answer(:smoothstep, -1e308, 1e308, 0.0) == 0.5
+  expect answer(:sin, 1e300, 0.0, 0.0) is not none
+}
+
+test "an operation that has no answer gives no finite number" {
+  expect answer(:divide, 1.0, 0.0, 0.0) is none
+  expect answer(:divide, 0.0, 0.0, 0.0) is none
+  expect answer(:remainder, 1.0, 0.0, 0.0) is none
+  expect answer(:sqrt, -1.0, 0.0, 0.0) is none
+  expect answer(:log, 0.0, 0.0, 0.0) is none
+  expect answer(:pow, -2.0, 0.5, 0.0) is none
+  expect answer(:exp, 1000.0, 0.0, 0.0) is none
+}
