@@ -1,0 +1,75 @@
+// One pixel's state, and what an instruction does to it when it's switched on. Nothing here can see
+// another pixel.
+import ./arithmetic { Operation }
+import ./program { Address, Instruction, Number, Operand, Program, Register }
+
+pub data Color { red: Number, green: Number, blue: Number }
+
+pub type Cause = no_answer(operation: Operation, a: Number, b: Number) | out_of_steps
+
+pub data Fault { line: Int, cause: Cause }
+pub type State = running | finished(Color) | stopped(Fault)
+
+pub data Pixel {
+  at: Address,  // the instruction that it needs next
+  registers: List<Number>,
+  steps_left: Int,
+  state: State,
+}
+
+pub fn Pixel.new(code: Program, u: Number, v: Number, max_steps: Int) -> Pixel {
+  var registers = List<Number>.filled(code.register_count, 0.0)
+  registers[program.u_register] = u
+  registers[program.v_register] = v
+  Pixel { at: code.entry, registers, steps_left: max_steps, state: :running }
+}
+
+pub fn Pixel.read(self, operand: Operand) -> Number {
+  match operand {
+    :register(register) => @registers[register]
+    :constant(number) => number
+  }
+}
+
+pub fn Pixel.step(edit self, instruction: Instruction) {
+  line = instruction.line
+  match instruction.action {
+    :compute(target, operation, a, b, c) => {
+      @compute(target, operation, @read(a), @read(b), @read(c), line)
+    }
+    :jump(to) => @at = to
+    :jump_unless(condition, to) => @at = if @read(condition) == 0.0 { to } else { @at + 1 }
+    :finish(red, green, blue) => {
+      @state = :finished(Color { red: @read(red), green: @read(green), blue: @read(blue) })
+    }
+  }
+
+  @count_step(line)
+}
+
+fn Pixel.compute(
+  edit self,
+  target: Register,
+  operation: Operation,
+  a: Number,
+  b: Number,
+  c: Number,
+  line: Int,
+) {
+  answer = operation.apply(a, b, c)
+  if answer.is_finite() {
+    @registers[target] = answer
+    @at += 1
+  } else {
+    @state = :stopped(Fault { line, cause: :no_answer(operation, a, b) })
+  }
+}
+
+// Only a pixel's own steps count against its limit. If waiting for others did, the outcome would
+// depend on the block size.
+fn Pixel.count_step(edit self, line: Int) {
+  @steps_left -= 1
+  if @steps_left <= 0 and @state is :running {
+    @state = :stopped(Fault { line, cause: :out_of_steps })
+  }
+}

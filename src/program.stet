@@ -1,0 +1,24 @@
+// A compiled texture: one stream of instructions, which all the pixels of a block share.
+import ./arithmetic { Operation }
+
+// Every value that a pixel holds is finite, so a failed sum can't pass for a color.
+pub type Number = F64 where it.is_finite()
+
+pub type Address = Size
+pub type Register = Size
+pub type Operand = register(Register) | constant(Number)
+
+pub type Action =
+  | compute(target: Register, operation: Operation, a: Operand, b: Operand, c: Operand)
+  | jump(to: Address)
+  | jump_unless(condition: Operand, to: Address)
+  | finish(red: Operand, green: Operand, blue: Operand)
+
+// `line` is the line of the source that the instruction came from, counted from 1.
+pub data Instruction { action: Action, line: Int }
+
+pub data Program { instructions: List<Instruction>, entry: Address, register_count: Size }
+
+// A pixel starts with its surface position in these.
+pub const u_register = 0
+pub const v_register = 1
