@@ -1,0 +1,42 @@
+// Runs a block of pixels in lockstep: one instruction at a time, under a mask.
+//
+// Each step runs the earliest instruction that any pixel needs, and the pixels that need a later
+// one are switched off until the stream reaches them. So there's no stack of masks. Pixels that
+// part at a branch meet again at its end, provided that the code is laid out in the order of the
+// source, and that each loop jumps back only from its last instruction.
+import ./pixel { Pixel }
+import ./program { Address, Program }
+
+pub data Block { pixels: List<Pixel> }
+
+// Runs until every pixel has finished or stopped.
+pub fn Block.run(edit self, code: Program) {
+  while @next_address() is some(address) { @step(code, address) }
+}
+
+fn Block.next_address(self) -> Address? {
+  var earliest: Address? = none
+  for member in @pixels {
+    if member.state is :running { earliest = min(member.at, earliest else member.at) }
+  }
+
+  earliest
+}
+
+// This is the mask, for the instruction at `address`.
+fn is_on(member: Pixel, address: Address) -> Bool {
+  member.state is :running and member.at == address
+}
+
+fn Block.step(edit self, code: Program, address: Address) {
+  // A pixel that has ended, or is waiting for another instruction, is left exactly as it was.
+  claim @pixels.size == old @pixels.size
+  claim every index, before in old @pixels {
+    if before.state is not :running or before.at != address { identical(@pixels[index], before) }
+  }
+
+  instruction = code.instructions[address]
+  for edit member in @pixels {
+    if is_on(member, address) { member.step(instruction) }
+  }
+}

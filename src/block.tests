@@ -1,0 +1,45 @@
+import ./pixel { Color, State }
+import ./program { Action, Instruction, Operand }
+
+const u: Operand = :register(program.u_register)
+const zero: Operand = :constant(0.0)
+const one: Operand = :constant(1.0)
+
+// Each action gets a line of its own.
+fn program_of(actions: [Action]) -> Program {
+  instructions =
+    List.filled_by(actions.size, at => Instruction { action: actions[at], line: at + 1 })
+  Program { instructions, entry: 0, register_count: 3 }
+}
+
+// Makes a row of pixels whose u is 0, 1, 2 and so on.
+fn row_of(width: Size, code: Program) -> Block {
+  Block { pixels: List.filled_by(width, x => Pixel(code, F64(x), 0.0, 100)) }
+}
+
+fn gray(level: F64) -> State { :finished(Color { red: level, green: level, blue: level }) }
+
+test "a pixel that skips a division by zero raises no error" {
+  code = program_of([:jump_unless(u, 2), :compute(0, :divide, one, u, zero), :finish(u, u, u)])
+  var block = row_of(3, code)
+  block.run(code)
+  expect block.pixels.map(member => member.state) == [gray(0.0), gray(1.0), gray(0.5)]
+}
+
+test "pixels that leave a loop early wait for the others" {
+  code = program_of([
+    :jump_unless(u, 3),
+    :compute(0, :subtract, u, one, zero),
+    :jump(0),
+    :finish(u, u, u),
+  ])
+
+  var block = row_of(3, code), masks = List<Text>()
+  while block.next_address() is some(address) {
+    mask = block.pixels.map(member => if is_on(member, address) { "x" } else { "." })
+    masks.push(mask.join(""))
+    block.step(code, address)
+  }
+
+  expect masks.join(" ") == "xxx .xx .xx .xx ..x ..x ..x xxx"
+}
