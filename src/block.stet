@@ -4,6 +4,7 @@
 // one are switched off until the stream reaches them. So there's no stack of masks. Pixels that
 // part at a branch meet again at its end, provided that the code is laid out in the order of the
 // source, and that each loop jumps back only from its last instruction.
+import ./alone
 import ./pixel { Pixel }
 import ./program { Address, Program }
 
@@ -11,10 +12,23 @@ pub data Block { pixels: List<Pixel> }
 
 // Runs until every pixel has finished or stopped.
 pub fn Block.run(edit self, code: Program) {
-  while @next_address() is some(address) { @step(code, address) }
+  claim @pixels.size == old @pixels.size
+  claim every member in @pixels { member.state is not :running }
+  claim every index, start in old @pixels { identical(@pixels[index], alone.at_end(code, start)) }
+
+  while @next_address() is some(address) {
+    invariant @pixels.size == old @pixels.size
+    invariant every index, start in old @pixels {
+      identical(alone.at_end(code, @pixels[index]), alone.at_end(code, start))
+    }
+
+    @step(code, address)
+  }
 }
 
 fn Block.next_address(self) -> Address? {
+  claim (result is none) == every member in @pixels { member.state is not :running }
+
   var earliest: Address? = none
   for member in @pixels {
     if member.state is :running { earliest = min(member.at, earliest else member.at) }
@@ -33,6 +47,11 @@ fn Block.step(edit self, code: Program, address: Address) {
   claim @pixels.size == old @pixels.size
   claim every index, before in old @pixels {
     if before.state is not :running or before.at != address { identical(@pixels[index], before) }
+  }
+
+  // No pixel's future changes.
+  claim every index, before in old @pixels {
+    identical(alone.at_end(code, @pixels[index]), alone.at_end(code, before))
   }
 
   instruction = code.instructions[address]

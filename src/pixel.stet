@@ -1,5 +1,6 @@
 // One pixel's state, and what an instruction does to it when it's switched on. Nothing here can see
 // another pixel.
+import ./alone
 import ./arithmetic { Operation }
 import ./program { Address, Instruction, Number, Operand, Program, Register }
 
@@ -13,11 +14,11 @@ pub type State = running | finished(Color) | stopped(Fault)
 pub data Pixel {
   at: Address,  // the instruction that it needs next
   registers: List<Number>,
-  steps_left: Int,
+  steps_left: Size,
   state: State,
 }
 
-pub fn Pixel.new(code: Program, u: Number, v: Number, max_steps: Int) -> Pixel {
+pub fn Pixel.new(code: Program, u: Number, v: Number, max_steps: Size) -> Pixel {
   var registers = List<Number>.filled(code.register_count, 0.0)
   registers[program.u_register] = u
   registers[program.v_register] = v
@@ -32,6 +33,8 @@ pub fn Pixel.read(self, operand: Operand) -> Number {
 }
 
 pub fn Pixel.step(edit self, instruction: Instruction) {
+  claim identical(self, alone.after_step(old self, instruction))
+
   line = instruction.line
   match instruction.action {
     :compute(target, operation, a, b, c) => {
@@ -69,7 +72,7 @@ fn Pixel.compute(
 // depend on the block size.
 fn Pixel.count_step(edit self, line: Int) {
   @steps_left -= 1
-  if @steps_left <= 0 and @state is :running {
+  if @steps_left == 0 and @state is :running {
     @state = :stopped(Fault { line, cause: :out_of_steps })
   }
 }

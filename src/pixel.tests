@@ -5,7 +5,7 @@ const v: Operand = :register(program.v_register)
 const zero: Operand = :constant(0.0)
 
 // Runs a pixel at (6, 2). Each action gets a line of its own.
-fn outcome(actions: [Action], max_steps: Int = 100) -> State {
+fn outcome(actions: [Action], max_steps: Size = 100) -> State {
   instructions =
     List.filled_by(actions.size, at => Instruction { action: actions[at], line: at + 1 })
   var pixel = Pixel(Program { instructions, entry: 0, register_count: 3 }, 6.0, 2.0, max_steps)
