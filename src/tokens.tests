@@ -1,0 +1,22 @@
+fn spaced(source: Str) -> Text { split(source).map(token => token.text).join(" ").trim() }
+
+test spaced {
+  "a<=b"           => "a <= b"
+  "x+=-1"          => "x += - 1"
+  "0..8"           => "0 .. 8"
+  "0.5...5"        => "0.5 .. .5"
+  "p.x*1e-3"       => "p . x * 1e-3"
+  "a # é and b\nc" => "a c"
+  "\u{feff}a"      => "a"
+}
+
+test "tokens know their kinds and lines" {
+  tokens = split("if iffy\r\n\n.25 2.\n\n")
+  expect tokens.map(token => token.kind) == [:symbol, :name, :number(0.25), :number(2.0), :end]
+  expect tokens.map(token => token.line) == [1, 1, 3, 3, 3]
+}
+
+expect split("a\n$") fails Mistake { line: 2, message: "unexpected character `$`" }
+expect split("\u{a0}") fails Mistake { line: 1, message: "unexpected character U+00A0" }
+expect split("2x") fails Mistake { line: 1, message: "`2x` isn't a number, or is too large" }
+expect split("1e999") fails Mistake { line: 1, message: "`1e999` isn't a number, or is too large" }
