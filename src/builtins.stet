@@ -1,0 +1,87 @@
+// The functions that every texture can call.
+import ./arithmetic { Operation }
+import ./emitter { Emitter, Value }
+import ./tokens { Mistake }
+
+// These are built from several operations, or from none.
+type Composite = vec | rgb | dot | length | normalize
+
+pub fn call(edit code: Emitter, name: Str, arguments: [Value], line: Int) -> Value {
+  if Composite.from_name(name) is some(composite) {
+    return call_composite(edit code, composite, arguments, line)
+  }
+
+  operation = operation_called(name)
+    else fail Mistake { line, message: "there's no function `{name}` above this one" }
+
+  if operation is :noise | :random {
+    return code.apply(operation, coordinates(name, arguments, line), line)
+  }
+
+  require_count(name, operation.operand_count, arguments, line)
+  code.apply(operation, arguments, line)
+}
+
+pub fn require_count(name: Str, count: Int, arguments: [Value], line: Int) {
+  if arguments.size == count { return }
+  wanted = count.with_noun("argument", "arguments")
+  fail Mistake { line, message: "`{name}` takes {wanted}, but is given {arguments.size}" }
+}
+
+fn operation_called(name: Str) -> Operation? {
+  Operation.all.first_where(operation => operation.spelling == name)
+}
+
+fn call_composite(
+  edit code: Emitter,
+  composite: Composite,
+  arguments: [Value],
+  line: Int,
+) -> Value {
+  match composite {
+    :vec | :rgb => {
+      require_count(composite.name, 3, arguments, line)
+      for argument in arguments { argument.require_type([:number], line) }
+      Value { kind: :vec, parts: arguments.map(argument => argument.part(0)) }
+    }
+    :dot => {
+      require_count(composite.name, 2, arguments, line)
+      dot(edit code, arguments[0], arguments[1], line)
+    }
+    :length => {
+      require_count(composite.name, 1, arguments, line)
+      length(edit code, arguments[0], line)
+    }
+    :normalize => {
+      require_count(composite.name, 1, arguments, line)
+      size = length(edit code, arguments[0], line)
+      code.apply(:divide, [arguments[0], size], line)
+    }
+  }
+}
+
+// A position is one vec, or up to three numbers.
+fn coordinates(name: Str, arguments: [Value], line: Int) -> List<Value> {
+  if arguments is [point] and point.kind is :vec {
+    return List.filled_by(3, index => point.component(index))
+  }
+
+  if not 1 <= arguments.size <= 3 or arguments.any(argument => argument.kind is not :number) {
+    fail Mistake { line, message: "`{name}` takes one vec, or one to three numbers" }
+  }
+
+  copy arguments
+}
+
+fn dot(edit code: Emitter, left: Value, right: Value, line: Int) -> Value {
+  left.require_type([:vec], line)
+  right.require_type([:vec], line)
+  products = code.apply(:multiply, [left, right], line)
+  first_two = code.apply(:add, [products.component(0), products.component(1)], line)
+  code.apply(:add, [first_two, products.component(2)], line)
+}
+
+fn length(edit code: Emitter, vector: Value, line: Int) -> Value {
+  square = dot(edit code, vector, vector, line)
+  code.apply(:sqrt, [square], line)
+}
