@@ -1,17 +1,25 @@
 // Checks a texture's names and types, and turns it into one instruction stream.
+//
+// The order of the instructions decides where pixels meet again, as block.stet explains. So the
+// code keeps the order of the source, and `continue` jumps ahead to the end of its loop.
 import math
+import ./arithmetic { Operation }
 import ./builtins
 import ./emitter { Emitter, Place, Value, constant }
 import ./parser
-import ./program { Program }
-import ./syntax { Body, Expression, Function, Statement }
+import ./program { Address, Program }
+import ./syntax { Arm, Body, Expression, Function, Statement }
 import ./tokens { Mistake }
 
-type Variable { place: Place }
+type Variable { place: Place, is_counter: Bool = false }
+
+// The jumps out of a loop's body, which have yet to be given their destinations.
+type LoopExits { breaks: List<Address> = [], continues: List<Address> = [] }
 
 type Compiler {
   code: Emitter,
-  variables: Map<Text, Variable> = Map(),  // those in scope, in the order they were declared
+  variables: Map<Text, Variable> = Map(),  // those that are in scope
+  loops: List<LoopExits> = [],             // the innermost is last
 }
 
 const entry_name = "texture"
@@ -67,6 +75,10 @@ fn Compiler.body(edit self, body: Body) -> Flow {
     if next is :leaves { flow = :leaves }
   }
 
+  for statement in body.statements {
+    if statement.form is :declare(name, _) { _ = @variables.swap_remove(name) }
+  }
+
   flow
 }
 
@@ -87,8 +99,86 @@ fn Compiler.statement(edit self, statement: Statement) -> Flow {
       @return_value(@expression(expression), line)
       :leaves
     }
-    else => fail unsupported(line)
+    :branch(arms, otherwise) => @branch(arms, otherwise)
+    :while_loop(condition, body) => @while_loop(condition, body, line)
+    :for_loop(counter, from, to, body) => @for_loop(counter, from, to, body, line)
+    :break_loop => {
+      jump = @code.jump_ahead(line)
+      @innermost_loop("break", line).breaks.push(jump)
+      :leaves
+    }
+    :continue_loop => {
+      jump = @code.jump_ahead(line)
+      @innermost_loop("continue", line).continues.push(jump)
+      :leaves
+    }
   }
+}
+
+fn Compiler.branch(edit self, arms: [Arm], otherwise: Body?) -> Flow {
+  var to_end = List<Address>()
+  for index, arm in arms {
+    condition = @expression(arm.condition)
+    to_next_arm = @code.jump_ahead_unless(condition, arm.line)
+    is_last = index == arms.size - 1 and otherwise is none
+    if @body(arm.body) is :goes_on and not is_last {
+      to_end.push(@code.jump_ahead(arm.body.end_line))
+    }
+
+    @code.land([to_next_arm])
+  }
+
+  last_flow = if otherwise is some(body) { @body(body) } else { Flow.goes_on }
+  @code.land(to_end)
+  if to_end.is_empty() { last_flow } else { :goes_on }
+}
+
+fn Compiler.while_loop(edit self, condition: Expression, body: Body, line: Int) -> Flow {
+  top = @code.next_address()
+  goes_again = @expression(condition)
+  to_end = @code.jump_ahead_unless(goes_again, line)
+  breaks = @loop_body(body)
+  @code.emit(:jump(top), body.end_line)
+  @code.land(breaks + [to_end])
+  if condition.form is :boolean(true) and breaks.is_empty() { :leaves } else { :goes_on }
+}
+
+fn Compiler.for_loop(
+  edit self,
+  name: Str,
+  from: Expression,
+  to: Expression,
+  body: Body,
+  line: Int,
+) -> Flow {
+  first = @number(from)
+  last = @number(to)
+  counter = @code.stored_copy(first, line)
+  limit = @code.stored_copy(last, line)  // The body may change the variable that this came from.
+  @declare(name, Variable { place: counter, is_counter: true }, line)
+
+  top = @code.next_address()
+  goes_again = @test(:less, counter.value(), limit.value(), line)
+  to_end = @code.jump_ahead_unless(goes_again, line)
+  breaks = @loop_body(body)
+  @code.compute(counter, :add, [counter.value(), constant(1.0)], body.end_line)
+  @code.emit(:jump(top), body.end_line)
+  @code.land(breaks + [to_end])
+  _ = @variables.swap_remove(name)
+  :goes_on
+}
+
+// Returns the jumps of the body's `break`s.
+fn Compiler.loop_body(edit self, body: Body) -> List<Address> {
+  @loops.push(LoopExits {})
+  _ = @body(body)
+  exits = @loops.pop() else panic("each loop removes only its own exits")
+  @code.land(exits.continues)
+  exits.breaks
+}
+
+fn Compiler.innermost_loop(self, keyword: Str, line: Int) -> edit LoopExits fails Mistake {
+  @loops.last() else fail Mistake { line, message: "`{keyword}` has to be inside a loop" }
 }
 
 fn Compiler.return_value(edit self, value: Value, line: Int) {
@@ -108,7 +198,13 @@ fn Compiler.variable(self, name: Str, line: Int) -> Variable {
   @variables.get(name) else fail Mistake { line, message: "there's no variable `{name}` here" }
 }
 
-fn Compiler.assignable(self, name: Str, line: Int) -> Place { @variable(name, line).place }
+fn Compiler.assignable(self, name: Str, line: Int) -> Place {
+  if name == "pi" or @variable(name, line).is_counter {
+    fail Mistake { line, message: "`{name}` can't be assigned to" }
+  }
+
+  @variable(name, line).place
+}
 
 fn Compiler.expression(edit self, expression: Expression) -> Value {
   max_depth syntax.max_nesting
@@ -129,8 +225,52 @@ fn Compiler.expression(edit self, expression: Expression) -> Value {
       builtins.call(edit @code, name, values, line)
     }
     :component(whole, name) => component(@expression(whole), name, line)
-    else => fail unsupported(line)
+    :comparison(operation, left, right) => @test(operation, @number(left), @number(right), line)
+    :opposite(operand) => @opposite(@condition(operand), line)
+    :both(left, right) => @short_circuit(left, right, settled_by: false, line: line)
+    :either(left, right) => @short_circuit(left, right, settled_by: true, line: line)
   }
+}
+
+fn Compiler.number(edit self, expression: Expression) -> Value {
+  value = @expression(expression)
+  value.require_type([:number], expression.line)
+  value
+}
+
+fn Compiler.condition(edit self, expression: Expression) -> Value {
+  value = @expression(expression)
+  value.require_type([:bool], expression.line)
+  value
+}
+
+fn Compiler.test(edit self, operation: Operation, left: Value, right: Value, line: Int) -> Value {
+  place = @code.new_place(:bool)
+  @code.compute(place, operation, [left, right], line)
+  place.value()
+}
+
+fn Compiler.opposite(edit self, condition: Value, line: Int) -> Value {
+  @test(:equal, condition, constant(0.0), line)
+}
+
+// `and` and `or` are branches. A pixel whose left side settles the answer is switched off for the
+// right side, so `x != 0 and 1 / x > 2` raises no error.
+fn Compiler.short_circuit(
+  edit self,
+  left: Expression,
+  right: Expression,
+  settled_by: Bool,
+  line: Int,
+) -> Value {
+  first = @condition(left)
+  answer = @code.stored_copy(first, line)
+  needs_second = if settled_by { @opposite(first, line) } else { first }
+  to_end = @code.jump_ahead_unless(needs_second, line)
+  second = @condition(right)
+  @code.store(answer, second, right.line)
+  @code.land([to_end])
+  answer.value()
 }
 
 // A negative literal costs no step.

@@ -30,6 +30,44 @@ test "vecs" {
   expect run_body("let p = vec(1, 2, 3) p = vec(p.z, p.x, p.y) return p") == "3 1 2"
 }
 
+test "branches" {
+  expect run_body(`if u < v { u = 1 } return u`) == "1"
+  expect run_body(`if u > v { u = 1 } else { u = 2 } return u`) == "2"
+  expect run_body(`if u > 5 { u = 1 } else if u > 2 { u = 7 } else { u = 0 } return u`) == "7"
+  expect run_body(`if not u == 3 { return 1 } else { return 2 }`) == "2"
+  expect run_body(`if true { let a = 1 } let a = 2 return a`) == "2"
+}
+
+test "`and` and `or` skip a right side that they don't need" {
+  expect run_body(`if u != 3 and 1 / (u - 3) > 0 { return 1 } return 2`) == "2"
+  expect run_body(`if u == 3 or 1 / (u - 3) > 0 { return 1 } return 2`) == "1"
+  expect run_body(`if u == 3 and 1 / (u - 3) > 0 { return 1 } return 2`) == "stopped at 1"
+  expect run_body(`let b = u > v or v > u and false; if b { return 1 } return 2`) == "2"
+}
+
+test "loops" {
+  expect run_body(`let n = 0 while n < u { n += 2 } return n`) == "4"
+  expect run_body(`let n = 0 for i in 1..v { n += i; v = 100 } return n`) == "6"
+  expect run_body(`for i in v..u { return 1 } return 2`) == "2"
+  expect run_body(`let n = 0 for i in 0..5 { if i == u { continue } n += i } return n`) == "7"
+  expect run_body(`for i in 0..3 { for j in 0..9 { if j > i { break } u += 1 } } return u`) == "9"
+  expect run_body(`while true { u *= 2 if u > 20 { return u } }`) == "24"
+  expect run_body(`while true {}`) == "stopped at 1"
+}
+
+test "mistakes in branches and loops" {
+  no_return = "1: `texture` can reach its end without a `return`"
+  expect run_body(`if u < v { return 1 }`) == no_return
+  expect run_body(`if u < v { u = 1 } else { return 1 }`) == no_return
+  expect run_body(`while true { break }`) == no_return
+  expect run_body(`if u { return 1 } return 0`) == "1: expected a bool, but this is a number"
+  expect run_body(`if 0 < u < 1 {} return 0`) == "1: expected a number, but this is a bool"
+  expect run_body(`if u < v { let a = 1 } return a`) == "1: there's no variable `a` here"
+  expect run_body(`for i in 0..2 {} return i`) == "1: there's no variable `i` here"
+  expect run_body(`for i in 0..2 { i = 0 } return 0`) == "1: `i` can't be assigned to"
+  expect run_body(`break`) == "1: `break` has to be inside a loop"
+}
+
 test "mistakes in names and types" {
   expect run("") == "1: there's no `fn texture(u, v)`"
   expect run(`fn texture(u) { return u }`) == "1: `texture` has to take two numbers, u and v"
