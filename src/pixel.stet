@@ -4,6 +4,7 @@ import ./alone
 import ./arithmetic { Operation }
 import ./program { Address, Instruction, Number, Operand, Program, Register }
 
+pub type StepCount = Int where it >= 0
 pub data Color { red: Number, green: Number, blue: Number }
 
 pub type Cause = no_answer(operation: Operation, a: Number, b: Number) | out_of_steps
@@ -14,11 +15,11 @@ pub type State = running | finished(Color) | stopped(Fault)
 pub data Pixel {
   at: Address,  // the instruction that it needs next
   registers: List<Number>,
-  steps_left: Size,
+  steps_left: StepCount,
   state: State,
 }
 
-pub fn Pixel.new(code: Program, u: Number, v: Number, max_steps: Size) -> Pixel {
+pub fn Pixel.new(code: Program, u: Number, v: Number, max_steps: StepCount) -> Pixel {
   var registers = List<Number>.filled(code.register_count, 0.0)
   registers[program.u_register] = u
   registers[program.v_register] = v

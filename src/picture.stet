@@ -1,0 +1,73 @@
+// Cuts a picture into blocks, and runs each of them.
+import ./block { Block }
+import ./pixel { Pixel, State }
+import ./program { Program }
+
+pub type Side = Int where 1 <= it < 1 << 31
+pub type StepLimit = Int where it >= 1
+pub data Extent { width: Side, height: Side }
+
+pub Extent is Shown {
+  fn text(self) -> Text { "{@width}x{@height}" }
+}
+
+pub Extent is FromText {
+  misfit = "must be a width and a height, as in 8x4"
+
+  fn read(text: Str) -> Extent? {
+    (width, height) = text.cut('x')
+    Extent { width: try read_side(width), height: try read_side(try height) }
+  }
+}
+
+fn read_side(text: Str) -> Side? { Side.of(try text.parse_digits(10)) }
+
+pub data Settings { size: Extent, block: Extent, max_steps: StepLimit }
+
+pub data Cell { state: State }
+pub data Picture { rows: List<List<Cell>> }
+
+// u runs from 0 at the left edge to 1 at the right, and v from the top to the bottom. A pixel
+// samples its center.
+fn starting_pixel(code: Program, size: Extent, max_steps: StepLimit, x: Int, y: Int) -> Pixel {
+  Pixel(code, (F64(x) + 0.5) / F64(size.width), (F64(y) + 0.5) / F64(size.height), max_steps)
+}
+
+// The blocks at the right and bottom edges are cut to fit, so only branching makes a pixel idle.
+pub fn render(code: Program, settings: Settings) -> Picture {
+  size = settings.size
+  var rows = List<List<Cell>>()
+  while rows.size < size.height {
+    height = min(settings.block.height, size.height - rows.size)
+    rows.append(render_band(code, settings, rows.size, height))
+  }
+
+  Picture { rows }
+}
+
+// Runs one row of blocks.
+fn render_band(code: Program, settings: Settings, top: Size, height: Side) -> List<List<Cell>> {
+  var rows = List.filled(height, List<Cell>()), left = 0
+  while left < settings.size.width {
+    width = min(settings.block.width, settings.size.width - left)
+    pixels = List.filled_by(width * height, index => {
+      starting_pixel(
+        code,
+        settings.size,
+        settings.max_steps,
+        left + index % width,
+        top + index / width,
+      )
+    })
+
+    var group = Block { pixels }
+    group.run(code)
+    for y in 0..height {
+      rows[y].append(List.filled_by(width, x => Cell { state: group.pixels[y * width + x].state }))
+    }
+
+    left += width
+  }
+
+  rows
+}
