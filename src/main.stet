@@ -3,21 +3,37 @@ import cli
 import io
 import system
 import ./compiler
-import ./picture { Extent, Settings, StepLimit }
+import ./faults
+import ./picture { Extent, Picture, Position, Settings, StepLimit }
 import ./preview
+import ./values
+
+type Section = preview | colors | values
+
+const default_sections: List<Section> = [:preview, :colors]
+const default_size = Extent { width: 64, height: 32 }
+const default_block = Extent { width: 8, height: 4 }
 
 // Runs a texture on blocks of pixels in lockstep, and shows the work that its branches waste.
 data Options {
-  file: cli.FileOrDash,                             // the texture, or - for standard input
-  size: Extent = Extent { width: 64, height: 32 },  // the picture's size in pixels
-  block: Extent = Extent { width: 8, height: 4 },   // the pixels that run together
-  max_steps: StepLimit = 100_000,                   // stop a pixel that takes more steps than this
-}
+  file: cli.FileOrDash,            // the texture, or - for standard input
+  size: Extent = default_size,     // the picture's size in pixels
+  block: Extent = default_block,   // the pixels that run together
+  show: List<Section>,             // print only these parts, in place of all but values
+  pixels: List<Position>,          // list these pixels' colors, in place of the corners and center
+  color: Bool,                     // draw the preview in 24-bit color
+  max_steps: StepLimit = 100_000,  // how many steps each pixel may take
+} where pixels.all(position => size.has(position)), "--pixel is outside the picture"
 
 Options is cli.Cli {
-  file as "FILE", size as "-s --size WxH", block as "-b --block WxH"
+  file as "FILE",
+  size as "-s --size WxH",
+  block as "-b --block WxH",
+  show as "--show",
+  pixels as "-p --pixel X,Y"
 }
 
+const pixels_stopped: u8 = 1
 const bad_input: u8 = 2
 const output_lost: u8 = 3
 
@@ -34,11 +50,40 @@ fn main() -> u8 {
 
   settings = Settings { size: options.size, block: options.block, max_steps: options.max_steps }
   drawn = picture.render(code, settings)
-  io.with_stdout(print => print(preview.draw(drawn))) catch e {
+  io.with_stdout(add => write_report(options, drawn, add)) catch e {
     return complain(output_lost, "the output is incomplete: {e.text()}")
   }
 
-  0
+  errors = faults.summarize(drawn)
+  for message in errors { _ = complain(pixels_stopped, message) }
+  if errors.is_empty() { 0 } else { pixels_stopped }
+}
+
+// A section that's printed by itself has no heading, so that it can be piped.
+fn write_report(options: Options, drawn: Picture, add: fn([u8]) fails io.Error) {
+  sections = if options.show.is_empty() { default_sections } else { options.show }
+  for index, section in sections {
+    if index > 0 { add("\n") }
+    if sections.size > 1 { add("{heading(section, options)}\n") }
+    match section {
+      :preview =>
+        add(if options.color { preview.in_color(drawn) } else { preview.in_shades(drawn) })
+      :colors => add(values.sample(drawn, options.sampled_pixels()))
+      :values => for y in 0..drawn.rows.size { add(values.of_row(drawn, y)) }
+    }
+  }
+}
+
+fn heading(section: Section, options: Options) -> Text {
+  match section {
+    :preview => "Preview, {options.size} pixels"
+    :colors => "Colors"
+    :values => "Every pixel's x, y, red, green and blue"
+  }
+}
+
+fn Options.sampled_pixels(self) -> List<Position> {
+  if @pixels.is_empty() { values.landmarks(@size) } else { @pixels }
 }
 
 fn complain(exit_code: u8, message: Str) -> u8 {

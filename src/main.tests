@@ -13,9 +13,45 @@ fn refusal(message: Str) -> CommandResult {
 
 test "the preview goes from dark to bright" with scenarios {
   with_texture(ramp, () => {
-    expected = CommandResult { stdout: " .:-=+*#%@\n .:-=+*#%@\n" }
-    expect run_command("in --size 10x2") == expected
-    expect run_command("- --size 10x2", input: ramp) == expected
+    expected = CommandResult { stdout: "+----------+\n| .:-=+*#%@|\n+----------+\n" }
+    expect run_command("in --size 10x1 --show preview") == expected
+    expect run_command("- --size 10x1 --show preview", input: ramp) == expected
+  })
+}
+
+test "the preview can be in color" with scenarios {
+  with_texture(`fn texture(u, v) { return rgb(2, u, -1) }`, () => {
+    expect run_command("in -s 1x1 --show preview --color").stdout
+      == "+-+\n|\u{1b}[48;2;255;128;0m \u{1b}[0m|\n+-+\n"
+  })
+}
+
+test "color values are neither clamped nor, in the full list, rounded" with scenarios {
+  with_texture(`fn texture(u, v) { return rgb(u / 3, 2, -v) }`, () => {
+    expect run_command("in -s 2x1 --show values").stdout
+      == "0 0 0.08333333333333333 2 -0.5\n1 0 0.25 2 -0.5\n"
+    expect run_command("in -s 2x1 --show colors --pixel 0,0").stdout
+      == "pixel     red   green     blue\n  0,0  0.0833  2.0000  -0.5000\n"
+  })
+}
+
+test "an error stops only its own pixel, and the run exits with 1" with scenarios {
+  with_texture(`fn texture(u, v) { return 1 / (u - 0.25) }`, () => {
+    stdout = """
+      Preview, 2x1 pixels
+      +--+
+      |!@|
+      +--+
+
+      Colors
+      pixel     red   green    blue
+        0,0       -       -       -  stopped at line 1: division by zero
+        1,0  2.0000  2.0000  2.0000
+
+      """
+    stderr = "lockstep: line 1: division by zero, at pixel 0,0\n"
+    expect run_command("in -s 2x1 --show preview --show colors")
+      == CommandResult { exit_code: 1, stdout, stderr }
   })
 }
 
@@ -36,6 +72,10 @@ test "an option that's out of range is refused" with scenarios {
       "--block 2x-2",
       "--block 2x99999999999",
       "--max-steps 0",
+      "--pixel 64,0",
+      "--pixel 0,32",
+      "--pixel 3",
+      "--show all",
     ] {
       refused = run_command("in {option}")
       expect refused.exit_code == 2 and refused.stdout == ""

@@ -20,6 +20,25 @@ pub Extent is FromText {
   }
 }
 
+// A pixel's column and row, counted from 0 at the top left.
+pub data Position { x: Size, y: Size }
+
+pub Position is Shown {
+  fn text(self) -> Text { "{@x},{@y}" }
+}
+
+pub Position is FromText {
+  misfit = "must be a column and a row, as in 3,5"
+
+  fn read(text: Str) -> Position? {
+    (x, y) = text.cut(',')
+    Position { x: try read_size(x), y: try read_size(try y) }
+  }
+}
+
+pub fn Extent.has(self, position: Position) -> Bool { position.x < @width and position.y < @height }
+
+fn read_size(text: Str) -> Size? { Size.of(try text.parse_digits(10)) }
 fn read_side(text: Str) -> Side? { Side.of(try text.parse_digits(10)) }
 
 pub data Settings { size: Extent, block: Extent, max_steps: StepLimit }

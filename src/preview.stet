@@ -1,12 +1,22 @@
-// Shows a picture's colors as text.
-import ./picture { Picture }
+// Shows a picture's colors as text. A screen can't show a value outside 0 to 1, so those are
+// clamped.
+import ./picture { Cell, Picture }
 import ./pixel { Color, State }
 
 const shades = " .:-=+*#%@"
 
 // One character for each pixel, from dark to bright.
-pub fn draw(drawn: Picture) -> Text {
-  drawn.rows.map(row => row.map(cell => shade(cell.state)).join("") + "\n").join("")
+pub fn in_shades(drawn: Picture) -> Text { framed(drawn, cell => shade(cell.state)) }
+
+// One blank for each pixel, with its color as the terminal's background.
+pub fn in_color(drawn: Picture) -> Text { framed(drawn, cell => swatch(cell.state)) }
+
+// The frame shows where a picture with blank edges ends.
+pub fn framed(drawn: Picture, symbol: fn(Cell) -> Text) -> Text {
+  edge = "+{"-".repeat(drawn.rows[0].size)}+\n"
+  var text = copy edge
+  for row in drawn.rows { text.add("|{row.map(symbol).join("")}|\n") }
+  text + edge
 }
 
 fn shade(state: State) -> Text {
@@ -14,9 +24,15 @@ fn shade(state: State) -> Text {
   "{Char(shades[(brightness(color) * F64(shades.size)).to_int_clamped(0, shades.size - 1)])}"
 }
 
-// These are the weights of Rec. 709. A screen can't show a value outside 0 to 1.
+// These are the weights of Rec. 709.
 fn brightness(color: Color) -> F64 {
-  0.2126 * color.red.clamp(0.0, 1.0)
-    + 0.7152 * color.green.clamp(0.0, 1.0)
-    + 0.0722 * color.blue.clamp(0.0, 1.0)
+  0.2126 * visible(color.red) + 0.7152 * visible(color.green) + 0.0722 * visible(color.blue)
 }
+
+fn swatch(state: State) -> Text {
+  :finished(color) = state else return shade(state)
+  "\u{1b}[48;2;{level(color.red)};{level(color.green)};{level(color.blue)}m \u{1b}[0m"
+}
+
+fn visible(channel: F64) -> F64 { channel.clamp(0.0, 1.0) }
+fn level(channel: F64) -> Int { (channel * 255.0).round().to_int_clamped(0, 255) }

@@ -1,0 +1,42 @@
+// Words the reasons why pixels stopped.
+import ./arithmetic { Operation }
+import ./picture { Picture, Position }
+import ./pixel { Cause }
+
+type Sightings { first: Position, count: Int }
+
+// Returns a message for each different error on each line, in the order of the lines.
+pub fn summarize(drawn: Picture) -> List<Text> {
+  var seen = Map<(Int, Text), Sightings>()
+  for y, row in drawn.rows {
+    for x, cell in row {
+      :stopped(fault) = cell.state else continue
+      key = (fault.line, describe(fault.cause))
+      seen.get_or_insert(key, Sightings { first: Position { x, y }, count: 0 }).count += 1
+    }
+  }
+
+  seen.entry_list().sorted_by(entry => entry.key.0).map(entry => {
+    (line, description) = entry.key
+    others = if entry.value.count > 1 { " and {entry.value.count - 1} more" } else { "" }
+    "line {line}: {description}, at pixel {entry.value.first}{others}"
+  })
+}
+
+pub fn describe(cause: Cause) -> Text {
+  match cause {
+    :no_answer(operation, a, b) => describe_no_answer(operation, a, b)
+    :out_of_steps => "still running at the limit of --max-steps"
+  }
+}
+
+fn describe_no_answer(operation: Operation, a: F64, b: F64) -> Text {
+  match operation {
+    :divide | :remainder if b == 0.0 => "division by zero"
+    :sqrt => "square root of a negative number"
+    :log => "logarithm of zero or a negative number"
+    :pow if a == 0.0 => "zero to a negative power"
+    :pow if a < 0.0 and b != b.floor() => "fractional power of a negative number"
+    else => "the result of `{operation.spelling}` is too large"
+  }
+}

@@ -1,0 +1,28 @@
+import ./compiler
+import ./picture { Extent, Settings }
+
+fn messages(body: Str) -> List<Text> {
+  size = Extent { width: 4, height: 2 }
+  code = compiler.compile("fn texture(u, v) \{\n{body}\n}")
+  summarize(picture.render(code, Settings { size, block: size, max_steps: 100 }))
+}
+
+test "errors are grouped by line and kind, and a good picture has none" {
+  expect messages("return u").is_empty()
+  expect messages("let a = sqrt(0.75 - u)\nreturn log(v - 0.5) / (u - 0.375)") == [
+    "line 2: square root of a negative number, at pixel 3,0 and 1 more",
+    "line 3: logarithm of zero or a negative number, at pixel 0,0 and 2 more",
+    "line 3: division by zero, at pixel 1,1",
+  ]
+}
+
+fn reason(body: Str) -> Text { messages(body)[0].trim_prefix("line 2: ").cut(',').0 }
+
+test reason {
+  "return u % 0"          => "division by zero"
+  "return pow(0, -1)"     => "zero to a negative power"
+  "return pow(-1, 0.5)"   => "fractional power of a negative number"
+  "return pow(-9, 999)"   => "the result of `pow` is too large"
+  "return 1e300 / 1e-300" => "the result of `/` is too large"
+  `while true {}`         => "still running at the limit of --max-steps"
+}

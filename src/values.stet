@@ -1,0 +1,61 @@
+// Prints pixels' colors as numbers, exactly as the texture returned them.
+import unicode
+import ./faults
+import ./picture { Extent, Picture, Position }
+import ./pixel { Fault }
+
+// The corners and the center.
+pub fn landmarks(size: Extent) -> List<Position> {
+  (right, bottom) = (size.width - 1, size.height - 1)
+  var positions = List<Position>()
+  for (x, y) in [
+    (0, 0),
+    (right, 0),
+    (size.width / 2, size.height / 2),
+    (0, bottom),
+    (right, bottom),
+  ] {
+    _ = positions.push_unique(Position { x, y })
+  }
+
+  positions
+}
+
+// A table for a person to read. The positions have to be in the picture.
+pub fn sample(drawn: Picture, positions: [Position]) -> Text {
+  var rows: List<List<Text>> = [["pixel", "red", "green", "blue"]]
+  for position in positions {
+    rows.push(match drawn.rows[position.y][position.x].state {
+      :finished(color) => [
+        "{position}",
+        rounded(color.red),
+        rounded(color.green),
+        rounded(color.blue),
+      ]
+      :stopped(fault) => ["{position}", "-", "-", "-", reason(fault)]
+      :running => panic("a picture's pixels have all ended")
+    })
+  }
+
+  unicode.format_table(rows, [:right, :right, :right, :right])
+}
+
+// One line for each pixel in row `y`, with every digit, for another program to read.
+pub fn of_row(drawn: Picture, y: Size) -> Text {
+  var lines = ""
+  for x, cell in drawn.rows[y] {
+    match cell.state {
+      :finished(color) => lines.add("{x} {y} {color.red} {color.green} {color.blue}\n")
+      :stopped(fault) => lines.add("{x} {y} {reason(fault)}\n")
+      :running => panic("a picture's pixels have all ended")
+    }
+  }
+
+  lines
+}
+
+fn rounded(channel: F64) -> Text { channel.round_to(4).to_fixed(4) }
+
+fn reason(fault: Fault) -> Text {
+  "stopped at line {fault.line}: {faults.describe(fault.cause)}"
+}
