@@ -7,23 +7,29 @@
 import ./alone
 import ./pixel { Pixel }
 import ./program { Address, Program }
+import ./tally { Tally }
 
 pub data Block { pixels: List<Pixel> }
 
-// Runs until every pixel has finished or stopped.
-pub fn Block.run(edit self, code: Program) {
+// Runs until every pixel has finished or stopped, and returns how many steps that took.
+pub fn Block.run(edit self, code: Program, edit work: Tally) -> Int {
   claim @pixels.size == old @pixels.size
   claim every member in @pixels { member.state is not :running }
   claim every index, start in old @pixels { identical(@pixels[index], alone.at_end(code, start)) }
 
+  var steps = 0
   while @next_address() is some(address) {
     invariant @pixels.size == old @pixels.size
     invariant every index, start in old @pixels {
       identical(alone.at_end(code, @pixels[index]), alone.at_end(code, start))
     }
 
-    @step(code, address)
+    working = @step(code, address)
+    work.record(code.instructions[address].line, working, idle: @pixels.size - working)
+    steps += 1
   }
+
+  steps
 }
 
 fn Block.next_address(self) -> Address? {
@@ -42,7 +48,10 @@ fn is_on(member: Pixel, address: Address) -> Bool {
   member.state is :running and member.at == address
 }
 
-fn Block.step(edit self, code: Program, address: Address) {
+// Returns how many pixels were switched on.
+fn Block.step(edit self, code: Program, address: Address) -> Size {
+  claim result == (old @pixels).count(member => is_on(member, address))
+
   // A pixel that has ended, or is waiting for another instruction, is left exactly as it was.
   claim @pixels.size == old @pixels.size
   claim every index, before in old @pixels {
@@ -55,7 +64,12 @@ fn Block.step(edit self, code: Program, address: Address) {
   }
 
   instruction = code.instructions[address]
+  var working = 0
   for edit member in @pixels {
-    if is_on(member, address) { member.step(instruction) }
+    if not is_on(member, address) { continue }
+    member.step(instruction)
+    working += 1
   }
+
+  working
 }

@@ -22,7 +22,8 @@ fn gray(level: F64) -> State { :finished(Color { red: level, green: level, blue:
 test "a pixel that skips a division by zero raises no error" {
   code = program_of([:jump_unless(u, 2), :compute(0, :divide, one, u, zero), :finish(u, u, u)])
   var block = row_of(3, code)
-  block.run(code)
+  var work = Tally()
+  _ = block.run(code, edit work)
   expect block.pixels.map(member => member.state) == [gray(0.0), gray(1.0), gray(0.5)]
 }
 
@@ -38,7 +39,7 @@ test "pixels that leave a loop early wait for the others" {
   while block.next_address() is some(address) {
     mask = block.pixels.map(member => if is_on(member, address) { "x" } else { "." })
     masks.push(mask.join(""))
-    block.step(code, address)
+    _ = block.step(code, address)
   }
 
   expect masks.join(" ") == "xxx .xx .xx .xx ..x ..x ..x xxx"

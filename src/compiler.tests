@@ -1,11 +1,13 @@
 import ./block { Block }
 import ./pixel { Pixel }
+import ./tally { Tally }
 
 // Runs one pixel, at u = 3 and v = 4. Returns its color, or the line where it stopped.
 fn run(source: Str) -> Text {
   code = compile(source) catch e { return "{e.line}: {e.message}" }
   var single = Block { pixels: [Pixel(code, 3.0, 4.0, 10_000)] }
-  single.run(code)
+  var work = Tally()
+  _ = single.run(code, edit work)
   match single.pixels[0].state {
     :finished(color) if color.red == color.green == color.blue => "{color.red}"
     :finished(color) => "{color.red} {color.green} {color.blue}"

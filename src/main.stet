@@ -7,10 +7,11 @@ import ./faults
 import ./picture { Extent, Picture, Position, Settings, StepLimit }
 import ./preview
 import ./values
+import ./waste
 
-type Section = preview | colors | values
+type Section = preview | waste | colors | lines | values
 
-const default_sections: List<Section> = [:preview, :colors]
+const default_sections: List<Section> = [:preview, :waste, :colors, :lines]
 const default_size = Extent { width: 64, height: 32 }
 const default_block = Extent { width: 8, height: 4 }
 
@@ -33,6 +34,8 @@ Options is cli.Cli {
   pixels as "-p --pixel X,Y"
 }
 
+const byte_order_mark = "\u{feff}"
+
 const pixels_stopped: u8 = 1
 const bad_input: u8 = 2
 const output_lost: u8 = 3
@@ -43,14 +46,15 @@ fn main() -> u8 {
     return complain(bad_input, "{e}")
   }
 
-  source = bytes.utf8() else return complain(bad_input, "the texture isn't UTF-8 text")
+  text = bytes.utf8() else return complain(bad_input, "the texture isn't UTF-8 text")
+  source = text.trim_prefix(byte_order_mark)
   code = compiler.compile(source) catch e {
     return complain(bad_input, "line {e.line}: {e.message}")
   }
 
   settings = Settings { size: options.size, block: options.block, max_steps: options.max_steps }
   drawn = picture.render(code, settings)
-  io.with_stdout(add => write_report(options, drawn, add)) catch e {
+  io.with_stdout(add => write_report(options, source, drawn, add)) catch e {
     return complain(output_lost, "the output is incomplete: {e.text()}")
   }
 
@@ -60,7 +64,7 @@ fn main() -> u8 {
 }
 
 // A section that's printed by itself has no heading, so that it can be piped.
-fn write_report(options: Options, drawn: Picture, add: fn([u8]) fails io.Error) {
+fn write_report(options: Options, source: Str, drawn: Picture, add: fn([u8]) fails io.Error) {
   sections = if options.show.is_empty() { default_sections } else { options.show }
   for index, section in sections {
     if index > 0 { add("\n") }
@@ -68,6 +72,8 @@ fn write_report(options: Options, drawn: Picture, add: fn([u8]) fails io.Error) 
     match section {
       :preview =>
         add(if options.color { preview.in_color(drawn) } else { preview.in_shades(drawn) })
+      :waste => add(waste.map(drawn))
+      :lines => add(waste.by_line(drawn.work, source))
       :colors => add(values.sample(drawn, options.sampled_pixels()))
       :values => for y in 0..drawn.rows.size { add(values.of_row(drawn, y)) }
     }
@@ -77,7 +83,9 @@ fn write_report(options: Options, drawn: Picture, add: fn([u8]) fails io.Error) 
 fn heading(section: Section, options: Options) -> Text {
   match section {
     :preview => "Preview, {options.size} pixels"
+    :waste => "Work wasted by branching, in {options.block} blocks"
     :colors => "Colors"
+    :lines => "Idle share of each line"
     :values => "Every pixel's x, y, red, green and blue"
   }
 }

@@ -16,6 +16,35 @@ test "the preview goes from dark to bright" with scenarios {
     expected = CommandResult { stdout: "+----------+\n| .:-=+*#%@|\n+----------+\n" }
     expect run_command("in --size 10x1 --show preview") == expected
     expect run_command("- --size 10x1 --show preview", input: ramp) == expected
+    expect run_command("- --size 10x1 --show preview", input: "\u{feff}{ramp}") == expected
+  })
+}
+
+test "by default the report has a preview, a map, colors and idle shares" with scenarios {
+  with_texture(`fn texture(u, v) { if u < 0.5 { u = 0 } return u }`, () => {
+    expect run_command("in -s 2x1 -b 2x1").stdout == """
+      Preview, 2x1 pixels
+      +--+
+      | #|
+      +--+
+
+      Work wasted by branching, in 2x1 blocks
+      +--+
+      | @|
+      +--+
+      Blank is never idle, and .:-=+*#%@ rises to 1 idle step.
+
+      Colors
+      pixel     red   green    blue
+        0,0  0.0000  0.0000  0.0000
+        1,0  0.7500  0.7500  0.7500
+
+      Idle share of each line
+      line  steps   idle   waste              source
+         1      4  12.5%  100.0%  ##########  fn texture(u, v) \{ if u < 0.5 \{ u = 0 } return u }
+      In all, 12.5% idle: 1 of 8 pixel steps.
+
+      """
   })
 }
 

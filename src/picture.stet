@@ -2,6 +2,7 @@
 import ./block { Block }
 import ./pixel { Pixel, State }
 import ./program { Program }
+import ./tally { Tally }
 
 pub type Side = Int where 1 <= it < 1 << 31
 pub type StepLimit = Int where it >= 1
@@ -43,8 +44,9 @@ fn read_side(text: Str) -> Side? { Side.of(try text.parse_digits(10)) }
 
 pub data Settings { size: Extent, block: Extent, max_steps: StepLimit }
 
-pub data Cell { state: State }
-pub data Picture { rows: List<List<Cell>> }
+// `idle_steps` counts the steps that the pixel's block took without it.
+pub data Cell { state: State, idle_steps: Int }
+pub data Picture { rows: List<List<Cell>>, work: Tally }
 
 // u runs from 0 at the left edge to 1 at the right, and v from the top to the bottom. A pixel
 // samples its center.
@@ -55,17 +57,23 @@ fn starting_pixel(code: Program, size: Extent, max_steps: StepLimit, x: Int, y: 
 // The blocks at the right and bottom edges are cut to fit, so only branching makes a pixel idle.
 pub fn render(code: Program, settings: Settings) -> Picture {
   size = settings.size
-  var rows = List<List<Cell>>()
+  var rows = List<List<Cell>>(), work = Tally()
   while rows.size < size.height {
     height = min(settings.block.height, size.height - rows.size)
-    rows.append(render_band(code, settings, rows.size, height))
+    rows.append(render_band(code, settings, rows.size, height, edit work))
   }
 
-  Picture { rows }
+  Picture { rows, work }
 }
 
 // Runs one row of blocks.
-fn render_band(code: Program, settings: Settings, top: Size, height: Side) -> List<List<Cell>> {
+fn render_band(
+  code: Program,
+  settings: Settings,
+  top: Size,
+  height: Side,
+  edit work: Tally,
+) -> List<List<Cell>> {
   var rows = List.filled(height, List<Cell>()), left = 0
   while left < settings.size.width {
     width = min(settings.block.width, settings.size.width - left)
@@ -80,13 +88,19 @@ fn render_band(code: Program, settings: Settings, top: Size, height: Side) -> Li
     })
 
     var group = Block { pixels }
-    group.run(code)
+    steps = group.run(code, edit work)
     for y in 0..height {
-      rows[y].append(List.filled_by(width, x => Cell { state: group.pixels[y * width + x].state }))
+      rows[y].append(
+        List.filled_by(width, x => cell_of(group.pixels[y * width + x], steps, settings))
+      )
     }
 
     left += width
   }
 
   rows
+}
+
+fn cell_of(ended: Pixel, block_steps: Int, settings: Settings) -> Cell {
+  Cell { state: ended.state, idle_steps: block_steps - (settings.max_steps - ended.steps_left) }
 }

@@ -22,8 +22,8 @@ const punctuation: List<Text> =
 
 // The last token is always an `end`.
 pub fn split(source: Str) -> List<Token> {
-  var input = scan.new(source.trim_prefix("\u{feff}"), scan.Comments { line: "#" })
-  lines = scan.LineIndex(input.text)
+  var input = scan.new(source, scan.Comments { line: "#" })
+  lines = scan.LineIndex(source)
   var tokens = List<Token>()
   while input.skip_to_token() is not none {
     start = input.offset()

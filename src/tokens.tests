@@ -7,7 +7,6 @@ test spaced {
   "0.5...5"        => "0.5 .. .5"
   "p.x*1e-3"       => "p . x * 1e-3"
   "a # é and b\nc" => "a c"
-  "\u{feff}a"      => "a"
 }
 
 test "tokens know their kinds and lines" {

@@ -1,0 +1,56 @@
+import ./compiler
+import ./picture { Extent, Settings }
+
+fn draw(source: Str, block_width: Int) -> Picture {
+  size = Extent { width: 4, height: 1 }
+  block = Extent { width: block_width, height: 1 }
+  picture.render(compiler.compile(source), Settings { size, block, max_steps: 1000 })
+}
+
+// The leftmost pixel of four returns early.
+const early_return = """
+  fn texture(u, v) \{
+    if u < 0.25 \{
+      return 0
+    }
+    if u > 1 \{
+      u = 1
+    }
+    return u
+  }
+  """
+
+test "each line shows its idle share, as worked out by hand" {
+  expect by_line(draw(early_return, 4).work, early_return) == """
+    line  steps   idle  waste         source
+       1                              fn texture(u, v) \{
+       2      2   0.0%                  if u < 0.25 \{
+       3      1  75.0%  50.0%  #####      return 0
+       4                                }
+       5      2  25.0%  33.3%  ####     if u > 1 \{
+       6                                  u = 1
+       7                                }
+       8      1  25.0%  16.7%  ##       return u
+       9                              }
+    In all, 25.0% idle: 6 of 24 pixel steps.
+
+    """
+}
+
+test "the map shows how long each pixel waited for its own block" {
+  expect map(draw(early_return, 4))
+    == "+----+\n|@---|\n+----+\nBlank is never idle, and .:-=+*#%@ rises to 3 idle steps.\n"
+  expect map(draw(early_return, 2)).contains("|@-  |")
+  expect map(draw(early_return, 1)) == "+----+\n|    |\n+----+\nNo pixel was ever idle.\n"
+}
+
+test "pixels that all take one path waste nothing, even in a block that's cut short" {
+  source = `fn texture(u, v) { for i in 0..3 { if v < 9 { u += 1 } } return u }`
+  expect draw(source, each(1..6)).work.total().idle == 0
+}
+
+test "a comment can't send control characters to the terminal" {
+  source = "fn texture(u, v) \{\treturn u } # \u{1b}[2J"
+  listing = by_line(draw(source, 4).work, source)
+  expect listing.contains("\{  return u") and not listing.contains("\u{1b}")
+}
