@@ -37,6 +37,12 @@ spec fn after_action(before: Pixel, instruction: Instruction) -> Pixel {
     :jump_unless(condition, to) => {
       if value(before, condition) == 0.0 { Pixel { ..before, at: to } } else { advanced(before) }
     }
+    :call(helper, entry) => {
+      if helper >= before.return_to.size { return before }
+      return_to = before.return_to.with_item_at(helper, advanced(before).at)
+      Pixel { ..before, at: entry, return_to }
+    }
+    :go_back(helper) => Pixel { ..before, at: before.return_to.get(helper) else 0 }
     :finish(red, green, blue) => {
       color = Color {
         red: value(before, red),
@@ -49,8 +55,8 @@ spec fn after_action(before: Pixel, instruction: Instruction) -> Pixel {
   }
 }
 
-// A spec function needs a value for every input. The defaults below are for a register or an
-// address that doesn't exist, where the real code panics.
+// A spec function needs a value for every input. The defaults below are for a register, a helper or
+// an address that doesn't exist, where the real code panics.
 spec fn value(owner: Pixel, operand: Operand) -> Number {
   match operand {
     :register(register) => owner.registers.get(register) else 0.0

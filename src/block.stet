@@ -3,7 +3,8 @@
 // Each step runs the earliest instruction that any pixel needs, and the pixels that need a later
 // one are switched off until the stream reaches them. So there's no stack of masks. Pixels that
 // part at a branch meet again at its end, provided that the code is laid out in the order of the
-// source, and that each loop jumps back only from its last instruction.
+// source, and that each loop jumps back only from its last instruction. A helper comes
+// before its callers, so a call ends before any pixel that skipped it moves on.
 import ./alone
 import ./pixel { Pixel }
 import ./program { Address, Program }

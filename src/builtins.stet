@@ -6,6 +6,10 @@ import ./tokens { Mistake }
 // These are built from several operations, or from none.
 type Composite = vec | rgb | dot | length | normalize
 
+pub fn has(name: Str) -> Bool {
+  Composite.from_name(name) is not none or operation_called(name) is not none
+}
+
 pub fn call(edit code: Emitter, name: Str, arguments: [Value], line: Int) -> Value {
   if Composite.from_name(name) is some(composite) {
     return call_composite(edit code, composite, arguments, line)

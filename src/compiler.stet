@@ -5,10 +5,10 @@
 import math
 import ./arithmetic { Operation }
 import ./builtins
-import ./emitter { Emitter, Place, Value, constant }
+import ./emitter { Emitter, Place, Type, Value, constant }
 import ./parser
-import ./program { Address, Program }
-import ./syntax { Arm, Body, Expression, Function, Statement }
+import ./program { Address, HelperId, Program }
+import ./syntax { Arm, Body, Expression, Function, Parameter, Statement }
 import ./tokens { Mistake }
 
 type Variable { place: Place, is_counter: Bool = false }
@@ -16,8 +16,17 @@ type Variable { place: Place, is_counter: Bool = false }
 // The jumps out of a loop's body, which have yet to be given their destinations.
 type LoopExits { breaks: List<Address> = [], continues: List<Address> = [] }
 
+// A function can only call the helpers above it. So nothing recurses, and each helper can have
+// registers of its own.
+type Helper { id: HelperId, entry: Address, parameters: List<Place>, result: Place }
+
+// What a helper's `return`s have in common. The first of them decides the type.
+type Returns { result: Place? = none, jumps: List<Address> = [] }
+
 type Compiler {
   code: Emitter,
+  helpers: Map<Text, Helper> = Map(),
+  returns: Returns? = none,                // none outside a helper
   variables: Map<Text, Variable> = Map(),  // those that are in scope
   loops: List<LoopExits> = [],             // the innermost is last
 }
@@ -25,23 +34,31 @@ type Compiler {
 const entry_name = "texture"
 
 pub fn compile(source: Str) -> Program {
-  var compiler = Compiler { code: Emitter() }
-  functions = parser.parse(source)
-  for function in functions {
-    if function.name != entry_name { fail unsupported(function.line) }
-    entry = compiler.code.next_address()
-    compiler.texture(function)
-    return compiler.code.into_program(entry)
+  var compiler = Compiler { code: Emitter() }, entry: Address? = none
+  for function in parser.parse(source) {
+    (name, line) = (function.name, function.line)
+    if builtins.has(name)
+        or compiler.helpers.has(name)
+        or (name == entry_name and entry is not none) {
+      fail Mistake { line, message: "there's already a function `{name}`" }
+    }
+
+    if name == entry_name {
+      entry = compiler.code.next_address()
+      compiler.texture(function)
+    } else {
+      compiler.helper(function)
+    }
   }
 
-  fail Mistake { line: 1, message: "there's no `fn {entry_name}(u, v)`" }
+  start = entry else fail Mistake { line: 1, message: "there's no `fn {entry_name}(u, v)`" }
+  compiler.code.into_program(start, compiler.helpers.size)
 }
-
-fn unsupported(line: Int) -> Mistake { Mistake { line, message: "this isn't supported yet" } }
 
 fn Compiler.texture(edit self, function: Function) {
   parameters = function.parameters
-  if parameters.size != 2 or parameters.any(each => (each.type_name else "number") != "number") {
+  if parameters.size != 2
+      or parameters.any(each => parameter_type(each, function.line) is not :number) {
     fail Mistake { line: function.line, message: "`{entry_name}` has to take two numbers, u and v" }
   }
 
@@ -51,6 +68,34 @@ fn Compiler.texture(edit self, function: Function) {
   }
 
   @function_body(function)
+}
+
+fn Compiler.helper(edit self, function: Function) {
+  var parameters = List<Place>()
+  for parameter in function.parameters {
+    place = @code.new_place(parameter_type(parameter, function.line))
+    @declare(parameter.name, Variable { place }, function.line)
+    parameters.push(place)
+  }
+
+  entry = @code.next_address()
+  @returns = Returns {}
+  @function_body(function)
+  returns = @returns.take() else panic("only the end of a helper clears its returns")
+  result = returns.result
+    else fail Mistake { line: function.line, message: "`{function.name}` never returns" }
+
+  // Pixels that return early wait here, so that they all go back together.
+  id = @helpers.size
+  @code.land(returns.jumps)
+  @code.emit(:go_back(id), function.body.end_line)
+  @helpers[function.name] = Helper { id, entry, parameters, result }
+}
+
+fn parameter_type(parameter: Parameter, line: Int) -> Type {
+  name = parameter.type_name else return :number
+  Type.from_name(name)
+    else fail Mistake { line, message: "a type is number, vec or bool, and not `{name}`" }
 }
 
 fn Compiler.function_body(edit self, function: Function) {
@@ -182,8 +227,15 @@ fn Compiler.innermost_loop(self, keyword: Str, line: Int) -> edit LoopExits fail
 }
 
 fn Compiler.return_value(edit self, value: Value, line: Int) {
-  value.require_type([:vec, :number], line)
-  @code.emit(:finish(value.part(0), value.part(1), value.part(2)), line)
+  if edit @returns is some(returns) {
+    result = returns.result else @code.new_place(value.kind)
+    @code.store(result, value, line)
+    returns.result = result
+    returns.jumps.push(@code.jump_ahead(line))
+  } else {
+    value.require_type([:vec, :number], line)
+    @code.emit(:finish(value.part(0), value.part(1), value.part(2)), line)
+  }
 }
 
 fn Compiler.declare(edit self, name: Str, variable: Variable, line: Int) {
@@ -222,7 +274,7 @@ fn Compiler.expression(edit self, expression: Expression) -> Value {
     }
     :call(name, arguments) => {
       values = arguments.map(argument => @expression(argument))
-      builtins.call(edit @code, name, values, line)
+      @call(name, values, line)
     }
     :component(whole, name) => component(@expression(whole), name, line)
     :comparison(operation, left, right) => @test(operation, @number(left), @number(right), line)
@@ -230,6 +282,20 @@ fn Compiler.expression(edit self, expression: Expression) -> Value {
     :both(left, right) => @short_circuit(left, right, settled_by: false, line: line)
     :either(left, right) => @short_circuit(left, right, settled_by: true, line: line)
   }
+}
+
+fn Compiler.call(edit self, name: Str, arguments: [Value], line: Int) -> Value {
+  if name == entry_name {
+    fail Mistake { line, message: "`{entry_name}` can't be called" }
+  }
+
+  helper = @helpers.get(name) else return builtins.call(edit @code, name, arguments, line)
+  builtins.require_count(name, helper.parameters.size, arguments, line)
+  for index, parameter in helper.parameters { @code.store(parameter, arguments[index], line) }
+  @code.emit(:call(helper.id, helper.entry), line)
+
+  // In `f(1) + f(2)`, the second call would overwrite the first one's result.
+  @code.stored_copy(helper.result.value(), line).value()
 }
 
 fn Compiler.number(edit self, expression: Expression) -> Value {

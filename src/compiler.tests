@@ -57,6 +57,35 @@ test "loops" {
   expect run_body(`while true {}`) == "stopped at 1"
 }
 
+fn run_with(helpers: Str, result: Str) -> Text {
+  run("{helpers}\nfn texture(u, v) \{ return {result} }")
+}
+
+test "helpers" {
+  minus = `fn minus(a, b) { a -= b return a }`
+  expect run_with(minus, "minus(9, u) * minus(u, 1) + u") == "15"
+  expect run_with(minus, "minus(minus(9, 1), minus(v, u))") == "7"
+  expect run_with(minus + ` fn twice(a) { return minus(a, -a) }`, "twice(twice(u))") == "12"
+  expect run_with(`fn flip(p: vec) { return vec(p.z, p.y, p.x) }`, "flip(vec(u, v, 5))") == "5 4 3"
+  expect run_with(`fn f(on: bool) { for i in 2..9 { if on { return i } } return 0 }`, "f(u < v)")
+    == "2"
+}
+
+test "mistakes in helpers" {
+  expect run_with(`fn f(a) { return f(a) }`, "0") == "1: there's no function `f` above this one"
+  expect run_with(`fn f() { return u }`, "0") == "1: there's no variable `u` here"
+  expect run_with(`fn f(p: vec) { return p }`, "f(u)") == "2: expected a vec, but this is a number"
+  expect run_with(`fn f(a) { return a }`, "f()") == "2: `f` takes 1 argument, but is given 0"
+  expect run_with(`fn f() { return 1 return true }`, "0")
+    == "1: expected a number, but this is a bool"
+  expect run_with(`fn f(a: int) { return a }`, "0")
+    == "1: a type is number, vec or bool, and not `int`"
+  expect run_with(`fn f() { while true {} }`, "0") == "1: `f` never returns"
+  expect run_with(`fn sin(a) { return a }`, "0") == "1: there's already a function `sin`"
+  expect run_with(`fn texture(a, b) { return a }`, "0") == "2: there's already a function `texture`"
+  expect run_with("", "texture(u, v)") == "2: `texture` can't be called"
+}
+
 test "mistakes in branches and loops" {
   no_return = "1: `texture` can reach its end without a `return`"
   expect run_body(`if u < v { return 1 }`) == no_return

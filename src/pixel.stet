@@ -15,6 +15,7 @@ pub type State = running | finished(Color) | stopped(Fault)
 pub data Pixel {
   at: Address,  // the instruction that it needs next
   registers: List<Number>,
+  return_to: List<Address>,  // for each helper, since none can call itself
   steps_left: StepCount,
   state: State,
 }
@@ -23,7 +24,8 @@ pub fn Pixel.new(code: Program, u: Number, v: Number, max_steps: StepCount) -> P
   var registers = List<Number>.filled(code.register_count, 0.0)
   registers[program.u_register] = u
   registers[program.v_register] = v
-  Pixel { at: code.entry, registers, steps_left: max_steps, state: :running }
+  return_to = List<Address>.filled(code.helper_count, 0)
+  Pixel { at: code.entry, registers, return_to, steps_left: max_steps, state: :running }
 }
 
 pub fn Pixel.read(self, operand: Operand) -> Number {
@@ -43,6 +45,11 @@ pub fn Pixel.step(edit self, instruction: Instruction) {
     }
     :jump(to) => @at = to
     :jump_unless(condition, to) => @at = if @read(condition) == 0.0 { to } else { @at + 1 }
+    :call(helper, entry) => {
+      @return_to[helper] = @at + 1
+      @at = entry
+    }
+    :go_back(helper) => @at = @return_to[helper]
     :finish(red, green, blue) => {
       @state = :finished(Color { red: @read(red), green: @read(green), blue: @read(blue) })
     }

@@ -6,18 +6,26 @@ pub type Number = F64 where it.is_finite()
 
 pub type Address = Size
 pub type Register = Size
+pub type HelperId = Size  // Any function but `texture` is a helper.
 pub type Operand = register(Register) | constant(Number)
 
 pub type Action =
   | compute(target: Register, operation: Operation, a: Operand, b: Operand, c: Operand)
   | jump(to: Address)
   | jump_unless(condition: Operand, to: Address)
+  | call(helper: HelperId, entry: Address)
+  | go_back(helper: HelperId)
   | finish(red: Operand, green: Operand, blue: Operand)
 
 // `line` is the line of the source that the instruction came from, counted from 1.
 pub data Instruction { action: Action, line: Int }
 
-pub data Program { instructions: List<Instruction>, entry: Address, register_count: Size }
+pub data Program {
+  instructions: List<Instruction>,
+  entry: Address,
+  register_count: Size,
+  helper_count: Size,
+}
 
 // A pixel starts with its surface position in these.
 pub const u_register = 0
