@@ -33,6 +33,7 @@ spec fn after_action(before: Pixel, instruction: Instruction) -> Pixel {
         stopped(before, instruction, :no_answer(operation, value(before, a), value(before, b)))
       }
     }
+    :difference(_, axis, _) => stopped(before, instruction, :no_neighbor(axis, :in_another_block))
     :jump(to) => Pixel { ..before, at: to }
     :jump_unless(condition, to) => {
       if value(before, condition) == 0.0 { Pixel { ..before, at: to } } else { advanced(before) }

@@ -6,23 +6,28 @@
 // source, and that each loop jumps back only from its last instruction. A helper comes
 // before its callers, so a call ends before any pixel that skipped it moves on.
 import ./alone
-import ./pixel { Pixel }
-import ./program { Address, Program }
+import ./area { Area }
+import ./pixel { Pixel, Reply }
+import ./program { Address, Axis, Operand, Program }
 import ./tally { Tally }
 
-pub data Block { pixels: List<Pixel> }
+pub data Block { area: Area, pixels: List<Pixel> }
 
 // Runs until every pixel has finished or stopped, and returns how many steps that took.
 pub fn Block.run(edit self, code: Program, edit work: Tally) -> Int {
   claim @pixels.size == old @pixels.size
   claim every member in @pixels { member.state is not :running }
-  claim every index, start in old @pixels { identical(@pixels[index], alone.at_end(code, start)) }
+  claim if not code.compares_neighbors() {
+    every index, start in old @pixels { identical(@pixels[index], alone.at_end(code, start)) }
+  }
 
   var steps = 0
   while @next_address() is some(address) {
     invariant @pixels.size == old @pixels.size
-    invariant every index, start in old @pixels {
-      identical(alone.at_end(code, @pixels[index]), alone.at_end(code, start))
+    invariant if not code.compares_neighbors() {
+      every index, start in old @pixels {
+        identical(alone.at_end(code, @pixels[index]), alone.at_end(code, start))
+      }
     }
 
     working = @step(code, address)
@@ -59,18 +64,43 @@ fn Block.step(edit self, code: Program, address: Address) -> Size {
     if before.state is not :running or before.at != address { identical(@pixels[index], before) }
   }
 
-  // No pixel's future changes.
-  claim every index, before in old @pixels {
-    identical(alone.at_end(code, @pixels[index]), alone.at_end(code, before))
+  // Unless pixels compare values, each is still headed for the end that it would reach alone.
+  claim if not code.compares_neighbors() {
+    every index, before in old @pixels {
+      identical(alone.at_end(code, @pixels[index]), alone.at_end(code, before))
+    }
   }
 
   instruction = code.instructions[address]
-  var working = 0
-  for edit member in @pixels {
-    if not is_on(member, address) { continue }
-    member.step(instruction)
-    working += 1
+  working = @pixels.count(member => is_on(member, address))
+  if instruction.action is :difference(target, axis, operand) {
+    // Every reply is made before any pixel moves, since moving switches a pixel off.
+    replies = List.filled_by(@pixels.size, index => @reply(index, axis, operand, address))
+    for index, edit member in @pixels {
+      if is_on(member, address) {
+        member.take_reply(replies[index], target, axis, instruction.line)
+      }
+    }
+  } else {
+    for edit member in @pixels {
+      if is_on(member, address) { member.step(instruction) }
+    }
   }
 
   working
+}
+
+// This is the only place where one pixel's registers are read for another.
+fn Block.reply(self, index: Size, axis: Axis, operand: Operand, address: Address) -> Reply {
+  other = @area.neighbor(index, axis) else return :refused(:in_another_block)
+  neighbor = @pixels[other]
+  match neighbor.state {
+    :finished(_) => :refused(:has_returned)
+    :stopped(fault) => :refused(:stopped_at(fault.line))
+    :running if neighbor.at != address => :refused(:on_another_path)
+    :running => {
+      (own, theirs) = (@pixels[index].read(operand), neighbor.read(operand))
+      if @area.comes_first(index, axis) { :values(own, theirs) } else { :values(theirs, own) }
+    }
+  }
 }

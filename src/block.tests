@@ -14,7 +14,8 @@ fn program_of(actions: [Action]) -> Program {
 
 // Makes a row of pixels whose u is 0, 1, 2 and so on.
 fn row_of(width: Size, code: Program) -> Block {
-  Block { pixels: List.filled_by(width, x => Pixel(code, F64(x), 0.0, 100)) }
+  area = Area { left: 0, top: 0, width, height: 1 }
+  Block { area, pixels: List.filled_by(width, x => Pixel(code, F64(x), 0.0, 100)) }
 }
 
 fn gray(level: F64) -> State { :finished(Color { red: level, green: level, blue: level }) }

@@ -3,8 +3,17 @@ import ./arithmetic { Operation }
 import ./emitter { Emitter, Value }
 import ./tokens { Mistake }
 
-// These are built from several operations, or from none.
-type Composite = vec | rgb | dot | length | normalize
+// The functions that aren't a single operation.
+table Composite | argument_count: Int {
+  vec           | 3
+  rgb           | 3
+  dot           | 2
+  length        | 1
+  normalize     | 1
+  dx            | 1
+  dy            | 1
+  fwidth        | 1
+}
 
 pub fn has(name: Str) -> Bool {
   Composite.from_name(name) is not none or operation_called(name) is not none
@@ -12,6 +21,7 @@ pub fn has(name: Str) -> Bool {
 
 pub fn call(edit code: Emitter, name: Str, arguments: [Value], line: Int) -> Value {
   if Composite.from_name(name) is some(composite) {
+    require_count(name, composite.argument_count, arguments, line)
     return call_composite(edit code, composite, arguments, line)
   }
 
@@ -44,22 +54,21 @@ fn call_composite(
 ) -> Value {
   match composite {
     :vec | :rgb => {
-      require_count(composite.name, 3, arguments, line)
       for argument in arguments { argument.require_type([:number], line) }
       Value { kind: :vec, parts: arguments.map(argument => argument.part(0)) }
     }
-    :dot => {
-      require_count(composite.name, 2, arguments, line)
-      dot(edit code, arguments[0], arguments[1], line)
-    }
-    :length => {
-      require_count(composite.name, 1, arguments, line)
-      length(edit code, arguments[0], line)
-    }
+    :dot => dot(edit code, arguments[0], arguments[1], line)
+    :length => length(edit code, arguments[0], line)
     :normalize => {
-      require_count(composite.name, 1, arguments, line)
       size = length(edit code, arguments[0], line)
       code.apply(:divide, [arguments[0], size], line)
+    }
+    :dx => code.difference(:across, arguments[0], line)
+    :dy => code.difference(:down, arguments[0], line)
+    :fwidth => {
+      across = code.apply(:abs, [code.difference(:across, arguments[0], line)], line)
+      down = code.apply(:abs, [code.difference(:down, arguments[0], line)], line)
+      code.apply(:add, [across, down], line)
     }
   }
 }

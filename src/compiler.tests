@@ -1,3 +1,4 @@
+import ./area { Area }
 import ./block { Block }
 import ./pixel { Pixel }
 import ./tally { Tally }
@@ -5,7 +6,8 @@ import ./tally { Tally }
 // Runs one pixel, at u = 3 and v = 4. Returns its color, or the line where it stopped.
 fn run(source: Str) -> Text {
   code = compile(source) catch e { return "{e.line}: {e.message}" }
-  var single = Block { pixels: [Pixel(code, 3.0, 4.0, 10_000)] }
+  area = Area { left: 0, top: 0, width: 1, height: 1 }
+  var single = Block { area, pixels: [Pixel(code, 3.0, 4.0, 10_000)] }
   var work = Tally()
   _ = single.run(code, edit work)
   match single.pixels[0].state {

@@ -1,6 +1,6 @@
 // Builds the instruction stream. A vec takes three registers, and an instruction for each.
 import ./arithmetic { Operation }
-import ./program { Action, Address, Instruction, Number, Operand, Program, Register }
+import ./program { Action, Address, Axis, Instruction, Number, Operand, Program, Register }
 import ./tokens { Mistake }
 
 pub table Type | width: Size {
@@ -80,6 +80,13 @@ pub fn Emitter.compute(
     parts.grow_to(3, :constant(0.0))
     @emit(:compute(target, operation, parts[0], parts[1], parts[2]), line)
   }
+}
+
+pub fn Emitter.difference(edit self, axis: Axis, value: Value, line: Int) -> Value {
+  value.require_type([:number, :vec], line)
+  place = @new_place(value.kind)
+  for index, target in place.registers { @emit(:difference(target, axis, value.part(index)), line) }
+  place.value()
 }
 
 pub fn Emitter.store(edit self, place: Place, value: Value, line: Int) {

@@ -1,7 +1,7 @@
 // Words the reasons why pixels stopped.
 import ./arithmetic { Operation }
 import ./picture { Picture, Position }
-import ./pixel { Cause }
+import ./pixel { Absence, Cause }
 
 type Sightings { first: Position, count: Int }
 
@@ -26,7 +26,18 @@ pub fn summarize(drawn: Picture) -> List<Text> {
 pub fn describe(cause: Cause) -> Text {
   match cause {
     :no_answer(operation, a, b) => describe_no_answer(operation, a, b)
+    :no_neighbor(axis, absence) =>
+      "{axis.function} needs a neighbor that {describe_absence(absence)}"
     :out_of_steps => "still running at the limit of --max-steps"
+  }
+}
+
+fn describe_absence(absence: Absence) -> Text {
+  match absence {
+    :in_another_block => "is in another block (give --block even sides)"
+    :on_another_path => "is switched off on another path"
+    :has_returned => "is switched off because it has returned"
+    :stopped_at(line) => "is switched off because it stopped at line {line}"
   }
 }
 

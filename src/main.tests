@@ -84,6 +84,17 @@ test "an error stops only its own pixel, and the run exits with 1" with scenario
   })
 }
 
+test "a request to a switched-off neighbor is marked and reported" with scenarios {
+  with_texture("fn texture(u, v) \{\nif u < 0.25 \{ return 1 }\nreturn dx(u) }", () => {
+    expect run_command("in -s 4x1 --show preview") == CommandResult {
+      exit_code: 1,
+      stdout: "+----+\n|@?::|\n+----+\n",
+      stderr: "lockstep: line 3: dx needs a neighbor that is switched off because it has "
+        + "returned, at pixel 1,0\n",
+    }
+  })
+}
+
 test "a texture that can't be read or compiled is refused" with scenarios {
   with_texture("fn texture(u, v) \{\n  return w\n}", () => {
     expect run_command("in") == refusal("line 2: there's no variable `w` here")

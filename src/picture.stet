@@ -1,4 +1,5 @@
 // Cuts a picture into blocks, and runs each of them.
+import ./area { Area }
 import ./block { Block }
 import ./pixel { Pixel, State }
 import ./program { Program }
@@ -57,48 +58,57 @@ fn starting_pixel(code: Program, size: Extent, max_steps: StepLimit, x: Int, y: 
 // The blocks at the right and bottom edges are cut to fit, so only branching makes a pixel idle.
 pub fn render(code: Program, settings: Settings) -> Picture {
   size = settings.size
+  (width, height) = (covered(code, size.width), covered(code, size.height))
   var rows = List<List<Cell>>(), work = Tally()
-  while rows.size < size.height {
-    height = min(settings.block.height, size.height - rows.size)
-    rows.append(render_band(code, settings, rows.size, height, edit work))
+  while rows.size < height {
+    band = Area {
+      left: 0,
+      top: rows.size,
+      width,
+      height: min(settings.block.height, height - rows.size),
+    }
+
+    rows.append(render_band(code, settings, band, edit work))
   }
 
+  rows.truncate(size.height)
+  for edit row in rows { row.truncate(size.width) }
   Picture { rows, work }
+}
+
+// The last column or row of an odd-sized picture has its neighbors just outside. If they're needed,
+// they run like any other pixel, and are then left out.
+fn covered(code: Program, side: Side) -> area.Side {
+  if code.compares_neighbors() { side + side % 2 } else { side }
 }
 
 // Runs one row of blocks.
 fn render_band(
   code: Program,
   settings: Settings,
-  top: Size,
-  height: Side,
+  band: Area,
   edit work: Tally,
 ) -> List<List<Cell>> {
-  var rows = List.filled(height, List<Cell>()), left = 0
-  while left < settings.size.width {
-    width = min(settings.block.width, settings.size.width - left)
-    pixels = List.filled_by(width * height, index => {
-      starting_pixel(
-        code,
-        settings.size,
-        settings.max_steps,
-        left + index % width,
-        top + index / width,
-      )
-    })
-
-    var group = Block { pixels }
-    steps = group.run(code, edit work)
-    for y in 0..height {
-      rows[y].append(
-        List.filled_by(width, x => cell_of(group.pixels[y * width + x], steps, settings))
-      )
-    }
-
+  var rows = List.filled(band.height, List<Cell>()), left = 0
+  while left < band.width {
+    width = min(settings.block.width, band.width - left)
+    cells = render_block(code, settings, Area { ..band, left, width }, edit work)
+    for y in 0..band.height { rows[y].extend(cells[y * width..(y + 1) * width]) }
     left += width
   }
 
   rows
+}
+
+fn render_block(code: Program, settings: Settings, within: Area, edit work: Tally) -> List<Cell> {
+  pixels = List.filled_by(within.width * within.height, index => {
+    (x, y) = (within.coordinate(index, :across), within.coordinate(index, :down))
+    starting_pixel(code, settings.size, settings.max_steps, x, y)
+  })
+
+  var group = Block { area: within, pixels }
+  steps = group.run(code, edit work)
+  group.pixels.map(ended => cell_of(ended, steps, settings))
 }
 
 fn cell_of(ended: Pixel, block_steps: Int, settings: Settings) -> Cell {

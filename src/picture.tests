@@ -1,5 +1,5 @@
 import ./compiler
-import ./pixel { Color }
+import ./pixel { Color, Fault }
 
 type SmallSide = Int where 1 <= it <= 9
 
@@ -25,4 +25,55 @@ test "each pixel samples its own center, however the blocks fit" (
       expect cell.state == :finished(Color { red, green, blue: 0.0 })
     }
   }
+}
+
+const quad = Extent { width: 2, height: 2 }
+
+// Returns the top row of a 4x2 picture, with each pixel's red or the reason that it has none.
+fn top_row(body: Str, block: Extent = quad) -> List<Text> {
+  draw(body, 4, 2, block).rows[0].map(cell => match cell.state {
+    :finished(color) => "{color.red}"
+    :stopped(Fault { cause: :no_neighbor(_, absence), .. }) => "{absence}".trim_prefix(":")
+    else => "error"
+  })
+}
+
+test "a difference is right minus left, or lower minus upper, for both pixels of a pair" {
+  expect top_row("return dx(u * u)") == ["0.125", "0.125", "0.375", "0.375"]
+  expect top_row("return dy(u * v)") == ["0.0625", "0.1875", "0.3125", "0.4375"]
+  expect top_row("return fwidth(-u - v)") == ["0.75", "0.75", "0.75", "0.75"]
+  expect top_row("u = dx(u) return dx(vec(1, u, v)) + u") == ["0.25", "0.25", "0.25", "0.25"]
+}
+
+test "a switched-off neighbor is reported, though it still holds the value" {
+  expect top_row(`if u > 0.25 { u = dx(u) } return u`)
+    == ["0.125", "on_another_path", "0.25", "0.25"]
+  expect top_row(`if u < 0.25 { return 0 } return dx(u)`) == ["0", "has_returned", "0.25", "0.25"]
+  expect top_row(`let a = sqrt(u - 0.25) return dx(u)`)
+    == ["error", "stopped_at(1)", "0.25", "0.25"]
+  expect top_row("return dx(u)", Extent { width: 3, height: 2 })
+    == ["0.25", "0.25", "in_another_block", "in_another_block"]
+}
+
+test "a neighbor in another pass of a loop, or another call, doesn't answer" {
+  // The first pixel asks only in pass 0, and the second only in pass 1.
+  expect top_row(`for i in 0..2 { if i != floor(u * 4) { continue } v = dx(u) } return 1`)
+    == ["on_another_path", "stopped_at(1)", "1", "1"]
+
+  code = compiler.compile(
+    `fn f(a) { return dx(a) } fn texture(u, v) { if u < 0.5 { return f(u) } return f(v) }`
+  )
+  drawn = render(code, Settings { size: quad, block: quad, max_steps: 100 })
+  expect drawn.rows[0].all(cell => cell.state is :stopped(_))
+}
+
+test "pixels that parted can compare again once they've met" {
+  expect top_row(`let n = 0 while n < u * 8 { n += 1 } return dx(n)`) == ["2", "2", "2", "2"]
+  expect top_row(`if u < 0.25 { u = 9 } else { v = 1 } return dx(v)`) == ["0.75", "0.75", "0", "0"]
+}
+
+test "the edges of an odd-sized picture have neighbors too" {
+  drawn = draw("return rgb(dx(u), dy(v), 0)", 1, 1, quad)
+  expect drawn.rows
+    == [[Cell { state: :finished(Color { red: 1.0, green: 1.0, blue: 0.0 }), idle_steps: 0 }]]
 }

@@ -2,12 +2,22 @@
 // another pixel.
 import ./alone
 import ./arithmetic { Operation }
-import ./program { Address, Instruction, Number, Operand, Program, Register }
+import ./program { Address, Axis, Instruction, Number, Operand, Program, Register }
 
 pub type StepCount = Int where it >= 0
 pub data Color { red: Number, green: Number, blue: Number }
 
-pub type Cause = no_answer(operation: Operation, a: Number, b: Number) | out_of_steps
+pub type Cause =
+  | no_answer(operation: Operation, a: Number, b: Number)
+  | no_neighbor(axis: Axis, absence: Absence)
+  | out_of_steps
+
+// Why a neighbor has no value to give.
+pub type Absence = in_another_block | on_another_path | has_returned | stopped_at(line: Int)
+
+// What the block tells a pixel that asks for a difference. `first` is the value of the left or
+// upper pixel.
+pub type Reply = values(first: Number, second: Number) | refused(Absence)
 
 pub data Fault { line: Int, cause: Cause }
 pub type State = running | finished(Color) | stopped(Fault)
@@ -43,6 +53,8 @@ pub fn Pixel.step(edit self, instruction: Instruction) {
     :compute(target, operation, a, b, c) => {
       @compute(target, operation, @read(a), @read(b), @read(c), line)
     }
+    // A pixel that's alone has no neighbor. In a block, this goes to `take_reply` instead.
+    :difference(_, axis, _) => @stop(line, :no_neighbor(axis, :in_another_block))
     :jump(to) => @at = to
     :jump_unless(condition, to) => @at = if @read(condition) == 0.0 { to } else { @at + 1 }
     :call(helper, entry) => {
@@ -53,6 +65,16 @@ pub fn Pixel.step(edit self, instruction: Instruction) {
     :finish(red, green, blue) => {
       @state = :finished(Color { red: @read(red), green: @read(green), blue: @read(blue) })
     }
+  }
+
+  @count_step(line)
+}
+
+// Runs a `difference` instruction.
+pub fn Pixel.take_reply(edit self, reply: Reply, target: Register, axis: Axis, line: Int) {
+  match reply {
+    :values(first, second) => @compute(target, :subtract, second, first, 0.0, line)
+    :refused(absence) => @stop(line, :no_neighbor(axis, absence))
   }
 
   @count_step(line)
@@ -72,7 +94,7 @@ fn Pixel.compute(
     @registers[target] = answer
     @at += 1
   } else {
-    @state = :stopped(Fault { line, cause: :no_answer(operation, a, b) })
+    @stop(line, :no_answer(operation, a, b))
   }
 }
 
@@ -80,7 +102,7 @@ fn Pixel.compute(
 // depend on the block size.
 fn Pixel.count_step(edit self, line: Int) {
   @steps_left -= 1
-  if @steps_left == 0 and @state is :running {
-    @state = :stopped(Fault { line, cause: :out_of_steps })
-  }
+  if @steps_left == 0 and @state is :running { @stop(line, :out_of_steps) }
 }
+
+fn Pixel.stop(edit self, line: Int, cause: Cause) { @state = :stopped(Fault { line, cause }) }

@@ -20,6 +20,7 @@ pub fn framed(drawn: Picture, symbol: fn(Cell) -> Text) -> Text {
 }
 
 fn shade(state: State) -> Text {
+  if state is :stopped(fault) and fault.cause is :no_neighbor(_, _) { return "?" }
   :finished(color) = state else return "!"
   "{Char(shades[(brightness(color) * F64(shades.size)).to_int_clamped(0, shades.size - 1)])}"
 }

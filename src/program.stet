@@ -9,8 +9,15 @@ pub type Register = Size
 pub type HelperId = Size  // Any function but `texture` is a helper.
 pub type Operand = register(Register) | constant(Number)
 
+// The direction of a neighbor, and the function that compares with it.
+pub table Axis | function: Str {
+  across       | "dx"
+  down         | "dy"
+}
+
 pub type Action =
   | compute(target: Register, operation: Operation, a: Operand, b: Operand, c: Operand)
+  | difference(target: Register, axis: Axis, operand: Operand)
   | jump(to: Address)
   | jump_unless(condition: Operand, to: Address)
   | call(helper: HelperId, entry: Address)
@@ -25,6 +32,10 @@ pub data Program {
   entry: Address,
   register_count: Size,
   helper_count: Size,
+}
+
+pub fn Program.compares_neighbors(self) -> Bool {
+  @instructions.any(instruction => instruction.action is :difference(_, _, _))
 }
 
 // A pixel starts with its surface position in these.
