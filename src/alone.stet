@@ -58,7 +58,7 @@ spec fn after_action(before: Pixel, instruction: Instruction) -> Pixel {
 
 // A spec function needs a value for every input. The defaults below are for a register, a helper or
 // an address that doesn't exist, where the real code panics.
-spec fn value(owner: Pixel, operand: Operand) -> Number {
+pub spec fn value(owner: Pixel, operand: Operand) -> Number {
   match operand {
     :register(register) => owner.registers.get(register) else 0.0
     :constant(number) => number

@@ -24,6 +24,18 @@ pub fn Area.comes_first(self, index: Size, axis: Axis) -> Bool { @coordinate(ind
 pub fn Area.neighbor(self, index: Size, axis: Axis) -> Size? {
   require index < @width * @height
 
+  spec x = @coordinate(index, :across)
+  spec y = @coordinate(index, :down)
+  spec wanted_x = if axis is :across { partner(x) } else { x }
+  spec wanted_y = if axis is :down { partner(y) } else { y }
+  claim (result is not none)
+    == (@left <= wanted_x < @left + @width and @top <= wanted_y < @top + @height)
+  claim if result is some(other) {
+    other < @width * @height
+      and @coordinate(other, :across) == wanted_x
+      and @coordinate(other, :down) == wanted_y
+  }
+
   toward = if @comes_first(index, axis) { 1 } else { -1 }
   (column, row) = match axis {
     :across => (index % @width + toward, index / @width)
@@ -32,3 +44,6 @@ pub fn Area.neighbor(self, index: Size, axis: Axis) -> Size? {
 
   if 0 <= column < @width and 0 <= row < @height { row * @width + column } else { none }
 }
+
+// Pairs 0 with 1, 2 with 3, and so on.
+spec fn partner(coordinate: Int) -> Int { coordinate / 2 * 4 + 1 - coordinate }

@@ -7,8 +7,8 @@
 // before its callers, so a call ends before any pixel that skipped it moves on.
 import ./alone
 import ./area { Area }
-import ./pixel { Pixel, Reply }
-import ./program { Address, Axis, Operand, Program }
+import ./pixel { Fault, Pixel, Reply }
+import ./program { Address, Axis, Operand, Program, Register }
 import ./tally { Tally }
 
 pub data Block { area: Area, pixels: List<Pixel> }
@@ -71,6 +71,24 @@ fn Block.step(edit self, code: Program, address: Address) -> Size {
     }
   }
 
+  // A pixel that asks for a difference gets one only if its neighbor is switched on too.
+  claim if code.instructions[address].action is :difference(target, axis, operand) {
+    every index, before in old @pixels {
+      if before.state is :running and before.at == address {
+        if @area.neighbor(index, axis) is some(other)
+            and (old @pixels)[other].state is :running
+            and (old @pixels)[other].at == address {
+          spec own = alone.value(before, operand)
+          spec theirs = alone.value((old @pixels)[other], operand)
+          spec is_first = @area.coordinate(index, axis) < @area.coordinate(other, axis)
+          is_given(@pixels[index], target, if is_first { theirs - own } else { own - theirs })
+        } else {
+          is_refused(before, @pixels[index], code.instructions[address].line)
+        }
+      }
+    }
+  }
+
   instruction = code.instructions[address]
   working = @pixels.count(member => is_on(member, address))
   if instruction.action is :difference(target, axis, operand) {
@@ -88,6 +106,23 @@ fn Block.step(edit self, code: Program, address: Address) -> Size {
   }
 
   working
+}
+
+spec fn is_given(after: Pixel, target: Register, difference: F64) -> Bool {
+  if difference.is_finite() {
+    after.registers.get(target) is some(held)
+      and identical(F64(held), difference)
+      and after.state is :running | :stopped(Fault { cause: :out_of_steps, .. })
+  } else {
+    after.state is :stopped(Fault { cause: :no_answer(_, _, _), .. })
+  }
+}
+
+spec fn is_refused(before: Pixel, after: Pixel, line: Int) -> Bool {
+  after.state is :stopped(fault)
+    and fault.line == line
+    and fault.cause is :no_neighbor(_, _)
+    and identical(after.registers, before.registers)
 }
 
 // This is the only place where one pixel's registers are read for another.
