@@ -1,4 +1,5 @@
 // Cuts a picture into blocks, and runs each of them.
+import ./alone
 import ./area { Area }
 import ./block { Block }
 import ./pixel { Pixel, State }
@@ -57,10 +58,21 @@ fn starting_pixel(code: Program, size: Extent, max_steps: StepLimit, x: Int, y: 
 
 // The blocks at the right and bottom edges are cut to fit, so only branching makes a pixel idle.
 pub fn render(code: Program, settings: Settings) -> Picture {
+  claim result.rows.size == settings.size.height
+  claim every row in result.rows { row.size == settings.size.width }
+  claim every y, row in result.rows {
+    every x, cell in row { is_as_alone(cell, code, settings, x, y) }
+  }
+
   size = settings.size
   (width, height) = (covered(code, size.width), covered(code, size.height))
   var rows = List<List<Cell>>(), work = Tally()
   while rows.size < height {
+    invariant rows.size <= height and every row in rows { row.size == width }
+    invariant every y, row in rows {
+      every x, cell in row { is_as_alone(cell, code, settings, x, y) }
+    }
+
     band = Area {
       left: 0,
       top: rows.size,
@@ -76,6 +88,15 @@ pub fn render(code: Program, settings: Settings) -> Picture {
   Picture { rows, work }
 }
 
+// Unless the texture compares neighbors, the cell has what the pixel at x, y gets by running alone.
+// Nothing here depends on the block size.
+spec fn is_as_alone(cell: Cell, code: Program, settings: Settings, x: Int, y: Int) -> Bool {
+  code.compares_neighbors()
+    or if starting_pixel(code, settings.size, settings.max_steps, x, y) returns start {
+      identical(cell.state, alone.at_end(code, start).state)
+    }
+}
+
 // The last column or row of an odd-sized picture has its neighbors just outside. If they're needed,
 // they run like any other pixel, and are then left out.
 fn covered(code: Program, side: Side) -> area.Side {
@@ -89,8 +110,20 @@ fn render_band(
   band: Area,
   edit work: Tally,
 ) -> List<List<Cell>> {
+  claim result.size == band.height and every row in result { row.size == band.width }
+  claim every y, row in result {
+    every x, cell in row { is_as_alone(cell, code, settings, x, band.top + y) }
+  }
+
   var rows = List.filled(band.height, List<Cell>()), left = 0
   while left < band.width {
+    invariant left <= band.width
+      and rows.size == band.height
+      and every row in rows { row.size == left }
+    invariant every y, row in rows {
+      every x, cell in row { is_as_alone(cell, code, settings, x, band.top + y) }
+    }
+
     width = min(settings.block.width, band.width - left)
     cells = render_block(code, settings, Area { ..band, left, width }, edit work)
     for y in 0..band.height { rows[y].extend(cells[y * width..(y + 1) * width]) }
@@ -101,6 +134,17 @@ fn render_band(
 }
 
 fn render_block(code: Program, settings: Settings, within: Area, edit work: Tally) -> List<Cell> {
+  claim result.size == within.width * within.height
+  claim every index, cell in result {
+    is_as_alone(
+      cell,
+      code,
+      settings,
+      within.coordinate(index, :across),
+      within.coordinate(index, :down),
+    )
+  }
+
   pixels = List.filled_by(within.width * within.height, index => {
     (x, y) = (within.coordinate(index, :across), within.coordinate(index, :down))
     starting_pixel(code, settings.size, settings.max_steps, x, y)
