@@ -1,6 +1,7 @@
 import ./area { Area }
 import ./block { Block }
 import ./pixel { Pixel }
+import ./samples
 import ./tally { Tally }
 
 // Runs one pixel, at u = 3 and v = 4. Returns its color, or the line where it stopped.
@@ -117,4 +118,19 @@ test "mistakes in names and types" {
 test "a very long expression is a mistake and not a crash" {
   expect run_body("return 0{" + 1".repeat(900)}") == "900"
   expect run_body("return 0{" + 1".repeat(5000)}") == "1: this is too long for one expression"
+}
+
+test "made-up textures compile" (seed: u32) {
+  expect compile(samples.make_up(seed, compares: true).source) succeeds
+}
+
+test "a damaged texture is refused or runs, and never crashes" (
+  seed: u32,
+  position: u16,
+  patch: u8,
+) {
+  words = samples.make_up(seed, compares: true).source.words().list()
+  var damaged = copy words
+  damaged[position % words.size] = words[patch % words.size]
+  expect run(damaged.join(" ")) != "still running"
 }
