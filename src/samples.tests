@@ -69,7 +69,7 @@ fn Author.form(edit self, number: Int, depth: Int, in_loop: Bool) -> Form {
       term = @term(1)
       @written("return {spell(term)}", :give(term))
     }
-    3 | 4 => @written("b = a", :probe)
+    3..=5 => @written("b = a  # probe", :probe)
     8..=12 => {
       condition = @test(1)
       @lines.push("if {spell_test(condition)} \{")
@@ -113,10 +113,10 @@ fn Author.test(edit self, depth: Int) -> Test {
 
 fn Author.term(edit self, depth: Int) -> Term {
   match if depth > 0 { @rng.below(30) } else { 29 } {
-    0..=6 => :difference(@term(depth - 1), @term(depth - 1))
-    7..=9 => :product(@term(depth - 1), @term(depth - 1))
-    10 => :quotient(@term(depth - 1), @term(depth - 1))
-    11 => :root(@term(depth - 1))
+    0..=4 => :difference(@term(depth - 1), @term(depth - 1))
+    5..=7 => :product(@term(depth - 1), @term(depth - 1))
+    8 | 9 => :quotient(@term(depth - 1), @term(depth - 1))
+    10 | 11 => :root(@term(depth - 1))
     12 if @compares => :dx(@term(depth - 1))
     13 if @compares => :dy(@term(depth - 1))
     14 | 15 if @may_call => :helper(@term(depth - 1), @term(depth - 1))
