@@ -40,8 +40,8 @@ test "by default the report has a preview, a map, colors and idle shares" with s
         1,0  0.7500  0.7500  0.7500
 
       Idle share of each line
-      line  steps   idle   waste              source
-         1      4  12.5%  100.0%  ##########  fn texture(u, v) \{ if u < 0.5 \{ u = 0 } return u }
+      line  steps   idle   waste                        source
+         1      4  12.5%  100.0%  ####################  fn texture(u, v) \{ if u < 0.5 \{ u = 0 } return u }
       In all, 12.5% idle: 1 of 8 pixel steps.
 
       """
@@ -61,6 +61,12 @@ test "color values are neither clamped nor, in the full list, rounded" with scen
       == "0 0 0.08333333333333333 2 -0.5\n1 0 0.25 2 -0.5\n"
     expect run_command("in -s 2x1 --show colors --pixel 0,0").stdout
       == "pixel     red   green     blue\n  0,0  0.0833  2.0000  -0.5000\n"
+  })
+}
+
+test "a huge color value keeps its exponent" with scenarios {
+  with_texture(`fn texture(u, v) { return 1e300 }`, () => {
+    expect run_command("in -s 1x1 --show colors").stdout.ends_with("0,0  1e+300  1e+300  1e+300\n")
   })
 }
 

@@ -1,4 +1,4 @@
-// Prints pixels' colors as numbers, exactly as the texture returned them.
+// Prints pixels' colors as numbers. Unlike in the preview, they aren't clamped.
 import unicode
 import ./faults
 import ./picture { Extent, Picture, Position }
@@ -54,7 +54,10 @@ pub fn of_row(drawn: Picture, y: Size) -> Text {
   lines
 }
 
-fn rounded(channel: F64) -> Text { channel.round_to(4).to_fixed(4) }
+// Without an exponent, a huge value would stretch its column by hundreds of digits.
+fn rounded(channel: F64) -> Text {
+  if channel.abs() < 1e15 { channel.round_to(4).to_fixed(4) } else { "{channel}" }
+}
 
 fn reason(fault: Fault) -> Text {
   "stopped at line {fault.line}: {faults.describe(fault.cause)}"

@@ -5,7 +5,7 @@ import ./preview
 import ./tally { Tally, Work }
 
 const marks = ".:-=+*#%@"
-const bar_width = 10
+const bar_width = 20
 
 // One character for each pixel, by how many steps it sat out. Only a pixel that sat out none is
 // blank.
@@ -47,7 +47,7 @@ fn columns(work: Work, total: Work) -> List<Text> {
   idle_share = percent(work.idle, work.working + work.idle)
   if work.idle == 0 { return [work.steps.with_commas(), idle_share, "", ""] }
 
-  bar = "#".repeat((work.idle * bar_width).ceil_div(total.idle))
+  bar = "#".repeat((work.idle * bar_width + total.idle / 2) / total.idle)
   [work.steps.with_commas(), idle_share, percent(work.idle, total.idle), bar]
 }
 

@@ -22,16 +22,16 @@ const early_return = """
 
 test "each line shows its idle share, as worked out by hand" {
   expect by_line(draw(early_return, 4).work, early_return) == """
-    line  steps   idle  waste         source
-       1                              fn texture(u, v) \{
-       2      2   0.0%                  if u < 0.25 \{
-       3      1  75.0%  50.0%  #####      return 0
-       4                                }
-       5      2  25.0%  33.3%  ####     if u > 1 \{
-       6                                  u = 1
-       7                                }
-       8      1  25.0%  16.7%  ##       return u
-       9                              }
+    line  steps   idle  waste              source
+       1                                   fn texture(u, v) \{
+       2      2   0.0%                       if u < 0.25 \{
+       3      1  75.0%  50.0%  ##########      return 0
+       4                                     }
+       5      2  25.0%  33.3%  #######       if u > 1 \{
+       6                                       u = 1
+       7                                     }
+       8      1  25.0%  16.7%  ###           return u
+       9                                   }
     In all, 25.0% idle: 6 of 24 pixel steps.
 
     """
