@@ -1,0 +1,51 @@
+// Checks that the textures in examples/ show what their comments say.
+import ./compiler
+import ./faults
+import ./picture { Extent, Picture, Settings }
+
+const files = embed "../examples/"
+
+fn source_of(name: Str) -> Text {
+  (_, bytes) = files.first_where(file => file.0 == "{name}.texture") else panic("no such example")
+  bytes.utf8_lossy()
+}
+
+fn draw(source: Str, block_side: Int = 4) -> Picture {
+  size = Extent { width: 32, height: 16 }
+  block = Extent { width: block_side, height: block_side }
+  picture.render(compiler.compile(source), Settings { size, block, max_steps: 100_000 })
+}
+
+fn reds(name: Str, y: Size) -> List<F64> {
+  draw(source_of(name)).rows[y].map(cell => {
+    :finished(color) = cell.state else panic("a pixel has no color")
+    F64(color.red)
+  })
+}
+
+test "the sound examples have no errors" {
+  name = each("mandelbrot", "marble", "floor", "floor_speed", "floor_filtered")
+  expect faults.summarize(draw(source_of(name))).is_empty()
+}
+
+test "larger blocks waste more on the Mandelbrot set" {
+  idle = [1, 2, 16].map(side => draw(source_of("mandelbrot"), side).work.total().idle)
+  expect 0 == idle[0] < idle[1] < idle[2]
+}
+
+test "the floor changes too fast at the horizon, and filtering makes it gray there" {
+  expect reds("floor", 0).all(red => red == 0.0 or red == 1.0)
+  expect reds("floor_speed", 0).all(red => red > 1.0)
+  expect reds("floor_speed", 15).all(red => red < 0.5)
+  expect reds("floor_filtered", 0).all(red => 0.45 < red < 0.55)
+  expect reds("floor_filtered", 13).any(red => red > 0.9)  // This row is clear of any edge.
+}
+
+test "the broken rings are mended by comparing before the branch" {
+  broken = source_of("rings_broken")
+  expect faults.summarize(draw(broken)).any(message => message.contains("it has returned"))
+
+  blur = "  let blur = fwidth(r * 6)\n"
+  mended = broken.replace(blur, "").replace("  if r >", "{blur}  if r >")
+  expect faults.summarize(draw(mended)).is_empty()
+}
