@@ -1,0 +1,48 @@
+#!/bin/sh
+# Runs the built program, $PROGRAM, on a large picture, an endless loop and huge sources.
+set -eu
+
+cat > specks <<'END'
+fn texture(u, v) {
+  let n = 0
+  while n < noise(u * 9, v * 9) * 12 {
+    if random(u, v, n) < 0.02 { return rgb(u, n, sqrt(v - 0.01)) }
+    n += 1
+  }
+  return n / 12
+}
+END
+
+# The colors and the errors are the same to the last digit, whatever the block size.
+for block in 1x1 8x4 37x11 5000x5000; do
+  code=0
+  "$PROGRAM" specks --size 640x480 --block $block --show values > "$block.out" 2> "$block.err" || code=$?
+  [ $code = 1 ]
+  cmp 1x1.out "$block.out"
+  cmp 1x1.err "$block.err"
+done
+[ "$(wc -l < 1x1.out)" -eq 307200 ]
+grep -q 'line 4: square root of a negative number' 1x1.err
+
+echo 'fn texture(u, v) { return fwidth(u * v) }' > slope
+"$PROGRAM" slope --size 1921x1081 > out
+grep -q 'In all, 0.0% idle' out
+
+echo 'fn texture(u, v) { while true { u += 1 } }' > endless
+code=0
+"$PROGRAM" endless > out 2> err || code=$?
+[ $code = 1 ]
+grep -q 'limit of --max-steps, at pixel 0,0 and 2047 more' err
+
+repeat() { awk -v text="$1" -v count="$2" 'BEGIN { while (count-- > 0) printf "%s", text }'; }
+
+# The deepest nesting that's allowed fits on the stack, and a much deeper tree is refused.
+echo "fn texture(u, v) { $(repeat 'if u < 2 { ' 998) u = $(repeat 'sin(' 998) u $(repeat ')' 998)
+  $(repeat '}' 998) return u }" > deep
+"$PROGRAM" deep > out
+
+echo "fn texture(u, v) { return 0 $(repeat '+ 1' 200000) }" > long
+code=0
+"$PROGRAM" long > out 2> err || code=$?
+[ $code = 2 ]
+grep -q 'too long for one expression' err
