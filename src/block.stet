@@ -3,8 +3,8 @@
 // Each step runs the earliest instruction that any pixel needs, and the pixels that need a later
 // one are switched off until the stream reaches them. So there's no stack of masks. Pixels that
 // part at a branch meet again at its end, provided that the code is laid out in the order of the
-// source, and that each loop jumps back only from its last instruction. A helper comes
-// before its callers, so a call ends before any pixel that skipped it moves on.
+// source, and that each loop jumps back only from its last instruction. A helper comes before its
+// callers, so a call ends before any pixel that skipped it moves on.
 import ./alone
 import ./area { Area }
 import ./pixel { Fault, Pixel, Reply }
@@ -40,6 +40,14 @@ pub fn Block.run(edit self, code: Program, edit work: Tally) -> Int {
 
 fn Block.next_address(self) -> Address? {
   claim (result is none) == every member in @pixels { member.state is not :running }
+
+  // Some pixel needs this instruction, and none is left behind at an earlier one.
+  claim if result is some(address) {
+    any member in @pixels { member.state is :running and member.at == address }
+      and every member in @pixels {
+        if member.state is :running { address <= member.at }
+      }
+  }
 
   var earliest: Address? = none
   for member in @pixels {

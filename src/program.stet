@@ -35,6 +35,9 @@ pub data Program {
 }
 
 pub fn Program.compares_neighbors(self) -> Bool {
+  // The claims about running alone leave out these programs, so this mustn't be true of any other.
+  claim result == any instruction in @instructions { instruction.action is :difference(_, _, _) }
+
   @instructions.any(instruction => instruction.action is :difference(_, _, _))
 }
 
