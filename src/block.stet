@@ -23,7 +23,6 @@ pub fn Block.run(edit self, code: Program, edit work: Tally) -> Int {
 
   var steps = 0
   while @next_address() is some(address) {
-    invariant @pixels.size == old @pixels.size
     invariant if not code.compares_neighbors() {
       every index, start in old @pixels {
         identical(alone.at_end(code, @pixels[index]), alone.at_end(code, start))

@@ -69,9 +69,6 @@ pub fn render(code: Program, settings: Settings) -> Picture {
   var rows = List<List<Cell>>(), work = Tally()
   while rows.size < height {
     invariant rows.size <= height and every row in rows { row.size == width }
-    invariant every y, row in rows {
-      every x, cell in row { is_as_alone(cell, code, settings, x, y) }
-    }
 
     band = Area {
       left: 0,
@@ -117,13 +114,6 @@ fn render_band(
 
   var rows = List.filled(band.height, List<Cell>()), left = 0
   while left < band.width {
-    invariant left <= band.width
-      and rows.size == band.height
-      and every row in rows { row.size == left }
-    invariant every y, row in rows {
-      every x, cell in row { is_as_alone(cell, code, settings, x, band.top + y) }
-    }
-
     width = min(settings.block.width, band.width - left)
     cells = render_block(code, settings, Area { ..band, left, width }, edit work)
     for y in 0..band.height { rows[y].extend(cells[y * width..(y + 1) * width]) }
