@@ -16,6 +16,9 @@ test "operations give the usual answers" {
   expect answer(:step, 0.5, 0.5, 0.0) == 1.0
   expect answer(:pow, -2.0, 3.0, 0.0) == -8.0
   expect answer(:atan2, 0.0, 1.0, 0.0) == 0.0
+  expect answer(:atan2, 1.0, 0.0, 0.0) is some(angle) and angle.is_near(1.570796, 0.00001)
+  expect answer(:tan, 1.0, 0.0, 0.0) is some(slope) and slope.is_near(1.557408, 0.00001)
+  expect answer(:random, 1.0, 2.0, 3.0) == answer(:noise, 1.0, 2.0, 3.0)
   expect answer(:clamp, 7.0, 0.0, 2.0) == 2.0
   expect answer(:clamp, -7.0, 0.0, 2.0) == 0.0
   expect answer(:mix, 2.0, 6.0, 0.25) == 3.0

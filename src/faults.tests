@@ -26,3 +26,10 @@ test reason {
   "return 1e300 / 1e-300" => "the result of `/` is too large"
   `while true {}`         => "still running at the limit of --max-steps"
 }
+
+test "a missing neighbor's message says why it's missing" {
+  expect reason(`if v < 0.5 { u = dy(u) } return u`)
+    == "dy needs a neighbor that is switched off on another path"
+  expect describe(:no_neighbor(:across, :in_another_block))
+    == "dx needs a neighbor that is in another block (give --block even sides)"
+}

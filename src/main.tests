@@ -87,6 +87,9 @@ test "an error stops only its own pixel, and the run exits with 1" with scenario
     stderr = "lockstep: line 1: division by zero, at pixel 0,0\n"
     expect run_command("in -s 2x1 --show preview --show colors")
       == CommandResult { exit_code: 1, stdout, stderr }
+    expect run_command("in -s 2x1 --show values").stdout
+      == "0 0 stopped at line 1: division by zero\n1 0 2 2 2\n"
+    expect run_command("in -s 2x1 --show preview --color").stdout.contains("|!\u{1b}[")
   })
 }
 
