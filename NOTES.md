@@ -22,3 +22,27 @@
    idle, and a texture in which all pixels take the same path wastes nothing.
 6. A mistake in my texture is reported with its line. It never crashes or hangs the command, and
    never turns into a color.
+
+## Other rules that a user would notice
+
+- A block may have any size. One with an odd side cuts some quads in two, and a pixel that asks
+  across the cut stops, as if its neighbor were switched off.
+- Blocks at the picture's edge are cut to fit, and the missing pixels don't count as idle.
+- If a texture compares neighbors and the picture has an odd side, one more column or row runs just
+  outside it. Those pixels count in the lines' numbers. They aren't shown, and their errors appear
+  only as the reason that a neighbor got no answer.
+- A pixel that has returned or stopped is idle for the rest of its block's run.
+- The waste map is scaled to the pixel that idled longest, so compare two maps by their legends.
+- The steps of a closing brace are the jump past an `else`, back to a loop's top, or out of a helper.
+- `and` and `or` are branches: a pixel that doesn't need the right side is switched off for it.
+- `%` has the sign of its right side, so patterns repeat evenly across 0.
+- `smoothstep` with equal edges is a hard step, and not an error.
+- Colors aren't gamma-corrected. The preview clamps them to 0 to 1, and the printed values don't.
+- A variable keeps its first type, lasts to the end of its braces, and can't hide another. A `for`
+  works out its bounds once, and its counter can't be assigned to.
+- Line breaks and `;` mean nothing to the grammar. A function that can reach its end without a
+  `return` is refused, and so is recursion.
+- Nesting, or a chain of operators, that's more than 1,000 deep is refused, to protect the stack.
+- Only the first mistake in a source is reported. Pixels' errors go to standard error, one line for
+  each kind on each source line, with the first pixel and a count. Pixels are counted from 0,0.
+- A section that's printed by itself has no heading.

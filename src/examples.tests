@@ -24,7 +24,7 @@ fn reds(name: Str, y: Size) -> List<F64> {
 }
 
 test "the sound examples have no errors" {
-  name = each("mandelbrot", "marble", "floor", "floor_speed", "floor_filtered")
+  name = each("disc", "mandelbrot", "marble", "floor", "floor_speed", "floor_filtered")
   expect faults.summarize(draw(source_of(name))).is_empty()
 }
 
