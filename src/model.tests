@@ -1,206 +1,323 @@
 // Compares the program with a slow model of the spec. The model walks a tree and hands a mask down
 // to each part, so it shares neither the compiler nor the way that a block picks its next step.
+//
+// It counts steps as README.md defines them: an operation on one number, a copy or a jump. So a
+// compiler that emits more or fewer has to change the model too, as it changes what a user sees.
 import ./compiler
 import ./picture { Extent, Picture, Settings }
-import ./pixel { State }
-import ./samples { Line, Sample, Term, Test }
+import ./pixel { Absence, State }
+import ./program { Axis }
+import ./samples { Body, Builtin, Line, Operator, Sample, Term, Test }
 import ./tally { Work }
 
-type Ending = color(F64) | error(line: Int) | refused(line: Int)
-type Path = ahead | left_loop | next_pass | returned(F64)
+type Ending =
+  | color(F64)
+  | error(line: Int)
+  | refused(line: Int, axis: Axis, absence: Absence)
+  | out_of_steps(line: Int)
 
-// One pixel's part in one call of a function.
-type Lane { variables: List<F64>, path: Path = :ahead }
+type Lane { x: Int, y: Int, ending: Ending? = none, own_steps: Int = 0, idle_steps: Int = 0 }
+
+// These have an item for each lane. The numbers of lanes that are off mean nothing.
+type Mask = List<Bool>
+type Numbers = List<F64>
+
+type Path = ahead | left_loop | next_pass | returned
+
+// One call of a function.
+type Call { is_helper: Bool, variables: Map<Text, Numbers>, paths: List<Path>, result: Numbers }
 
 type Model {
-  helper: List<Line>,
-  positions: List<(Int, Int)>,
-  endings: Map<(Int, Int), Ending> = Map(),
-  probes: Map<Int, Work> = Map(),  // by line
+  helpers: Map<Text, Body>,
+  max_steps: Int,
+  lanes: List<Lane> = [],        // the group that's running
+  ended: List<Lane> = [],        // the groups before it
+  work: Map<Int, Work> = Map(),  // by line
 }
 
-// Runs the whole picture in groups of this size.
-fn run_model(sample: Sample, group: Extent) -> Model {
-  var model = Model { helper: sample.helper, positions: [] }
-  for top in 0..samples.height {
-    for left in 0..samples.width {
+// Runs the whole picture, in groups of the size of a block.
+fn run_model(sample: Sample, settings: Settings) -> Model {
+  (size, group) = (settings.size, settings.block)
+  var model = Model { helpers: sample.helpers, max_steps: settings.max_steps }
+  for top in 0..size.height {
+    for left in 0..size.width {
       if left % group.width != 0 or top % group.height != 0 { continue }
-      model.positions.clear()
-      for y in top..min(top + group.height, samples.height) {
-        for x in left..min(left + group.width, samples.width) { model.positions.push((x, y)) }
+      for y in top..min(top + group.height, size.height) {
+        for x in left..min(left + group.width, size.width) { model.lanes.push(Lane { x, y }) }
       }
 
-      xs = model.positions.map(at => F64(at.0))
-      ys = model.positions.map(at => F64(at.1))
-      colors = model.call(sample.texture, xs, ys, List.filled(xs.size, true))
-      for i, color in colors {
-        _ = model.endings.get_or_insert(model.positions[i], :color(color))
-      }
+      us = model.lanes.map(lane => F64(2 * lane.x + 1) / F64(2 * size.width))
+      vs = model.lanes.map(lane => F64(2 * lane.y + 1) / F64(2 * size.height))
+      var call = new_call(us, vs, is_helper: false)
+      _ = model.run(sample.texture, edit call, List.filled(us.size, true))
+      model.ended.append(replace(edit model.lanes, []))
     }
   }
 
   model
 }
 
-fn Model.is_on(self, mask: [Bool], i: Size) -> Bool { mask[i] and not @endings.has(@positions[i]) }
+fn new_call(us: Numbers, vs: Numbers, is_helper: Bool) -> Call {
+  variables = Map<Text, Numbers>.of_pairs([("u", us), ("v", vs)])
+  Call { is_helper, variables, paths: List.filled(us.size, Path.ahead), result: us }
+}
 
-fn narrowed(mask: [Bool], keep: fn(Size) -> Bool) -> List<Bool> {
+fn narrowed(mask: Mask, keep: fn(Size) -> Bool) -> Mask {
   List.filled_by(mask.size, i => mask[i] and keep(i))
 }
 
-fn Model.call(edit self, body: [Line], us: [F64], vs: [F64], mask: [Bool]) -> List<F64> {
-  var lanes = List.filled_by(us.size, i => Lane { variables: [us[i], vs[i], us[i], vs[i]] })
-  @run(body, edit lanes, mask)
-  lanes.map(lane => if lane.path is :returned(value) { value } else { lane.variables[2] })
-}
+fn Model.switched_on(self, mask: Mask) -> Mask { narrowed(mask, i => @lanes[i].ending is none) }
 
-fn Model.run(edit self, body: [Line], edit lanes: List<Lane>, outer: [Bool]) {
-  for line in body {
-    mask = narrowed(outer, i => @is_on(outer, i) and lanes[i].path is :ahead)
-    if not mask.has(true) { return }
-    match line.form {
-      :set(variable, term) => for i, value in @values(term, lanes, mask, line.number) {
-        if mask[i] { lanes[i].variables[variable] = value }
-      }
-      :probe => {
-        edit work = @probes.get_or_insert(line.number, Work {})
-        work.steps += 1
-        for i, is_on in mask {
-          if is_on { lanes[i].variables[3] = lanes[i].variables[2] }
-          if is_on { work.working += 1 } else { work.idle += 1 }
-        }
-      }
-      :branch(condition, first, second) => {
-        passed = @passing(condition, lanes, mask, line.number)
-        @run(first, edit lanes, passed)
-        @run(second, edit lanes, narrowed(mask, i => not passed[i]))
-      }
-      :repeat(term, inner) => {
-        times = @values(term, lanes, mask, line.number)
-        var looping = copy mask
-        for pass in 0..3 {
-          looping = @run_pass(inner, edit lanes, narrowed(looping, i => F64(pass) < times[i]))
-        }
-      }
-      :repeat_while(condition, inner) => {
-        var looping = copy mask
-        for _ in 0..3 {
-          passed = @passing(condition, lanes, looping, line.number)
-          looping = @run_pass(inner, edit lanes, passed)
-        }
-      }
-      :leave_loop => send(edit lanes, mask, _ => :left_loop)
-      :next_pass => send(edit lanes, mask, _ => :next_pass)
-      :give(term) => {
-        values = @values(term, lanes, mask, line.number)
-        send(edit lanes, mask, i => :returned(values[i]))
-      }
+// Takes one step, if any lane is on for it. `ending` says whether it ends a lane.
+fn Model.step(edit self, mask: Mask, line: Int, ending: fn(Size) -> Ending?) {
+  on = @switched_on(mask)
+  if not on.has(true) { return }
+
+  edit work = @work.get_or_insert(line, Work {})
+  work.steps += 1
+  for i, edit lane in @lanes {
+    if on[i] {
+      work.working += 1
+      lane.own_steps += 1
+      lane.ending = ending(i)
+      if lane.ending is none and lane.own_steps == @max_steps { lane.ending = :out_of_steps(line) }
+    } else {
+      work.idle += 1
+      lane.idle_steps += 1
     }
   }
 }
 
-fn send(edit lanes: List<Lane>, mask: [Bool], path: fn(Size) -> Path) {
-  for i, is_on in mask {
-    if is_on { lanes[i].path = path(i) }
+// Takes steps that can't go wrong: copies, comparisons and jumps.
+fn Model.spend(edit self, steps: Int, mask: Mask, line: Int) {
+  for _ in 0..steps { @step(mask, line, _ => none) }
+}
+
+fn Model.compute(edit self, mask: Mask, line: Int, answer: fn(Size) -> F64) -> Numbers {
+  answers = List.filled_by(mask.size, answer)
+  @step(mask, line, i => if answers[i].is_finite() { none } else { :error(line) })
+  answers
+}
+
+// Returns the lanes that come out at the body's end.
+fn Model.run(edit self, body: Body, edit call: Call, outer: Mask) -> Mask {
+  var mask = copy outer
+  for line in body.lines {
+    if not @switched_on(mask).has(true) { break }
+    @run_line(line, edit call, mask)
+    mask = narrowed(mask, i => call.paths[i] is :ahead)
+  }
+
+  mask
+}
+
+fn Model.run_line(edit self, statement: Line, edit call: Call, mask: Mask) {
+  line = statement.number
+  match statement.form {
+    :declare(name, term) => {
+      call.variables[name] = @numbers(term, call, mask, line)
+      @spend(1, mask, line)
+    }
+    :set(name, term) => {
+      numbers = @numbers(term, call, mask, line)
+      assign(edit call.variables[name], numbers, mask)
+
+      // A variable that's given its own value gets it by way of a copy.
+      @spend(if term == :variable(name) { 2 } else { 1 }, mask, line)
+    }
+    :branch(condition, first, second) => {
+      passed = @decide(condition, call, mask, line)
+      @spend(1, @run(first, edit call, passed), first.end_line)
+      _ = @run(second, edit call, narrowed(mask, i => not passed[i]))
+    }
+    :repeat(_, limit, body) => {
+      limits = @numbers(limit, call, mask, line)
+      @spend(2, mask, line)  // These copy the bounds.
+      var looping = copy mask, pass = 0
+      while @switched_on(looping).has(true) {
+        @spend(2, looping, line)  // These compare, and jump.
+        looping = @run_pass(body, edit call, narrowed(looping, i => F64(pass) < limits[i]))
+        @spend(2, looping, body.end_line)  // These count, and jump.
+        pass += 1
+      }
+    }
+    :repeat_while(condition, body) => {
+      var looping = copy mask
+      while @switched_on(looping).has(true) {
+        passed = @decide(condition, call, looping, line)
+        looping = @run_pass(body, edit call, passed)
+        @spend(1, looping, body.end_line)
+      }
+    }
+    :leave_loop => @jump(edit call, mask, :left_loop, line)
+    :next_pass => @jump(edit call, mask, :next_pass, line)
+    :give(term) => {
+      numbers = @numbers(term, call, mask, line)
+      if not call.is_helper { return @step(mask, line, i => :color(numbers[i])) }
+      assign(edit call.result, numbers, mask)
+      @spend(1, mask, line)
+      @jump(edit call, mask, :returned, line)
+    }
   }
 }
 
-// Runs a loop's body once, and returns the pixels that are still in the loop.
-fn Model.run_pass(edit self, body: [Line], edit lanes: List<Lane>, mask: [Bool]) -> List<Bool> {
-  @run(body, edit lanes, mask)
-  staying = narrowed(mask, i => lanes[i].path is :ahead | :next_pass)
-  send(edit lanes, narrowed(mask, i => lanes[i].path is not :returned(_)), _ => :ahead)
+fn assign<T: Plain>(edit items: List<T>, new_items: [T], mask: Mask) {
+  for i, is_on in mask {
+    if is_on { items[i] = new_items[i] }
+  }
+}
+
+fn Model.jump(edit self, edit call: Call, mask: Mask, path: Path, line: Int) {
+  @spend(1, mask, line)
+  assign(edit call.paths, List.filled(mask.size, path), mask)
+}
+
+// Runs a loop's body once, and returns the lanes that are still in the loop.
+fn Model.run_pass(edit self, body: Body, edit call: Call, mask: Mask) -> Mask {
+  _ = @run(body, edit call, mask)
+  staying = narrowed(mask, i => call.paths[i] is :ahead | :next_pass)
+  in_function = narrowed(mask, i => call.paths[i] is not :returned)
+  assign(edit call.paths, List.filled(mask.size, Path.ahead), in_function)
   staying
 }
 
+// Works out the test, and jumps on it.
+fn Model.decide(edit self, condition: Test, call: Call, mask: Mask, line: Int) -> Mask {
+  passed = @passing(condition, call, mask, line)
+  @spend(1, mask, line)
+  passed
+}
+
 // Returns the part of the mask for which the test is true.
-fn Model.passing(edit self, condition: Test, lanes: [Lane], mask: [Bool], line: Int) -> List<Bool> {
+fn Model.passing(edit self, condition: Test, call: Call, mask: Mask, line: Int) -> Mask {
   match condition {
     :less(left, right) => {
-      (a, b) = (@values(left, lanes, mask, line), @values(right, lanes, mask, line))
+      (a, b) = (@numbers(left, call, mask, line), @numbers(right, call, mask, line))
+      @spend(1, mask, line)
       narrowed(mask, i => a[i] < b[i])
     }
     :both(left, right) => {
-      first = @passing(left, lanes, mask, line)
-      @passing(right, lanes, first, line)
+      first = @passing(left, call, mask, line)
+      @spend(2, mask, line)  // These copy, and jump.
+      second = @passing(right, call, first, line)
+      @spend(1, first, line)
+      second
     }
     :either(left, right) => {
-      first = @passing(left, lanes, mask, line)
-      second = @passing(right, lanes, narrowed(mask, i => not first[i]), line)
+      first = @passing(left, call, mask, line)
+      @spend(3, mask, line)  // These copy, negate, and jump.
+      others = narrowed(mask, i => not first[i])
+      second = @passing(right, call, others, line)
+      @spend(1, others, line)
       narrowed(mask, i => first[i] or second[i])
     }
   }
 }
 
-// The values of pixels that are off mean nothing.
-fn Model.values(edit self, term: Term, lanes: [Lane], mask: [Bool], line: Int) -> List<F64> {
-  values: List<F64> = match term {
-    :constant(number) => List.filled(lanes.size, F64(number))
-    :variable(index) => lanes.map(lane => lane.variables[index])
-    :root(inner) => @values(inner, lanes, mask, line).map(value => value.sqrt())
-    :dx(inner) => @differences(@values(inner, lanes, mask, line), (1, 0), mask, line)
-    :dy(inner) => @differences(@values(inner, lanes, mask, line), (0, 1), mask, line)
-    :difference(left, right)
-        | :product(left, right)
-        | :quotient(left, right)
-        | :helper(left, right) => {
-      (a, b) = (@values(left, lanes, mask, line), @values(right, lanes, mask, line))
-      match term {
-        :difference(_, _) => List.filled_by(a.size, i => a[i] - b[i])
-        :product(_, _) => List.filled_by(a.size, i => a[i] * b[i])
-        :quotient(_, _) => List.filled_by(a.size, i => a[i] / b[i])
-        else => @call(@helper, a, b, mask)
-      }
+fn Model.numbers(edit self, term: Term, call: Call, mask: Mask, line: Int) -> Numbers {
+  match term {
+    :constant(number) => List.filled(mask.size, F64(number))
+    :variable(name) => call.variables[name]
+    :arithmetic(operator, left, right) => {
+      (a, b) = (@numbers(left, call, mask, line), @numbers(right, call, mask, line))
+      @compute(mask, line, i => calculate(operator, a[i], b[i]))
+    }
+    :builtin(builtin, terms) => {
+      @builtin(builtin, terms.map(each => @numbers(each, call, mask, line)), mask, line)
+    }
+    :helper(name, terms) => {
+      given = terms.map(each => @numbers(each, call, mask, line))
+      @helper(@helpers[name], given, mask, line)
     }
   }
+}
 
-  for i, value in values {
-    if @is_on(mask, i) and not value.is_finite() { @endings[@positions[i]] = :error(line) }
+fn calculate(operator: Operator, a: F64, b: F64) -> F64 {
+  match operator {
+    :plus => a + b
+    :minus => a - b
+    :times => a * b
+    :over => a / b
+  }
+}
+
+fn Model.builtin(edit self, builtin: Builtin, given: [Numbers], mask: Mask, line: Int) -> Numbers {
+  a = given[0]
+  match builtin {
+    :sqrt => @compute(mask, line, i => a[i].sqrt())
+    :floor => @compute(mask, line, i => a[i].floor())
+    :min => @compute(mask, line, i => min(a[i], given[1][i]))
+    :dx => @differences(a, :across, mask, line)
+    :dy => @differences(a, :down, mask, line)
+  }
+}
+
+fn Model.helper(edit self, body: Body, given: [Numbers], mask: Mask, line: Int) -> Numbers {
+  @spend(given.size + 1, mask, line)  // These copy the arguments, and jump.
+  var call = new_call(given[0], given[1], is_helper: true)
+  _ = @run(body, edit call, mask)
+  @spend(1, mask, body.end_line)
+  @spend(1, mask, line)  // This copies the result.
+  call.result
+}
+
+fn Model.differences(edit self, numbers: Numbers, axis: Axis, mask: Mask, line: Int) -> Numbers {
+  var answers = copy numbers, endings = List<Ending?>()
+  for i, lane in @lanes {
+    (x, y) = if axis is :across { (lane.x ^ 1, lane.y) } else { (lane.x, lane.y ^ 1) }
+    neighbor = @lanes.find_where(other => other.x == x and other.y == y)
+    if neighbor is some(other) { answers[i] = numbers[max(i, other)] - numbers[min(i, other)] }
+    endings.push(match @absence(neighbor, mask) {
+      some(absence) => :refused(line, axis, absence)
+      none => if answers[i].is_finite() { none } else { :error(line) }
+    })
   }
 
-  values
+  @step(mask, line, i => endings[i])
+  answers
 }
 
-fn Model.differences(
-  edit self,
-  values: [F64],
-  flip: (Int, Int),
-  mask: [Bool],
-  line: Int,
-) -> List<F64> {
-  on = narrowed(mask, i => @is_on(mask, i))
-  List.filled_by(values.size, i => {
-    (x, y) = @positions[i]
-    if @positions.find((x ^ flip.0, y ^ flip.1)) is some(other) and on[other] {
-      return values[max(i, other)] - values[min(i, other)]
-    }
-
-    if on[i] { @endings[(x, y)] = :refused(line) }
-    0.0
-  })
-}
-
-fn draw(sample: Sample, block: Extent) -> Picture {
-  size = Extent { width: samples.width, height: samples.height }
-  picture.render(compiler.compile(sample.source), Settings { size, block, max_steps: 1_000_000 })
+fn Model.absence(self, neighbor: Size?, mask: Mask) -> Absence? {
+  other = neighbor else return :in_another_block
+  match @lanes[other].ending {
+    some(:color(_)) => :has_returned
+    some(:error(line) | :refused(line, _, _) | :out_of_steps(line)) => :stopped_at(line)
+    none => if mask[other] { none } else { :on_another_path }
+  }
 }
 
 fn ending_of(state: State) -> Ending? {
   match state {
+    :running => none
     :finished(color) => :color(color.red)
-    :stopped(fault) if fault.cause is :no_answer(_, _, _) => :error(fault.line)
-    :stopped(fault) if fault.cause is :no_neighbor(_, _) => :refused(fault.line)
-    else => none
+    :stopped(fault) => match fault.cause {
+      :no_answer(_, _, _) => :error(fault.line)
+      :no_neighbor(axis, absence) => :refused(fault.line, axis, absence)
+      :out_of_steps => :out_of_steps(fault.line)
+    }
   }
 }
 
+fn draw(sample: Sample, settings: Settings) -> Picture {
+  picture.render(compiler.compile(sample.source), settings)
+}
+
 fn expect_endings(drawn: Picture, model: Model) {
-  expect model.endings.size == samples.width * samples.height
-  for (x, y), ending in model.endings { expect ending_of(drawn.rows[y][x].state) == ending }
+  expect model.ended.size == drawn.rows.sum(row => row.size)
+  for lane in model.ended {
+    expect lane.ending is not none and ending_of(drawn.rows[lane.y][lane.x].state) == lane.ending
+  }
 }
 
 type BlockSide = Int where 1 <= it <= 9
 type Quads = Int where 1 <= it <= 5
+
+const single = Extent { width: 1, height: 1 }
+const quad = Extent { width: 2, height: 2 }
+
+fn in_blocks(block: Extent) -> Settings {
+  Settings { size: Extent { width: 8, height: 4 }, block, max_steps: 1_000_000 }
+}
 
 test "without comparisons, each pixel ends as it does alone" (
   seed: u32,
@@ -208,10 +325,8 @@ test "without comparisons, each pixel ends as it does alone" (
   height: BlockSide,
 ) {
   sample = samples.make_up(seed, compares: false)
-  expect_endings(
-    draw(sample, Extent { width, height }),
-    run_model(sample, Extent { width: 1, height: 1 }),
-  )
+  drawn = draw(sample, in_blocks(Extent { width, height }))
+  expect_endings(drawn, run_model(sample, in_blocks(single)))
 }
 
 test "with comparisons, any even block ends as its quads do alone" (
@@ -220,30 +335,32 @@ test "with comparisons, any even block ends as its quads do alone" (
   down: Quads,
 ) {
   sample = samples.make_up(seed, compares: true)
-  drawn = draw(sample, Extent { width: 2 * across, height: 2 * down })
-  expect_endings(drawn, run_model(sample, Extent { width: 2, height: 2 }))
+  drawn = draw(sample, in_blocks(Extent { width: 2 * across, height: 2 * down }))
+  expect_endings(drawn, run_model(sample, in_blocks(quad)))
 }
 
-test "a line's working and idle pixels are those of the model's mask" (
+test "each line's steps and each pixel's idle steps are those of the model's masks" (
   seed: u32,
   compares: Bool,
   width: BlockSide,
   height: BlockSide,
 ) {
   sample = samples.make_up(seed, compares)
-  block = Extent { width, height }
-  (drawn, model) = (draw(sample, block), run_model(sample, block))
+  settings = in_blocks(Extent { width, height })
+  (drawn, model) = (draw(sample, settings), run_model(sample, settings))
   expect_endings(drawn, model)
-  for index, text in sample.source.lines() {
-    if text.ends_with("# probe") {
-      expect drawn.work.on_line(index + 1) == (model.probes.get(index + 1) else Work {})
-    }
+  for line in 0..=sample.source.lines().size {
+    expect drawn.work.on_line(line) == (model.work.get(line) else Work {})
+  }
+
+  for lane in model.ended {
+    expect drawn.rows[lane.y][lane.x].idle_steps == lane.idle_steps
   }
 
   // The map and the lines tell of the same waste, and the block size changes only the waste.
   expect drawn.rows.sum(row => row.sum(cell => cell.idle_steps)) == drawn.work.total().idle
   if not compares {
-    alone = draw(sample, Extent { width: 1, height: 1 }).work.total()
+    alone = draw(sample, Settings { ..settings, block: single }).work.total()
     expect alone.idle == 0 and alone.working == drawn.work.total().working
   }
 }
@@ -252,11 +369,11 @@ test "a line's working and idle pixels are those of the model's mask" (
 test "the made-up textures reach every ending, and their pixels part" {
   var colors = 0, errors = 0, refusals = 0, parted = 0
   for seed in 0..40 {
-    model = run_model(samples.make_up(u32(seed), compares: true), Extent { width: 2, height: 2 })
-    colors += Int(model.endings.any((_, ending) => ending is :color(_)))
-    errors += Int(model.endings.any((_, ending) => ending is :error(_)))
-    refusals += Int(model.endings.any((_, ending) => ending is :refused(_)))
-    parted += Int(model.probes.any((_, work) => work.idle > 0))
+    ended = run_model(samples.make_up(u32(seed), compares: true), in_blocks(quad)).ended
+    colors += Int(ended.any(lane => lane.ending is some(:color(_))))
+    errors += Int(ended.any(lane => lane.ending is some(:error(_))))
+    refusals += Int(ended.any(lane => lane.ending is some(:refused(_, _, _))))
+    parted += Int(ended.any(lane => lane.ending is some(:color(_)) and lane.idle_steps > 0))
   }
 
   expect colors >= 30 and errors >= 10 and refusals >= 5 and parted >= 15

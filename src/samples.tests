@@ -1,106 +1,144 @@
 // Makes up textures for model.tests, each as both source text and a tree of its own.
 import random
 
+pub table Operator | spelling: Str {
+  plus             | "+"
+  minus            | "-"
+  times            | "*"
+  over             | "/"
+}
+
+pub type Builtin = sqrt | floor | min | dx | dy
+
 pub type Term =
   | constant(Int)
-  | variable(Size)
-  | difference(Term, Term)
-  | product(Term, Term)
-  | quotient(Term, Term)
-  | root(Term)
-  | dx(Term)
-  | dy(Term)
-  | helper(Term, Term)
+  | variable(Text)
+  | arithmetic(Operator, Term, Term)
+  | builtin(Builtin, List<Term>)
+  | helper(Text, List<Term>)
 
 pub type Test = less(Term, Term) | both(Test, Test) | either(Test, Test)
 
 pub type Form =
-  | set(Size, Term)
-  | probe  // `b = a`, which takes one step and can't fail
-  | branch(Test, List<Line>, List<Line>)
-  | repeat(times: Term, List<Line>)  // at most three times
-  | repeat_while(Test, List<Line>)   // at most three times
+  | declare(Text, Term)
+  | set(Text, Term)
+  | branch(Test, Body, Body)
+  | repeat(counter: Text, limit: Term, Body)
+  | repeat_while(Test, Body)
   | leave_loop
   | next_pass
   | give(Term)
 
 pub data Line { number: Int, form: Form }
+pub data Body { lines: List<Line>, end_line: Int }
 
-// Both functions have the variables u, v, a and b, and end by returning a. In `texture`, u and v
-// start as the column and row of a pixel in a picture of this size.
-pub data Sample { source: Text, helper: List<Line>, texture: List<Line> }
-
-pub const width = 8
-pub const height = 4
+// Every function takes u and v, has the variables a and b, and ends by returning a. `texture` first
+// rounds u and v to small whole numbers, so that ties and divisions by zero are common.
+pub data Sample { source: Text, helpers: Map<Text, Body>, texture: Body }
 
 const names: List<Text> = ["u", "v", "a", "b"]
 
-type Author { rng: random.Rng, compares: Bool, may_call: Bool = false, lines: List<Text> = [] }
+type Author {
+  rng: random.Rng,
+  compares: Bool,
+  helpers: Map<Text, Body> = Map(),
+  lines: List<Text> = [],
+}
 
 pub fn make_up(seed: u32, compares: Bool) -> Sample {
   var author = Author { rng: random.new(seed), compares }
-  author.lines.push(`fn f(u, v) { let a = u let b = v`)
-  helper = author.body(2, in_loop: false)
-  author.lines.push(`return a }`)
-  author.may_call = true
-  author.lines.push(
-    "fn texture(u, v) \{ u = floor(u * {width}) v = floor(v * {height}) let a = u let b = v"
-  )
-  texture = author.body(3, in_loop: false)
-  author.lines.push(`return a }`)
-  Sample { source: author.lines.join("\n"), helper, texture }
+  helper = author.function("f", depth: 2)
+  author.helpers["f"] = helper
+  texture = author.function("texture", depth: 3)
+  Sample { source: author.lines.join("\n"), helpers: author.helpers, texture }
 }
 
-fn Author.body(edit self, depth: Int, in_loop: Bool) -> List<Line> {
-  var body = List<Line>()
-  for _ in 0..@rng.between(1, 2 + depth) {
-    number = @lines.size + 1
-    body.push(Line { number, form: @form(number, depth, in_loop) })
+fn Author.function(edit self, name: Str, depth: Int) -> Body {
+  @lines.push("fn {name}(u, v) \{")
+  var lines = List<Line>()
+  if name == "texture" {
+    for (variable, cells) in [("u", 8), ("v", 4)] {
+      scaled = Term.arithmetic(:times, :variable(variable), :constant(cells))
+      lines.push(@set(variable, :builtin(:floor, [scaled])))
+    }
   }
 
-  body
+  lines.push(@declare("a", :variable("u")))
+  lines.push(@declare("b", :variable("v")))
+  lines.append(@statements(depth, in_loop: false))
+  lines.push(@give(:variable("a")))
+  @close(lines, "}")
 }
 
-fn Author.form(edit self, number: Int, depth: Int, in_loop: Bool) -> Form {
+fn Author.statements(edit self, depth: Int, in_loop: Bool) -> List<Line> {
+  var lines = List<Line>()
+  for _ in 0..@rng.between(1, 2 + depth) { lines.append(@statement(depth, in_loop)) }
+  lines
+}
+
+fn Author.statement(edit self, depth: Int, in_loop: Bool) -> List<Line> {
   match @rng.below(if depth > 0 { 16 } else { 8 }) {
-    0 if in_loop => @written("break", :leave_loop)
-    1 if in_loop => @written("continue", :next_pass)
-    2 if depth < 2 => {
-      term = @term(1)
-      @written("return {spell(term)}", :give(term))
-    }
-    3..=5 => @written("b = a  # probe", :probe)
-    8..=12 => {
-      condition = @test(1)
-      @lines.push("if {spell_test(condition)} \{")
-      first = @body(depth - 1, in_loop)
-      @lines.push(`} else {`)
-      second = if @rng.chance(0.5) { @body(depth - 1, in_loop) } else { List<Line>() }
-      @written("}", :branch(condition, first, second))
-    }
-    13 | 14 => {
-      times = @term(1)
-      @lines.push("for i{number} in 0..min({spell(times)}, 3) \{")
-      body = @body(depth - 1, in_loop: true)
-      @written("}", :repeat(times, body))
-    }
-    15 => {
-      condition = @test(1)
-      count = "n{number}"
-      @lines.push("let {count} = 0 while {count} < 3 and {spell_test(condition)} \{ {count} += 1")
-      body = @body(depth - 1, in_loop: true)
-      @written("}", :repeat_while(condition, body))
-    }
-    else => {
-      (variable, term) = (@rng.between(2, 3), @term(2))
-      @written("{names[variable]} = {spell(term)}", :set(variable, term))
-    }
+    0 if in_loop => [@write("break", :leave_loop)]
+    1 if in_loop => [@write("continue", :next_pass)]
+    2 if depth < 2 => [@give(@term(1))]
+    3 | 4 => [@set("b", :variable("a"))]
+    8..=12 => [@branch(depth, in_loop)]
+    13 | 14 => [@repeat(depth)]
+    15 => @repeat_while(depth)
+    else => [@set(names[@rng.between(2, 3)], @term(2))]
   }
 }
 
-fn Author.written(edit self, text: Str, form: Form) -> Form {
+fn Author.branch(edit self, depth: Int, in_loop: Bool) -> Line {
+  condition = @test(1)
+  number = @open("if {spell_test(condition)}")
+  first = @close(@statements(depth - 1, in_loop), `} else {`)
+  second = if @rng.chance(0.5) { @statements(depth - 1, in_loop) } else { List<Line>() }
+  Line { number, form: :branch(condition, first, @close(second, "}")) }
+}
+
+// Both kinds of loop make at most three passes.
+fn Author.repeat(edit self, depth: Int) -> Line {
+  counter = "i{@lines.size}"
+  limit = Term.builtin(:min, [@term(1), :constant(3)])
+  number = @open("for {counter} in 0..{spell(limit)}")
+  Line { number, form: :repeat(counter, limit, @close(@statements(depth - 1, true), "}")) }
+}
+
+fn Author.repeat_while(edit self, depth: Int) -> List<Line> {
+  counter = "n{@lines.size}"
+  start = @declare(counter, :constant(0))
+  condition = Test.both(:less(:variable(counter), :constant(3)), @test(1))
+  number = @open("while {spell_test(condition)}")
+  count = @set(counter, :arithmetic(:plus, :variable(counter), :constant(1)))
+  body = @close([count] + @statements(depth - 1, true), "}")
+  [start, Line { number, form: :repeat_while(condition, body) }]
+}
+
+fn Author.declare(edit self, name: Str, term: Term) -> Line {
+  @write("let {name} = {spell(term)}", :declare(name, term))
+}
+
+fn Author.set(edit self, name: Str, term: Term) -> Line {
+  @write("{name} = {spell(term)}", :set(name, term))
+}
+
+fn Author.give(edit self, term: Term) -> Line { @write("return {spell(term)}", :give(term)) }
+
+fn Author.write(edit self, text: Str, form: Form) -> Line {
   @lines.push(text)
-  form
+  Line { number: @lines.size, form }
+}
+
+// Writes the line that begins a body, and returns its number.
+fn Author.open(edit self, text: Str) -> Int {
+  @lines.push("{text} \{")
+  @lines.size
+}
+
+fn Author.close(edit self, lines: [Line], text: Str) -> Body {
+  @lines.push(text)
+  Body { lines, end_line: @lines.size }
 }
 
 fn Author.test(edit self, depth: Int) -> Test {
@@ -113,28 +151,25 @@ fn Author.test(edit self, depth: Int) -> Test {
 
 fn Author.term(edit self, depth: Int) -> Term {
   match if depth > 0 { @rng.below(30) } else { 29 } {
-    0..=4 => :difference(@term(depth - 1), @term(depth - 1))
-    5..=7 => :product(@term(depth - 1), @term(depth - 1))
-    8 | 9 => :quotient(@term(depth - 1), @term(depth - 1))
-    10 | 11 => :root(@term(depth - 1))
-    12 if @compares => :dx(@term(depth - 1))
-    13 if @compares => :dy(@term(depth - 1))
-    14 | 15 if @may_call => :helper(@term(depth - 1), @term(depth - 1))
-    else => if @rng.chance(0.25) { :constant(@rng.below(5)) } else { :variable(@rng.below(4)) }
+    0..=4 => :arithmetic(:minus, @term(depth - 1), @term(depth - 1))
+    5..=7 => :arithmetic(:times, @term(depth - 1), @term(depth - 1))
+    8 | 9 => :arithmetic(:over, @term(depth - 1), @term(depth - 1))
+    10 | 11 => :builtin(:sqrt, [@term(depth - 1)])
+    12 if @compares => :builtin(:dx, [@term(depth - 1)])
+    13 if @compares => :builtin(:dy, [@term(depth - 1)])
+    14 | 15 if @helpers.has("f") => :helper("f", [@term(depth - 1), @term(depth - 1)])
+    _ if @rng.chance(0.25) => :constant(@rng.below(5))
+    else => :variable(names[@rng.below(4)])
   }
 }
 
 fn spell(term: Term) -> Text {
   match term {
     :constant(number) => "{number}"
-    :variable(index) => names[index]
-    :difference(left, right) => "({spell(left)} - {spell(right)})"
-    :product(left, right) => "({spell(left)} * {spell(right)})"
-    :quotient(left, right) => "({spell(left)} / {spell(right)})"
-    :root(inner) => "sqrt({spell(inner)})"
-    :dx(inner) => "dx({spell(inner)})"
-    :dy(inner) => "dy({spell(inner)})"
-    :helper(left, right) => "f({spell(left)}, {spell(right)})"
+    :variable(name) => name
+    :arithmetic(operator, left, right) => "({spell(left)} {operator.spelling} {spell(right)})"
+    :builtin(builtin, arguments) => "{builtin.name}({arguments.map(spell).join(", ")})"
+    :helper(name, arguments) => "{name}({arguments.map(spell).join(", ")})"
   }
 }
 
