@@ -3,8 +3,9 @@
 //
 // It counts steps as README.md defines them: an operation on one number, a copy or a jump. So a
 // compiler that emits more or fewer has to change the model too, as it changes what a user sees.
+import random
 import ./compiler
-import ./picture { Extent, Picture, Settings }
+import ./picture { Extent, Picture, Position, Settings }
 import ./pixel { Absence, State }
 import ./program { Axis }
 import ./samples { Body, Builtin, Line, Operator, Sample, Term, Test }
@@ -39,11 +40,15 @@ type Model {
 fn run_model(sample: Sample, settings: Settings) -> Model {
   (size, group) = (settings.size, settings.block)
   var model = Model { helpers: sample.helpers, max_steps: settings.max_steps }
-  for top in 0..size.height {
-    for left in 0..size.width {
+
+  // A texture that compares neighbors runs on whole quads, even where they stick out.
+  unit = if sample.has_comparison { 2 } else { 1 }
+  (width, height) = (size.width.round_up(unit), size.height.round_up(unit))
+  for top in 0..height {
+    for left in 0..width {
       if left % group.width != 0 or top % group.height != 0 { continue }
-      for y in top..min(top + group.height, size.height) {
-        for x in left..min(left + group.width, size.width) { model.lanes.push(Lane { x, y }) }
+      for y in top..min(top + group.height, height) {
+        for x in left..min(left + group.width, width) { model.lanes.push(Lane { x, y }) }
       }
 
       us = model.lanes.map(lane => F64(2 * lane.x + 1) / F64(2 * size.width))
@@ -264,8 +269,7 @@ fn Model.helper(edit self, body: Body, given: [Numbers], mask: Mask, line: Int) 
 fn Model.differences(edit self, numbers: Numbers, axis: Axis, mask: Mask, line: Int) -> Numbers {
   var answers = copy numbers, endings = List<Ending?>()
   for i, lane in @lanes {
-    (x, y) = if axis is :across { (lane.x ^ 1, lane.y) } else { (lane.x, lane.y ^ 1) }
-    neighbor = @lanes.find_where(other => other.x == x and other.y == y)
+    neighbor = @lanes.find_where(other => (other.x, other.y) == lane.neighbor(axis))
     if neighbor is some(other) { answers[i] = numbers[max(i, other)] - numbers[min(i, other)] }
     endings.push(match @absence(neighbor, mask) {
       some(absence) => :refused(line, axis, absence)
@@ -275,6 +279,10 @@ fn Model.differences(edit self, numbers: Numbers, axis: Axis, mask: Mask, line: 
 
   @step(mask, line, i => endings[i])
   answers
+}
+
+fn Lane.neighbor(self, axis: Axis) -> (Int, Int) {
+  if axis is :across { (@x ^ 1, @y) } else { (@x, @y ^ 1) }
 }
 
 fn Model.absence(self, neighbor: Size?, mask: Mask) -> Absence? {
@@ -302,31 +310,40 @@ fn draw(sample: Sample, settings: Settings) -> Picture {
   picture.render(compiler.compile(sample.source), settings)
 }
 
-fn expect_endings(drawn: Picture, model: Model) {
-  expect model.ended.size == drawn.rows.sum(row => row.size)
-  for lane in model.ended {
+fn Model.shown(self, size: Extent) -> List<Lane> {
+  @ended.filter(lane => lane.x < size.width and lane.y < size.height)
+}
+
+fn expect_endings(drawn: Picture, lanes: [Lane]) {
+  expect lanes.size == drawn.rows.sum(row => row.size)
+  for lane in lanes {
     expect lane.ending is not none and ending_of(drawn.rows[lane.y][lane.x].state) == lane.ending
   }
 }
 
-type BlockSide = Int where 1 <= it <= 9
+type Side = Int where 1 <= it <= 9
 type Quads = Int where 1 <= it <= 5
 
 const single = Extent { width: 1, height: 1 }
 const quad = Extent { width: 2, height: 2 }
 
-fn in_blocks(block: Extent) -> Settings {
-  Settings { size: Extent { width: 8, height: 4 }, block, max_steps: 1_000_000 }
+// Half of the runs get a step limit that some of their pixels may reach. Generated numbers would
+// mostly be tiny, so these come from the seed.
+fn settings_for(seed: u32, block: Extent) -> Settings {
+  var rng = random.new(seed ^ 0xffff_ffff)
+  size = Extent { width: rng.between(1, 9), height: rng.between(1, 6) }
+  Settings { size, block, max_steps: if rng.chance(0.5) { rng.between(1, 80) } else { 1_000_000 } }
 }
 
 test "without comparisons, each pixel ends as it does alone" (
   seed: u32,
-  width: BlockSide,
-  height: BlockSide,
+  width: Side,
+  height: Side,
 ) {
   sample = samples.make_up(seed, compares: false)
-  drawn = draw(sample, in_blocks(Extent { width, height }))
-  expect_endings(drawn, run_model(sample, in_blocks(single)))
+  settings = settings_for(seed, Extent { width, height })
+  alone = run_model(sample, Settings { ..settings, block: single })
+  expect_endings(draw(sample, settings), alone.ended)
 }
 
 test "with comparisons, any even block ends as its quads do alone" (
@@ -335,41 +352,60 @@ test "with comparisons, any even block ends as its quads do alone" (
   down: Quads,
 ) {
   sample = samples.make_up(seed, compares: true)
-  drawn = draw(sample, in_blocks(Extent { width: 2 * across, height: 2 * down }))
-  expect_endings(drawn, run_model(sample, in_blocks(quad)))
+  settings = settings_for(seed, Extent { width: 2 * across, height: 2 * down })
+  in_quads = run_model(sample, Settings { ..settings, block: quad })
+  expect_endings(draw(sample, settings), in_quads.shown(settings.size))
+}
+
+fn expect_as_model(sample: Sample, settings: Settings) {
+  (drawn, model) = (draw(sample, settings), run_model(sample, settings))
+  shown = model.shown(settings.size)
+  expect_endings(drawn, shown)
+  for lane in shown {
+    expect drawn.rows[lane.y][lane.x].idle_steps == lane.idle_steps
+  }
+
+  for line in 0..=sample.source.lines().size {
+    expect drawn.work.on_line(line) == (model.work.get(line) else Work {})
+  }
+
+  // The lines tell of the waste that's on the map, and that of any pixels just outside it.
+  outside = model.ended.sum(lane => lane.idle_steps) - shown.sum(lane => lane.idle_steps)
+  expect drawn.rows.sum(row => row.sum(cell => cell.idle_steps)) + outside
+    == drawn.work.total().idle
 }
 
 test "each line's steps and each pixel's idle steps are those of the model's masks" (
   seed: u32,
   compares: Bool,
-  width: BlockSide,
-  height: BlockSide,
+  width: Side,
+  height: Side,
 ) {
   sample = samples.make_up(seed, compares)
-  settings = in_blocks(Extent { width, height })
-  (drawn, model) = (draw(sample, settings), run_model(sample, settings))
-  expect_endings(drawn, model)
-  for line in 0..=sample.source.lines().size {
-    expect drawn.work.on_line(line) == (model.work.get(line) else Work {})
-  }
+  settings = settings_for(seed, Extent { width, height })
+  expect_as_model(sample, settings)
 
-  for lane in model.ended {
-    expect drawn.rows[lane.y][lane.x].idle_steps == lane.idle_steps
-  }
-
-  // The map and the lines tell of the same waste, and the block size changes only the waste.
-  expect drawn.rows.sum(row => row.sum(cell => cell.idle_steps)) == drawn.work.total().idle
+  // The block size changes only the waste.
   if not compares {
     alone = draw(sample, Settings { ..settings, block: single }).work.total()
-    expect alone.idle == 0 and alone.working == drawn.work.total().working
+    expect alone.idle == 0 and alone.working == draw(sample, settings).work.total().working
+  }
+}
+
+test "an odd-sized picture is as the model says, at every step limit" {
+  sample = samples.make_up(u32(each(0..12)), compares: true)
+  size = Extent { width: 3, height: 1 }
+  for max_steps in 1..=80 {
+    expect_as_model(sample, Settings { size, block: Extent { width: 4, height: 2 }, max_steps })
   }
 }
 
 // Without this, the tests above could pass on textures that all end at their first line.
 test "the made-up textures reach every ending, and their pixels part" {
   var colors = 0, errors = 0, refusals = 0, parted = 0
+  settings = Settings { size: Extent { width: 8, height: 4 }, block: quad, max_steps: 1_000_000 }
   for seed in 0..40 {
-    ended = run_model(samples.make_up(u32(seed), compares: true), in_blocks(quad)).ended
+    ended = run_model(samples.make_up(u32(seed), compares: true), settings).ended
     colors += Int(ended.any(lane => lane.ending is some(:color(_))))
     errors += Int(ended.any(lane => lane.ending is some(:error(_))))
     refusals += Int(ended.any(lane => lane.ending is some(:refused(_, _, _))))
@@ -377,4 +413,29 @@ test "the made-up textures reach every ending, and their pixels part" {
   }
 
   expect colors >= 30 and errors >= 10 and refusals >= 5 and parted >= 15
+}
+
+// Whether a lane has this neighbor, and was refused by it.
+fn Model.has_refusal(self, is_wanted: fn(Lane) -> Bool) -> Bool {
+  @ended.any(asker => {
+    some(:refused(_, axis, _)) = asker.ending else return false
+    @ended.any(other => (other.x, other.y) == asker.neighbor(axis) and is_wanted(other))
+  })
+}
+
+// These cases are too rare to leave to a hundred generated inputs, so this looks for them.
+test "a neighbor that's out of steps, or outside the picture, is missed as the model says" {
+  var out_of_steps = 0, outside = 0
+  for seed in 0..400 {
+    sample = samples.make_up(u32(seed), compares: true)
+    settings = settings_for(u32(seed), Extent { width: 4, height: 2 })
+    model = run_model(sample, settings)
+    is_late = model.has_refusal(lane => lane.ending is some(:out_of_steps(_)))
+    is_outside = model.has_refusal(lane => not settings.size.has(Position { x: lane.x, y: lane.y }))
+    if is_late or is_outside { expect_as_model(sample, settings) }
+    out_of_steps += Int(is_late)
+    outside += Int(is_outside)
+  }
+
+  expect out_of_steps >= 5 and outside >= 5
 }

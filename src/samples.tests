@@ -34,7 +34,7 @@ pub data Body { lines: List<Line>, end_line: Int }
 
 // Every function takes u and v, has the variables a and b, and ends by returning a. `texture` first
 // rounds u and v to small whole numbers, so that ties and divisions by zero are common.
-pub data Sample { source: Text, helpers: Map<Text, Body>, texture: Body }
+pub data Sample { source: Text, helpers: Map<Text, Body>, texture: Body, has_comparison: Bool }
 
 const names: List<Text> = ["u", "v", "a", "b"]
 
@@ -50,7 +50,9 @@ pub fn make_up(seed: u32, compares: Bool) -> Sample {
   helper = author.function("f", depth: 2)
   author.helpers["f"] = helper
   texture = author.function("texture", depth: 3)
-  Sample { source: author.lines.join("\n"), helpers: author.helpers, texture }
+  source = author.lines.join("\n")
+  has_comparison = ["dx(", "dy("].any(call => source.contains(call))
+  Sample { source, helpers: author.helpers, texture, has_comparison }
 }
 
 fn Author.function(edit self, name: Str, depth: Int) -> Body {
