@@ -130,20 +130,27 @@ fn Model.run_line(edit self, statement: Line, edit call: Call, mask: Mask) {
       // A variable that's given its own value gets it by way of a copy.
       @spend(if term == :variable(name) { 2 } else { 1 }, mask, line)
     }
-    :branch(condition, first, second) => {
-      passed = @decide(condition, call, mask, line)
-      @spend(1, @run(first, edit call, passed), first.end_line)
-      _ = @run(second, edit call, narrowed(mask, i => not passed[i]))
+    :branch(arms, otherwise) => {
+      var undecided = copy mask
+      for index, arm in arms {
+        passed = @decide(arm.condition, call, undecided, arm.line)
+        leaving = @run(arm.body, edit call, passed)
+        if index < arms.size - 1 or otherwise is not none { @spend(1, leaving, arm.body.end_line) }
+        undecided = narrowed(undecided, i => not passed[i])
+      }
+
+      if otherwise is some(body) { _ = @run(body, edit call, undecided) }
     }
-    :repeat(_, limit, body) => {
-      limits = @numbers(limit, call, mask, line)
+    :repeat(counter, from, limit, body) => {
+      (starts, limits) = (@numbers(from, call, mask, line), @numbers(limit, call, mask, line))
       @spend(2, mask, line)  // These copy the bounds.
-      var looping = copy mask, pass = 0
+      var looping = copy mask, counts = copy starts
       while @switched_on(looping).has(true) {
+        call.variables[counter] = counts
         @spend(2, looping, line)  // These compare, and jump.
-        looping = @run_pass(body, edit call, narrowed(looping, i => F64(pass) < limits[i]))
+        looping = @run_pass(body, edit call, narrowed(looping, i => counts[i] < limits[i]))
         @spend(2, looping, body.end_line)  // These count, and jump.
-        pass += 1
+        counts = counts.map(count => count + 1.0)
       }
     }
     :repeat_while(condition, body) => {
@@ -216,6 +223,11 @@ fn Model.passing(edit self, condition: Test, call: Call, mask: Mask, line: Int) 
       @spend(1, others, line)
       narrowed(mask, i => first[i] or second[i])
     }
+    :opposite(inner) => {
+      passed = @passing(inner, call, mask, line)
+      @spend(1, mask, line)
+      narrowed(mask, i => not passed[i])
+    }
   }
 }
 
@@ -254,6 +266,13 @@ fn Model.builtin(edit self, builtin: Builtin, given: [Numbers], mask: Mask, line
     :min => @compute(mask, line, i => min(a[i], given[1][i]))
     :dx => @differences(a, :across, mask, line)
     :dy => @differences(a, :down, mask, line)
+    :fwidth => {
+      across = @differences(a, :across, mask, line)
+      @spend(1, mask, line)
+      down = @differences(a, :down, mask, line)
+      @spend(1, mask, line)
+      @compute(mask, line, i => across[i].abs() + down[i].abs())
+    }
   }
 }
 
