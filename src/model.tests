@@ -12,7 +12,7 @@ import ./samples { Body, Builtin, Line, Operator, Sample, Term, Test }
 import ./tally { Work }
 
 type Ending =
-  | color(F64)
+  | color(List<F64>)
   | error(line: Int)
   | refused(line: Int, axis: Axis, absence: Absence)
   | out_of_steps(line: Int)
@@ -23,10 +23,13 @@ type Lane { x: Int, y: Int, ending: Ending? = none, own_steps: Int = 0, idle_ste
 type Mask = List<Bool>
 type Numbers = List<F64>
 
+// A number has one part, and a vec has three.
+type Value = List<Numbers>
+
 type Path = ahead | left_loop | next_pass | returned
 
 // One call of a function.
-type Call { is_helper: Bool, variables: Map<Text, Numbers>, paths: List<Path>, result: Numbers }
+type Call { is_helper: Bool, variables: Map<Text, Value>, paths: List<Path>, result: Value = [] }
 
 type Model {
   helpers: Map<Text, Body>,
@@ -53,7 +56,7 @@ fn run_model(sample: Sample, settings: Settings) -> Model {
 
       us = model.lanes.map(lane => F64(2 * lane.x + 1) / F64(2 * size.width))
       vs = model.lanes.map(lane => F64(2 * lane.y + 1) / F64(2 * size.height))
-      var call = new_call(us, vs, is_helper: false)
+      var call = new_call([[us], [vs]], is_helper: false)
       _ = model.run(sample.texture, edit call, List.filled(us.size, true))
       model.ended.append(replace(edit model.lanes, []))
     }
@@ -62,10 +65,14 @@ fn run_model(sample: Sample, settings: Settings) -> Model {
   model
 }
 
-fn new_call(us: Numbers, vs: Numbers, is_helper: Bool) -> Call {
-  variables = Map<Text, Numbers>.of_pairs([("u", us), ("v", vs)])
-  Call { is_helper, variables, paths: List.filled(us.size, Path.ahead), result: us }
+fn new_call(given: [Value], is_helper: Bool) -> Call {
+  var variables = Map<Text, Value>()
+  for index, value in given { variables[["u", "v", "p"][index]] = value }
+  Call { is_helper, variables, paths: List.filled(given[0][0].size, Path.ahead) }
 }
+
+// Beside a vec, a number stands for itself in each part.
+fn part(value: Value, index: Size) -> Numbers { value[index % value.size] }
 
 fn narrowed(mask: Mask, keep: fn(Size) -> Bool) -> Mask {
   List.filled_by(mask.size, i => mask[i] and keep(i))
@@ -98,10 +105,21 @@ fn Model.spend(edit self, steps: Int, mask: Mask, line: Int) {
   for _ in 0..steps { @step(mask, line, _ => none) }
 }
 
-fn Model.compute(edit self, mask: Mask, line: Int, answer: fn(Size) -> F64) -> Numbers {
-  answers = List.filled_by(mask.size, answer)
-  @step(mask, line, i => if answers[i].is_finite() { none } else { :error(line) })
-  answers
+// Takes a step for each part, in order.
+fn Model.compute(
+  edit self,
+  left: Value,
+  right: Value,
+  mask: Mask,
+  line: Int,
+  operation: fn(F64, F64) -> F64,
+) -> Value {
+  List.filled_by(max(left.size, right.size), index => {
+    (a, b) = (part(left, index), part(right, index))
+    answers = List.filled_by(mask.size, i => operation(a[i], b[i]))
+    @step(mask, line, i => if answers[i].is_finite() { none } else { :error(line) })
+    answers
+  })
 }
 
 // Returns the lanes that come out at the body's end.
@@ -120,15 +138,15 @@ fn Model.run_line(edit self, statement: Line, edit call: Call, mask: Mask) {
   line = statement.number
   match statement.form {
     :declare(name, term) => {
-      call.variables[name] = @numbers(term, call, mask, line)
-      @spend(1, mask, line)
+      call.variables[name] = @value(term, call, mask, line)
+      @spend(call.variables[name].size, mask, line)
     }
     :set(name, term) => {
-      numbers = @numbers(term, call, mask, line)
-      assign(edit call.variables[name], numbers, mask)
+      value = @value(term, call, mask, line)
+      @store(edit call.variables[name], value, mask, line)
 
-      // A variable that's given its own value gets it by way of a copy.
-      @spend(if term == :variable(name) { 2 } else { 1 }, mask, line)
+      // A variable that's given any part of itself gets it by way of a copy.
+      if [0, 1, 2].any(index => is_part_of(term, index, name)) { @spend(value.size, mask, line) }
     }
     :branch(arms, otherwise) => {
       var undecided = copy mask
@@ -146,7 +164,7 @@ fn Model.run_line(edit self, statement: Line, edit call: Call, mask: Mask) {
       @spend(2, mask, line)  // These copy the bounds.
       var looping = copy mask, counts = copy starts
       while @switched_on(looping).has(true) {
-        call.variables[counter] = counts
+        call.variables[counter] = [counts]
         @spend(2, looping, line)  // These compare, and jump.
         looping = @run_pass(body, edit call, narrowed(looping, i => counts[i] < limits[i]))
         @spend(2, looping, body.end_line)  // These count, and jump.
@@ -164,13 +182,30 @@ fn Model.run_line(edit self, statement: Line, edit call: Call, mask: Mask) {
     :leave_loop => @jump(edit call, mask, :left_loop, line)
     :next_pass => @jump(edit call, mask, :next_pass, line)
     :give(term) => {
-      numbers = @numbers(term, call, mask, line)
-      if not call.is_helper { return @step(mask, line, i => :color(numbers[i])) }
-      assign(edit call.result, numbers, mask)
-      @spend(1, mask, line)
+      value = @value(term, call, mask, line)
+      if not call.is_helper {
+        return @step(mask, line, i => :color(List.filled_by(3, index => part(value, index)[i])))
+      }
+
+      if call.result.is_empty() { call.result = value }
+      @store(edit call.result, value, mask, line)
       @jump(edit call, mask, :returned, line)
     }
   }
+}
+
+fn is_part_of(term: Term, index: Size, variable: Str) -> Bool {
+  match term {
+    :variable(name) => name == variable
+    :component(whole, chosen) => is_part_of(whole, chosen, variable)
+    :builtin(:vec, parts) => is_part_of(parts[index], 0, variable)
+    else => false
+  }
+}
+
+fn Model.store(edit self, edit place: Value, value: Value, mask: Mask, line: Int) {
+  for index, numbers in value { assign(edit place[index], numbers, mask) }
+  @spend(value.size, mask, line)
 }
 
 fn assign<T: Plain>(edit items: List<T>, new_items: [T], mask: Mask) {
@@ -232,18 +267,23 @@ fn Model.passing(edit self, condition: Test, call: Call, mask: Mask, line: Int) 
 }
 
 fn Model.numbers(edit self, term: Term, call: Call, mask: Mask, line: Int) -> Numbers {
+  @value(term, call, mask, line)[0]
+}
+
+fn Model.value(edit self, term: Term, call: Call, mask: Mask, line: Int) -> Value {
   match term {
-    :constant(number) => List.filled(mask.size, F64(number))
+    :constant(number) => [List.filled(mask.size, F64(number))]
     :variable(name) => call.variables[name]
     :arithmetic(operator, left, right) => {
-      (a, b) = (@numbers(left, call, mask, line), @numbers(right, call, mask, line))
-      @compute(mask, line, i => calculate(operator, a[i], b[i]))
+      (a, b) = (@value(left, call, mask, line), @value(right, call, mask, line))
+      @compute(a, b, mask, line, (x, y) => calculate(operator, x, y))
     }
+    :component(whole, index) => [@value(whole, call, mask, line)[index]]
     :builtin(builtin, terms) => {
-      @builtin(builtin, terms.map(each => @numbers(each, call, mask, line)), mask, line)
+      @builtin(builtin, terms.map(each => @value(each, call, mask, line)), mask, line)
     }
     :helper(name, terms) => {
-      given = terms.map(each => @numbers(each, call, mask, line))
+      given = terms.map(each => @value(each, call, mask, line))
       @helper(@helpers[name], given, mask, line)
     }
   }
@@ -258,30 +298,41 @@ fn calculate(operator: Operator, a: F64, b: F64) -> F64 {
   }
 }
 
-fn Model.builtin(edit self, builtin: Builtin, given: [Numbers], mask: Mask, line: Int) -> Numbers {
+fn Model.builtin(edit self, builtin: Builtin, given: [Value], mask: Mask, line: Int) -> Value {
   a = given[0]
   match builtin {
-    :sqrt => @compute(mask, line, i => a[i].sqrt())
-    :floor => @compute(mask, line, i => a[i].floor())
-    :min => @compute(mask, line, i => min(a[i], given[1][i]))
-    :dx => @differences(a, :across, mask, line)
-    :dy => @differences(a, :down, mask, line)
+    :sqrt => @compute(a, a, mask, line, (x, _) => x.sqrt())
+    :floor => @compute(a, a, mask, line, (x, _) => x.floor())
+    :min => @compute(a, given[1], mask, line, (x, y) => min(x, y))
+    :dx => a.map(numbers => @differences(numbers, :across, mask, line))
+    :dy => a.map(numbers => @differences(numbers, :down, mask, line))
     :fwidth => {
-      across = @differences(a, :across, mask, line)
-      @spend(1, mask, line)
-      down = @differences(a, :down, mask, line)
-      @spend(1, mask, line)
-      @compute(mask, line, i => across[i].abs() + down[i].abs())
+      across = @builtin(:dx, given, mask, line)
+      @spend(a.size, mask, line)
+      down = @builtin(:dy, given, mask, line)
+      @spend(a.size, mask, line)
+      @compute(across, down, mask, line, (x, y) => x.abs() + y.abs())
     }
+    :vec => given.map(value => value[0])
+    :dot => {
+      products = @compute(a, given[1], mask, line, (x, y) => x * y)
+      first_two = @compute([products[0]], [products[1]], mask, line, (x, y) => x + y)
+      @compute(first_two, [products[2]], mask, line, (x, y) => x + y)
+    }
+    :length => @builtin(:sqrt, [@builtin(:dot, [a, a], mask, line)], mask, line)
+    :normalize => @compute(a, @builtin(:length, given, mask, line), mask, line, (x, y) => x / y)
   }
 }
 
-fn Model.helper(edit self, body: Body, given: [Numbers], mask: Mask, line: Int) -> Numbers {
-  @spend(given.size + 1, mask, line)  // These copy the arguments, and jump.
-  var call = new_call(given[0], given[1], is_helper: true)
+fn Model.helper(edit self, body: Body, given: [Value], mask: Mask, line: Int) -> Value {
+  @spend(given.sum(value => value.size) + 1, mask, line)  // These copy the arguments, and jump.
+  var call = new_call(given, is_helper: true)
   _ = @run(body, edit call, mask)
   @spend(1, mask, body.end_line)
-  @spend(1, mask, line)  // This copies the result.
+
+  // If no lane got as far as a `return`, any value will do.
+  if call.result.is_empty() { return given[given.size - 1] }
+  @spend(call.result.size, mask, line)
   call.result
 }
 
@@ -316,7 +367,7 @@ fn Model.absence(self, neighbor: Size?, mask: Mask) -> Absence? {
 fn ending_of(state: State) -> Ending? {
   match state {
     :running => none
-    :finished(color) => :color(color.red)
+    :finished(color) => :color([color.red, color.green, color.blue])
     :stopped(fault) => match fault.cause {
       :no_answer(_, _, _) => :error(fault.line)
       :no_neighbor(axis, absence) => :refused(fault.line, axis, absence)
@@ -457,4 +508,15 @@ test "a neighbor that's out of steps, or outside the picture, is missed as the m
   }
 
   expect out_of_steps >= 5 and outside >= 5
+}
+
+test "the made-up textures use each part of the language" {
+  sources = List.filled_by(40, seed => samples.make_up(u32(seed), compares: true).source)
+  for words in [
+    "else if", "(not ", "fwidth(", "dy(vec(", "p = vec(", "normalize(", "= g(", "break",
+  ] {
+    expect sources.any(source => source.contains(words))
+  }
+
+  expect sources.any(source => source.cut_text("fn texture").0.contains("= f("))
 }

@@ -8,12 +8,13 @@ pub table Operator | spelling: Str {
   over             | "/"
 }
 
-pub type Builtin = sqrt | floor | min | dx | dy | fwidth
+pub type Builtin = sqrt | floor | min | dx | dy | fwidth | vec | dot | length | normalize
 
 pub type Term =
   | constant(Int)
   | variable(Text)
   | arithmetic(Operator, Term, Term)
+  | component(Term, Size)
   | builtin(Builtin, List<Term>)
   | helper(Text, List<Term>)
 
@@ -33,13 +34,15 @@ pub data Line { number: Int, form: Form }
 pub data Arm { line: Int, condition: Test, body: Body }
 pub data Body { lines: List<Line>, end_line: Int }
 
-// Every function takes u and v, has the variables a and b, and ends by returning a. `texture` first
-// rounds u and v to small whole numbers, so that ties and divisions by zero are common.
+// Every function has the numbers u, v, a and b, and the vec p. `f` takes u and v and returns a
+// number, and `g` takes p too and returns a vec. `texture` may return either. It first rounds u and
+// v to small whole numbers, so that ties and divisions by zero are common.
 pub data Sample { source: Text, helpers: Map<Text, Body>, texture: Body, has_comparison: Bool }
 
 type Author {
   rng: random.Rng,
   compares: Bool,
+  function_name: Text = "",
   helpers: Map<Text, Body> = Map(),
   readable: List<Text> = ["u", "v", "a", "b"],  // and the counters of the loops that are open
   lines: List<Text> = [],
@@ -59,7 +62,8 @@ pub fn make_up(seed: u32, compares: Bool) -> Sample {
 }
 
 fn Author.function(edit self, name: Str, depth: Int) -> Body {
-  @lines.push("fn {name}(u, v) \{")
+  @function_name = name
+  _ = @open("fn {name}(u, v{if name == "g" { ", p: vec" } else { "" }})")
   var lines = List<Line>()
   if name == "texture" {
     for (variable, cells) in [("u", 8), ("v", 4)] {
@@ -70,8 +74,13 @@ fn Author.function(edit self, name: Str, depth: Int) -> Body {
 
   lines.push(@declare("a", :variable("u")))
   lines.push(@declare("b", :variable("v")))
+  if name != "g" {
+    lines.push(@declare("p", :builtin(:vec, [:variable("v"), :constant(2), :variable("u")])))
+  }
+
   lines.append(@statements(depth, in_loop: false))
-  lines.push(@give(:variable("a")))
+  a = Term.variable("a")
+  lines.push(@give(if name == "f" { a } else { :arithmetic(:plus, :variable("p"), a) }))
   @close(lines)
 }
 
@@ -85,8 +94,12 @@ fn Author.statement(edit self, depth: Int, in_loop: Bool) -> List<Line> {
   match @rng.below(if depth > 0 { 16 } else { 8 }) {
     0 if in_loop => [@write("break", :leave_loop)]
     1 if in_loop => [@write("continue", :next_pass)]
-    2 if depth < 2 => [@give(@term(1))]
-    3 | 4 => [@set("b", :variable("a"))]
+    2 if depth < 2 => {
+      gives_vec = @function_name == "g" or (@function_name == "texture" and @rng.chance(0.5))
+      [@give(if gives_vec { @vec_term(1) } else { @term(1) })]
+    }
+    3 => [@set("b", :variable("a"))]
+    4 | 5 => [@set("p", @vec_term(2))]
     8..=12 => [@branch(depth, in_loop)]
     13 | 14 => [@repeat(depth)]
     15 => @repeat_while(depth)
@@ -178,12 +191,30 @@ fn Author.term(edit self, depth: Int) -> Term {
     12 if @compares => :builtin(:dx, [@term(depth - 1)])
     13 if @compares => :builtin(:dy, [@term(depth - 1)])
     14 if @compares => :builtin(:fwidth, [@term(depth - 1)])
-    15 | 16 if not @helpers.is_empty() => {
-      name = @helpers.keys()[@rng.below(@helpers.size)]
-      :helper(name, [@term(depth - 1), @term(depth - 1)])
-    }
+    15 | 16 if @helpers.has("f") => :helper("f", [@term(depth - 1), @term(depth - 1)])
+    17 => :component(@vec_term(depth), @rng.below(3))
+    18 => :builtin(:dot, [@vec_term(depth - 1), @vec_term(depth - 1)])
+    19 => :builtin(:length, [@vec_term(depth - 1)])
+    _ if @rng.chance(0.15) => :component(:variable("p"), @rng.below(3))
     _ if @rng.chance(0.25) => :constant(@rng.below(5))
     else => :variable(@readable[@rng.below(@readable.size)])
+  }
+}
+
+fn Author.vec_term(edit self, depth: Int) -> Term {
+  operator = Operator.all[@rng.below(Operator.all.size)]
+  match if depth > 0 { @rng.below(20) } else { 19 } {
+    0 | 1 => :arithmetic(operator, @vec_term(depth - 1), @vec_term(depth - 1))
+    2 => :arithmetic(operator, @vec_term(depth - 1), @term(depth - 1))
+    3 => :arithmetic(operator, @term(depth - 1), @vec_term(depth - 1))
+    4 => :builtin(:min, [@term(depth - 1), @vec_term(depth - 1)])
+    5 => :builtin(:sqrt, [@vec_term(depth - 1)])
+    6 => :builtin(:normalize, [@vec_term(depth - 1)])
+    7 if @compares => :builtin([Builtin.dx, :dy, :fwidth][@rng.below(3)], [@vec_term(depth - 1)])
+    8..=11 if @helpers.has("g") =>
+      :helper("g", [@term(depth - 1), @term(depth - 1), @vec_term(depth - 1)])
+    _ if @rng.chance(0.5) => :variable("p")
+    else => :builtin(:vec, List.filled_by(3, _ => @term(depth - 1)))
   }
 }
 
@@ -192,6 +223,7 @@ fn spell(term: Term) -> Text {
     :constant(number) => "{number}"
     :variable(name) => name
     :arithmetic(operator, left, right) => "({spell(left)} {operator.spelling} {spell(right)})"
+    :component(whole, index) => "{spell(whole)}.{Char("xyz"[index])}"
     :builtin(builtin, arguments) => "{builtin.name}({arguments.map(spell).join(", ")})"
     :helper(name, arguments) => "{name}({arguments.map(spell).join(", ")})"
   }
