@@ -9,7 +9,7 @@ const one: Operand = :constant(1.0)
 fn program_of(actions: [Action]) -> Program {
   instructions =
     List.filled_by(actions.size, at => Instruction { action: actions[at], line: at + 1 })
-  Program { instructions, entry: 0, register_count: 3, helper_count: 0 }
+  Program.of(instructions, entry: 0, register_count: 3) else panic("a bad layout")
 }
 
 // Makes a row of pixels whose u is 0, 1, 2 and so on.

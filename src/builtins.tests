@@ -10,7 +10,8 @@ fn vec(x: Number, y: Number, z: Number) -> Value {
 fn answer(name: Str, arguments: [Value]) -> List<F64> {
   var code = Emitter()
   value = call(edit code, name, arguments, 1)
-  compiled = code.into_program(entry: 0, helper_count: 0)
+  code.emit(:finish(value.part(0), value.part(1), value.part(2)), 1)
+  compiled = code.into_program(entry: 0)
   var member = Pixel(compiled, 0.0, 0.0, 100)
   for instruction in compiled.instructions { member.step(instruction) }
   value.parts.map(part => F64(member.read(part)))

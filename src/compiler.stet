@@ -52,7 +52,7 @@ pub fn compile(source: Str) -> Program {
   }
 
   start = entry else fail Mistake { line: 1, message: "there's no `fn {entry_name}(u, v)`" }
-  compiler.code.into_program(start, compiler.helpers.size)
+  compiler.code.into_program(start)
 }
 
 fn Compiler.texture(edit self, function: Function) {

@@ -42,8 +42,9 @@ pub type Emitter { instructions: List<Instruction>, register_count: Size }
 
 pub fn Emitter.new() -> Emitter { Emitter { instructions: [], register_count: 2 } }
 
-pub fn Emitter.into_program(take self, entry: Address, helper_count: Size) -> Program {
-  Program { instructions: @instructions, entry, register_count: @register_count, helper_count }
+pub fn Emitter.into_program(take self, entry: Address) -> Program {
+  Program.of(@instructions, entry, @register_count)
+    else panic("the compiler lays out its code as layout.stet says")
 }
 
 pub fn Emitter.next_address(self) -> Address { @instructions.size }

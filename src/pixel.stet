@@ -34,7 +34,7 @@ pub fn Pixel.new(code: Program, u: Number, v: Number, max_steps: StepCount) -> P
   var registers = List<Number>.filled(code.register_count, 0.0)
   registers[program.u_register] = u
   registers[program.v_register] = v
-  return_to = List<Address>.filled(code.helper_count, 0)
+  return_to = List<Address>.filled(code.outline.exits.size, 0)
   Pixel { at: code.entry, registers, return_to, steps_left: max_steps, state: :running }
 }
 

@@ -8,12 +8,8 @@ const zero: Operand = :constant(0.0)
 fn outcome(actions: [Action], max_steps: Size = 100) -> State {
   instructions =
     List.filled_by(actions.size, at => Instruction { action: actions[at], line: at + 1 })
-  var pixel = Pixel(
-    Program { instructions, entry: 0, register_count: 3, helper_count: 0 },
-    6.0,
-    2.0,
-    max_steps,
-  )
+  code = Program.of(instructions, entry: 0, register_count: 3) else panic("a bad layout")
+  var pixel = Pixel(code, 6.0, 2.0, max_steps)
   while pixel.state is :running { pixel.step(instructions[pixel.at]) }
   pixel.state
 }

@@ -1,5 +1,6 @@
 // A compiled texture: one stream of instructions, which all the pixels of a block share.
 import ./arithmetic { Operation }
+import ./layout { Outline }
 
 // Every value that a pixel holds is finite, so a failed sum can't pass for a color.
 pub type Number = F64 where it.is_finite()
@@ -27,11 +28,23 @@ pub type Action =
 // `line` is the line of the source that the instruction came from, counted from 1.
 pub data Instruction { action: Action, line: Int }
 
-pub data Program {
-  instructions: List<Instruction>,
+pub type Program {
+  pub readonly instructions: List<Instruction>,
+  pub readonly entry: Address,
+  pub readonly register_count: Size,
+  pub readonly outline: Outline,
+}
+  claim layout.is_sound(@instructions, @entry, @register_count, @outline)
+
+// Returns none if the instructions aren't laid out as a block needs.
+pub fn Program.of(
+  take instructions: List<Instruction>,
   entry: Address,
   register_count: Size,
-  helper_count: Size,
+) -> Program? {
+  outline = layout.outline(instructions, entry)
+  if not layout.is_sound(instructions, entry, register_count, outline) { return none }
+  Program { instructions, entry, register_count, outline }
 }
 
 pub fn Program.compares_neighbors(self) -> Bool {
