@@ -103,3 +103,53 @@ fn Outline.allows(self, action: Action, address: Address) -> Bool {
 fn Outline.ends_after(self, helper: HelperId, address: Address) -> Bool {
   @exits.get(helper) is some(exit) and address <= exit
 }
+
+// A loop runs from its top to the one jump that goes back there, and nothing outside jumps into its
+// middle. So a pixel that's done with a pass waits at that jump for the others, and one that has
+// left the loop waits beyond it.
+pub spec fn has_plain_loops(instructions: [Instruction]) -> Bool {
+  every end, last in instructions {
+    if last.action is :jump(top) and top <= end {
+      every from, other in instructions {
+        (if other.action == :jump(top) and top <= from { from == end })
+          and if jump_of(other.action) is some(to) and top < to <= end { top <= from <= end }
+      }
+    }
+  }
+}
+
+// Tests `has_plain_loops` without comparing every pair of jumps.
+pub fn check_loops(instructions: [Instruction]) -> Bool {
+  claim if result { has_plain_loops(instructions) }
+
+  sources = jump_sources(instructions)
+  for end, last in instructions {
+    :jump(top) = last.action else continue
+    if top > end { continue }
+    if sources[top].last != end { return false }
+    if sources[top + 1..end + 1].any(span => span.first < top or span.last > end) { return false }
+  }
+
+  true
+}
+
+data Span { first: Address, last: Address }
+
+// For each instruction, the span that holds it and all the jumps to it.
+fn jump_sources(instructions: [Instruction]) -> List<Span> {
+  claim result.size == instructions.size
+  claim every from, instruction in instructions {
+    if jump_of(instruction.action) is some(to) and to < result.size {
+      result[to].first <= from <= result[to].last
+    }
+  }
+
+  var sources = List.filled_by(instructions.size, address => Span { first: address, last: address })
+  for from, instruction in instructions {
+    if jump_of(instruction.action) is some(to) and to < sources.size {
+      sources[to] = Span { first: min(sources[to].first, from), last: max(sources[to].last, from) }
+    }
+  }
+
+  sources
+}

@@ -68,3 +68,18 @@ test "only a plain jump goes backward" {
   expect is_accepted([:jump_unless(u, 2), :jump(0), finish])
   expect not is_accepted([work, :jump_unless(u, each(0, 1)), finish])
 }
+
+test "a loop jumps back only from its last instruction" {
+  expect is_accepted([:jump_unless(u, 5), :jump_unless(u, 3), :jump(4), work, :jump(0), finish])
+
+  // With this `continue`, a pixel would start its next pass while another is still in the last.
+  expect not is_accepted([:jump_unless(u, 5), :jump_unless(u, 3), :jump(0), work, :jump(0), finish])
+}
+
+test "loops nest, and nothing jumps into the middle of one" {
+  expect is_accepted([:jump_unless(u, 4), :jump_unless(u, 3), :jump(1), :jump(0), finish])
+  expect not is_accepted([:jump_unless(u, 4), :jump_unless(u, 3), :jump(0), :jump(1), finish])
+
+  // With this `else` after the branch's end, the pixels of the first arm wouldn't wait for it.
+  expect not is_accepted([:jump_unless(u, 3), work, finish, work, :jump(2)])
+}

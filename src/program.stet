@@ -35,6 +35,7 @@ pub type Program {
   pub readonly outline: Outline,
 }
   claim layout.is_sound(@instructions, @entry, @register_count, @outline)
+  claim layout.has_plain_loops(@instructions)
 
 // Returns none if the instructions aren't laid out as a block needs.
 pub fn Program.of(
@@ -44,6 +45,7 @@ pub fn Program.of(
 ) -> Program? {
   outline = layout.outline(instructions, entry)
   if not layout.is_sound(instructions, entry, register_count, outline) { return none }
+  if not layout.check_loops(instructions) { return none }
   Program { instructions, entry, register_count, outline }
 }
 
