@@ -15,9 +15,14 @@ pub spec fn at_end(code: Program, start: Pixel) -> Pixel {
 pub spec fn after_step(before: Pixel, instruction: Instruction) -> Pixel {
   claim result.steps_left == max(before.steps_left - 1, 0)
 
-  after = Pixel { ..after_action(before, instruction), steps_left: max(before.steps_left - 1, 0) }
+  counted(after_action(before, instruction), instruction.line)
+}
+
+// Takes a step off the pixel's limit, and stops it if that was its last.
+pub spec fn counted(moved: Pixel, line: Int) -> Pixel {
+  after = Pixel { ..moved, steps_left: max(moved.steps_left - 1, 0) }
   if after.state is :running and after.steps_left == 0 {
-    stopped(after, instruction, :out_of_steps)
+    stopped(after, line, :out_of_steps)
   } else {
     after
   }
@@ -30,10 +35,11 @@ spec fn after_action(before: Pixel, instruction: Instruction) -> Pixel {
       if answer.is_finite() {
         advanced(stored(before, target, answer))
       } else {
-        stopped(before, instruction, :no_answer(operation, value(before, a), value(before, b)))
+        stopped(before, instruction.line, :no_answer(operation, value(before, a), value(before, b)))
       }
     }
-    :difference(_, axis, _) => stopped(before, instruction, :no_neighbor(axis, :in_another_block))
+    :difference(_, axis, _) =>
+      stopped(before, instruction.line, :no_neighbor(axis, :in_another_block))
     :jump(to) => Pixel { ..before, at: to }
     :jump_unless(condition, to) => {
       if value(before, condition) == 0.0 { Pixel { ..before, at: to } } else { advanced(before) }
@@ -65,13 +71,13 @@ pub spec fn value(owner: Pixel, operand: Operand) -> Number {
   }
 }
 
-spec fn stored(before: Pixel, target: Register, number: Number) -> Pixel {
+pub spec fn stored(before: Pixel, target: Register, number: Number) -> Pixel {
   if target >= before.registers.size { return before }
   Pixel { ..before, registers: before.registers.with_item_at(target, number) }
 }
 
-spec fn advanced(before: Pixel) -> Pixel { Pixel { ..before, at: min(before.at + 1, 1 << 56) } }
+pub spec fn advanced(before: Pixel) -> Pixel { Pixel { ..before, at: min(before.at + 1, 1 << 56) } }
 
-spec fn stopped(before: Pixel, instruction: Instruction, cause: Cause) -> Pixel {
-  Pixel { ..before, state: :stopped(Fault { line: instruction.line, cause }) }
+pub spec fn stopped(before: Pixel, line: Int, cause: Cause) -> Pixel {
+  Pixel { ..before, state: :stopped(Fault { line, cause }) }
 }

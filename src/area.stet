@@ -11,6 +11,8 @@ pub data Area { left: Size, top: Size, width: Side, height: Side }
 
 // Returns the pixel's column or row in the picture.
 pub fn Area.coordinate(self, index: Size, axis: Axis) -> Int {
+  claim result == if axis is :across { @x_of(index) } else { @y_of(index) }
+
   match axis {
     :across => @left + index % @width
     :down => @top + index / @width
@@ -24,17 +26,9 @@ pub fn Area.comes_first(self, index: Size, axis: Axis) -> Bool { @coordinate(ind
 pub fn Area.neighbor(self, index: Size, axis: Axis) -> Size? {
   require index < @width * @height
 
-  spec x = @coordinate(index, :across)
-  spec y = @coordinate(index, :down)
-  spec wanted_x = if axis is :across { partner(x) } else { x }
-  spec wanted_y = if axis is :down { partner(y) } else { y }
-  claim (result is not none)
-    == (@left <= wanted_x < @left + @width and @top <= wanted_y < @top + @height)
-  claim if result is some(other) {
-    other < @width * @height
-      and @coordinate(other, :across) == wanted_x
-      and @coordinate(other, :down) == wanted_y
-  }
+  spec x = @x_of(index)
+  spec y = @y_of(index)
+  claim result == if axis is :across { @index_at(partner(x), y) } else { @index_at(x, partner(y)) }
 
   toward = if @comes_first(index, axis) { 1 } else { -1 }
   (column, row) = match axis {
@@ -46,4 +40,21 @@ pub fn Area.neighbor(self, index: Size, axis: Axis) -> Size? {
 }
 
 // Pairs 0 with 1, 2 with 3, and so on.
-spec fn partner(coordinate: Int) -> Int { coordinate / 2 * 4 + 1 - coordinate }
+pub spec fn partner(coordinate: Int) -> Int { coordinate / 2 * 4 + 1 - coordinate }
+
+pub spec fn Area.x_of(self, index: Int) -> Int { @left + index % @width }
+pub spec fn Area.y_of(self, index: Int) -> Int { @top + index / @width }
+
+pub spec fn Area.has(self, x: Int, y: Int) -> Bool {
+  @left <= x < @left + @width and @top <= y < @top + @height
+}
+
+// The index of the pixel in this column and row of the picture.
+pub spec fn Area.index_at(self, x: Int, y: Int) -> Int? {
+  claim (result is not none) == @has(x, y)
+  claim if result is some(index) {
+    0 <= index < @width * @height and @x_of(index) == x and @y_of(index) == y
+  }
+
+  if @has(x, y) { (y - @top) * @width + x - @left } else { none }
+}

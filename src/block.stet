@@ -7,11 +7,14 @@
 // callers, so a call ends before any pixel that skipped it moves on.
 import ./alone
 import ./area { Area }
-import ./pixel { Fault, Pixel, Reply }
+import ./pixel { Pixel, Reply }
 import ./program { Address, Axis, Operand, Program, Register }
 import ./tally { Tally }
+import ./together { Group }
 
 pub data Block { area: Area, pixels: List<Pixel> }
+
+pub spec fn Block.group(self) -> Group { Group { area: @area, pixels: @pixels } }
 
 // Runs until every pixel has finished or stopped, and returns how many steps that took.
 pub fn Block.run(edit self, code: Program, edit work: Tally) -> Int {
@@ -78,22 +81,10 @@ fn Block.step(edit self, code: Program, address: Address) -> Size {
     }
   }
 
-  // A pixel that asks for a difference gets one only if its neighbor is switched on too.
-  claim if code.instructions[address].action is :difference(target, axis, operand) {
-    every index, before in old @pixels {
-      if before.state is :running and before.at == address {
-        if @area.neighbor(index, axis) is some(other)
-            and (old @pixels)[other].state is :running
-            and (old @pixels)[other].at == address {
-          spec own = alone.value(before, operand)
-          spec theirs = alone.value((old @pixels)[other], operand)
-          spec is_first = @area.coordinate(index, axis) < @area.coordinate(other, axis)
-          is_given(@pixels[index], target, if is_first { theirs - own } else { own - theirs })
-        } else {
-          is_refused(before, @pixels[index], code.instructions[address].line)
-        }
-      }
-    }
+  // This says all that the step does. In particular, a pixel that asks for a difference gets one
+  // only if its neighbor is switched on too.
+  claim every index in 0..@pixels.size {
+    identical(@pixels[index], (old self).group().moved(index, code.instructions[address], address))
   }
 
   instruction = code.instructions[address]
@@ -115,25 +106,12 @@ fn Block.step(edit self, code: Program, address: Address) -> Size {
   working
 }
 
-spec fn is_given(after: Pixel, target: Register, difference: F64) -> Bool {
-  if difference.is_finite() {
-    after.registers.get(target) is some(held)
-      and identical(F64(held), difference)
-      and after.state is :running | :stopped(Fault { cause: :out_of_steps, .. })
-  } else {
-    after.state is :stopped(Fault { cause: :no_answer(_, _, _), .. })
-  }
-}
-
-spec fn is_refused(before: Pixel, after: Pixel, line: Int) -> Bool {
-  after.state is :stopped(fault)
-    and fault.line == line
-    and fault.cause is :no_neighbor(_, _)
-    and identical(after.registers, before.registers)
-}
-
 // This is the only place where one pixel's registers are read for another.
 fn Block.reply(self, index: Size, axis: Axis, operand: Operand, address: Address) -> Reply {
+  claim if index < @pixels.size and @pixels[index].at == address {
+    identical(result, @group().reply(index, axis, operand))
+  }
+
   other = @area.neighbor(index, axis) else return :refused(:in_another_block)
   neighbor = @pixels[other]
   match neighbor.state {

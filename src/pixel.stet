@@ -3,6 +3,7 @@
 import ./alone
 import ./arithmetic { Operation }
 import ./program { Address, Axis, Instruction, Number, Operand, Program, Register }
+import ./together
 
 pub type StepCount = Int where it >= 0
 pub data Color { red: Number, green: Number, blue: Number }
@@ -72,6 +73,8 @@ pub fn Pixel.step(edit self, instruction: Instruction) {
 
 // Runs a `difference` instruction.
 pub fn Pixel.take_reply(edit self, reply: Reply, target: Register, axis: Axis, line: Int) {
+  claim identical(self, together.after_reply(old self, reply, target, axis, line))
+
   match reply {
     :values(first, second) => @compute(target, :subtract, second, first, 0.0, line)
     :refused(absence) => @stop(line, :no_neighbor(axis, absence))
