@@ -24,15 +24,25 @@ pub fn Block.run(edit self, code: Program, edit work: Tally) -> Int {
     every index, start in old @pixels { identical(@pixels[index], alone.at_end(code, start)) }
   }
 
+  claim identical(@group(), (old self).group().at_end(code))
+  claim result == (old self).group().steps(code).size
+  claim terminates
+
   var steps = 0
   while @next_address() is some(address) {
+    invariant identical(@group().at_end(code), (old self).group().at_end(code))
+    invariant steps + @group().steps(code).size == (old self).group().steps(code).size
+    decreases @group().fuel()
     invariant if not code.compares_neighbors() {
       every index, start in old @pixels {
         identical(alone.at_end(code, @pixels[index]), alone.at_end(code, start))
       }
     }
 
+    prove together.earliest(@pixels) == address
+    spec before = @group()
     working = @step(code, address)
+    prove before.next_step(code) is some(taken) and taken.address == address
     work.record(code.instructions[address].line, working, idle: @pixels.size - working)
     steps += 1
   }
@@ -83,9 +93,7 @@ fn Block.step(edit self, code: Program, address: Address) -> Size {
 
   // This says all that the step does. In particular, a pixel that asks for a difference gets one
   // only if its neighbor is switched on too.
-  claim every index in 0..@pixels.size {
-    identical(@pixels[index], (old self).group().moved(index, code.instructions[address], address))
-  }
+  claim identical(@group(), (old self).group().after(code, address))
 
   instruction = code.instructions[address]
   working = @pixels.count(member => is_on(member, address))
@@ -101,6 +109,10 @@ fn Block.step(edit self, code: Program, address: Address) -> Size {
     for edit member in @pixels {
       if is_on(member, address) { member.step(instruction) }
     }
+  }
+
+  prove every index, member in @pixels {
+    identical(member, (old self).group().moved(index, instruction, address))
   }
 
   working

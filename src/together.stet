@@ -2,7 +2,7 @@
 import ./alone
 import ./area { Area }
 import ./pixel { Pixel, Reply }
-import ./program { Address, Axis, Instruction, Operand, Register }
+import ./program { Address, Axis, Instruction, Operand, Program, Register }
 
 // The pixels fill the area, row by row.
 pub spec data Group { area: Area, pixels: [Pixel] }
@@ -14,9 +14,83 @@ pub spec fn is_on(member: Pixel, address: Address) -> Bool {
   member.state is :running and member.at == address
 }
 
+// One instruction that a group ran. `mask` says which of its pixels were switched on.
+pub spec data Step { address: Address, line: Int, mask: [Bool] }
+
+// The group once all of its pixels have finished or stopped.
+pub spec fn Group.at_end(self, code: Program) -> Group {
+  claim result.area == @area and result.pixels.size == @pixels.size
+  decreases @fuel()
+
+  step = @next_step(code) else return self
+  @after(code, step.address).at_end(code)
+}
+
+// The steps that take it there.
+pub spec fn Group.steps(self, code: Program) -> [Step] {
+  claim every step in result { step.mask.size == @pixels.size }
+  decreases @fuel()
+
+  step = @next_step(code) else return []
+  [step] + @after(code, step.address).steps(code)
+}
+
+// A group runs the earliest instruction that any of its pixels needs. A real pixel never needs one
+// that doesn't exist.
+pub spec fn Group.next_step(self, code: Program) -> Step? {
+  claim if result is some(step) { @after(code, step.address).fuel() < @fuel() }
+
+  address = try earliest(@pixels)
+  instruction = try code.instructions.get(address)
+  Step { address, line: instruction.line, mask: @pixels.map(member => is_on(member, address)) }
+}
+
+pub spec fn earliest(pixels: [Pixel]) -> Address? {
+  claim (result is none) == every member in pixels { member.state is not :running }
+  claim if result is some(address) {
+    any member in pixels { is_on(member, address) } and every member in pixels {
+      if member.state is :running { address <= member.at }
+    }
+  }
+
+  last = try pixels.last()
+  others = earliest(pixels[..pixels.size - 1])
+  if last.state is :running { min(last.at, others else last.at) } else { others }
+}
+
+// Each step uses some of this up, so every run ends.
+pub spec fn Group.fuel(self) -> Int {
+  opaque
+
+  claim result >= 0
+
+  @pixels.sum(member => if member.state is :running { member.steps_left + 1 } else { 0 })
+}
+
+// The group once it has run the instruction at `address`.
+pub spec fn Group.after(self, code: Program, address: Address) -> Group {
+  opaque
+
+  claim result.area == @area and result.pixels.size == @pixels.size
+  claim if code.instructions.get(address) is some(instruction) {
+    every index, member in result.pixels { identical(member, @moved(index, instruction, address)) }
+  }
+
+  instruction = code.instructions.get(address) else return self
+  pixels = range_list(0, @pixels.size).map(index => @moved(index, instruction, address))
+  Group { area: @area, pixels }
+}
+
 // The pixel at `index`, once the group has run the instruction at `address`.
 pub spec fn Group.moved(self, index: Int, instruction: Instruction, address: Address) -> Pixel {
   require 0 <= index < @pixels.size
+
+  claim if is_on(@pixels[index], address) {
+    result.steps_left == max(@pixels[index].steps_left - 1, 0)
+      and (result.steps_left > 0 or result.state is not :running)
+  } else {
+    identical(result, @pixels[index])
+  }
 
   before = @pixels[index]
   if not is_on(before, address) { return before }
