@@ -58,3 +58,9 @@ pub spec fn Area.index_at(self, x: Int, y: Int) -> Int? {
 
   if @has(x, y) { (y - @top) * @width + x - @left } else { none }
 }
+
+pub proof fn index_of_position(within: Area, index: Int) {
+  require 0 <= index < within.width * within.height
+
+  claim within.index_at(within.x_of(index), within.y_of(index)) == index
+}

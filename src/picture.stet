@@ -5,6 +5,7 @@ import ./block { Block }
 import ./pixel { Pixel, State }
 import ./program { Program }
 import ./tally { Tally }
+import ./tiling
 
 pub type Side = Int where 1 <= it < 1 << 31
 pub type StepLimit = Int where it >= 1
@@ -52,8 +53,11 @@ pub data Picture { rows: List<List<Cell>>, work: Tally }
 
 // u runs from 0 at the left edge to 1 at the right, and v from the top to the bottom. A pixel
 // samples its center.
-fn starting_pixel(code: Program, size: Extent, max_steps: StepLimit, x: Int, y: Int) -> Pixel {
-  Pixel(code, (F64(x) + 0.5) / F64(size.width), (F64(y) + 0.5) / F64(size.height), max_steps)
+fn starting_pixel(code: Program, settings: Settings, x: Int, y: Int) -> Pixel {
+  claim identical(result, tiling.first_state(code, settings, x, y))
+
+  (u, v) = ((F64(x) + 0.5) / F64(settings.size.width), (F64(y) + 0.5) / F64(settings.size.height))
+  Pixel(code, u, v, settings.max_steps)
 }
 
 // The blocks at the right and bottom edges are cut to fit, so only branching makes a pixel idle.
@@ -64,11 +68,19 @@ pub fn render(code: Program, settings: Settings) -> Picture {
     every x, cell in row { is_as_alone(cell, code, settings, x, y) }
   }
 
+  claim every y, row in result.rows {
+    every x, cell in row { is_as_in_block(cell, code, settings, x, y) }
+  }
+
   size = settings.size
   (width, height) = (covered(code, size.width), covered(code, size.height))
   var rows = List<List<Cell>>(), work = Tally()
   while rows.size < height {
     invariant rows.size <= height and every row in rows { row.size == width }
+    invariant rows.size == height or rows.size % settings.block.height == 0
+    invariant every y, row in rows {
+      every x, cell in row { is_as_in_block(cell, code, settings, x, y) }
+    }
 
     band = Area {
       left: 0,
@@ -89,14 +101,23 @@ pub fn render(code: Program, settings: Settings) -> Picture {
 // Nothing here depends on the block size.
 spec fn is_as_alone(cell: Cell, code: Program, settings: Settings, x: Int, y: Int) -> Bool {
   code.compares_neighbors()
-    or if starting_pixel(code, settings.size, settings.max_steps, x, y) returns start {
+    or if starting_pixel(code, settings, x, y) returns start {
       identical(cell.state, alone.at_end(code, start).state)
     }
+}
+
+// With or without comparisons, the cell has what the pixel at x, y gets in its block.
+spec fn is_as_in_block(cell: Cell, code: Program, settings: Settings, x: Int, y: Int) -> Bool {
+  opaque
+
+  tiling.state_at(code, settings, x, y) is some(state) and identical(cell.state, state)
 }
 
 // The last column or row of an odd-sized picture has its neighbors just outside. If they're needed,
 // they run like any other pixel, and are then left out.
 fn covered(code: Program, side: Side) -> area.Side {
+  claim result == tiling.side(code, side)
+
   if code.compares_neighbors() { side + side % 2 } else { side }
 }
 
@@ -107,13 +128,28 @@ fn render_band(
   band: Area,
   edit work: Tally,
 ) -> List<List<Cell>> {
+  proved require band.left == 0 and band.width == tiling.side(code, settings.size.width)
+  proved require band.top % settings.block.height == 0
+  proved require band.height
+    == min(settings.block.height, tiling.side(code, settings.size.height) - band.top)
+
   claim result.size == band.height and every row in result { row.size == band.width }
   claim every y, row in result {
     every x, cell in row { is_as_alone(cell, code, settings, x, band.top + y) }
   }
 
+  claim every y, row in result {
+    every x, cell in row { is_as_in_block(cell, code, settings, x, band.top + y) }
+  }
+
   var rows = List.filled(band.height, List<Cell>()), left = 0
   while left < band.width {
+    invariant left == band.width or left % settings.block.width == 0
+    invariant rows.size == band.height and every row in rows { row.size == left }
+    invariant every y, row in rows {
+      every x, cell in row { is_as_in_block(cell, code, settings, x, band.top + y) }
+    }
+
     width = min(settings.block.width, band.width - left)
     cells = render_block(code, settings, Area { ..band, left, width }, edit work)
     for y in 0..band.height { rows[y].extend(cells[y * width..(y + 1) * width]) }
@@ -124,7 +160,13 @@ fn render_band(
 }
 
 fn render_block(code: Program, settings: Settings, within: Area, edit work: Tally) -> List<Cell> {
+  proved require tiling.area_of(code, settings, within.left, within.top) == within
+
   claim result.size == within.width * within.height
+  claim every index, cell in result {
+    is_as_in_block(cell, code, settings, within.x_of(index), within.y_of(index))
+  }
+
   claim every index, cell in result {
     is_as_alone(
       cell,
@@ -137,11 +179,21 @@ fn render_block(code: Program, settings: Settings, within: Area, edit work: Tall
 
   pixels = List.filled_by(within.width * within.height, index => {
     (x, y) = (within.coordinate(index, :across), within.coordinate(index, :down))
-    starting_pixel(code, settings.size, settings.max_steps, x, y)
+    starting_pixel(code, settings, x, y)
   })
 
   var group = Block { area: within, pixels }
+  spec start = tiling.at_start(code, settings, within)
+  prove identical(group.group(), start)
   steps = group.run(code, edit work)
+  prove every index, ended in group.pixels {
+    tiling.state_at(code, settings, within.x_of(index), within.y_of(index)) is some(state)
+      and identical(ended.state, state)
+  } by {
+    area.index_of_position(within, index)
+    tiling.shares_block(code, settings, within, within.x_of(index), within.y_of(index))
+  }
+
   group.pixels.map(ended => cell_of(ended, steps, settings))
 }
 

@@ -1,0 +1,79 @@
+// What it means to draw a picture in blocks. Only claims use this.
+import ./area { Area }
+import ./picture { Settings }
+import ./pixel { Pixel, State }
+import ./program { Number, Program }
+import ./together { Group }
+
+// How the pixel in this column and row ends.
+pub spec fn state_at(code: Program, settings: Settings, x: Int, y: Int) -> State? {
+  block = try block_of(code, settings, x, y)
+  (try block.at_end(code).pixel_at(x, y)).state
+}
+
+// The block that a pixel is in, before it has run. Blocks tile the picture from its top left, and
+// those at its edges are cut to fit.
+pub spec fn block_of(code: Program, settings: Settings, x: Int, y: Int) -> Group? {
+  at_start(code, settings, try area_of(code, settings, x, y))
+}
+
+pub spec fn area_of(code: Program, settings: Settings, x: Int, y: Int) -> Area? {
+  claim if result is some(area) { area.has(x, y) }
+
+  (width, height) = (side(code, settings.size.width), side(code, settings.size.height))
+  if not (0 <= x < width and 0 <= y < height) { return none }
+  (left, top) = (x - x % settings.block.width, y - y % settings.block.height)
+  Area {
+    left,
+    top,
+    width: min(settings.block.width, width - left),
+    height: min(settings.block.height, height - top),
+  }
+}
+
+// A texture that compares neighbors runs on whole quads.
+pub spec fn side(code: Program, shown: Int) -> Int {
+  if code.compares_neighbors() { (shown + 1) / 2 * 2 } else { shown }
+}
+
+pub spec fn at_start(code: Program, settings: Settings, within: Area) -> Group {
+  opaque
+
+  claim result.area == within and result.pixels.size == within.width * within.height
+  claim every index, member in result.pixels {
+    identical(member, first_state(code, settings, within.x_of(index), within.y_of(index)))
+  }
+
+  pixels = range_list(0, within.width * within.height)
+    .map(index => first_state(code, settings, within.x_of(index), within.y_of(index)))
+  Group { area: within, pixels }
+}
+
+pub spec fn first_state(code: Program, settings: Settings, x: Int, y: Int) -> Pixel {
+  (u, v) = (center(x, settings.size.width), center(y, settings.size.height))
+  count = min(code.register_count, Size.max_items())  // No list has room for more.
+  registers = range_list(0, count).map(register => {
+    if register == program.u_register {
+      u
+    } else if register == program.v_register {
+      v
+    } else {
+      0.0
+    }
+  })
+
+  return_to = code.outline.exits.map(_ => 0)
+  Pixel { at: code.entry, registers, return_to, steps_left: settings.max_steps, state: :running }
+}
+
+// The default is for a pixel that's in no picture.
+spec fn center(coordinate: Int, side: picture.Side) -> Number {
+  Number.of((F64(coordinate) + 0.5) / F64(side)) else 0.0
+}
+
+// Blocks don't overlap.
+pub proof fn shares_block(code: Program, settings: Settings, within: Area, x: Int, y: Int) {
+  require area_of(code, settings, within.left, within.top) == within, within.has(x, y)
+
+  claim area_of(code, settings, x, y) == within
+}
