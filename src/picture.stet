@@ -4,6 +4,7 @@ import ./area { Area }
 import ./block { Block }
 import ./pixel { Pixel, State }
 import ./program { Program }
+import ./quads
 import ./tally { Tally }
 import ./tiling
 
@@ -72,6 +73,14 @@ pub fn render(code: Program, settings: Settings) -> Picture {
     every x, cell in row { is_as_in_block(cell, code, settings, x, y) }
   }
 
+  claim if quads.has_even_blocks(settings) {
+    every y, row in result.rows {
+      every x, cell in row {
+        identical(tiling.state_at(code, quads.in_quads(settings), x, y), cell.state)
+      }
+    }
+  }
+
   size = settings.size
   (width, height) = (covered(code, size.width), covered(code, size.height))
   var rows = List<List<Cell>>(), work = Tally()
@@ -94,6 +103,16 @@ pub fn render(code: Program, settings: Settings) -> Picture {
 
   rows.truncate(size.height)
   for edit row in rows { row.truncate(size.width) }
+  prove every y, row in rows {
+    every x, cell in row {
+      if quads.has_even_blocks(settings) {
+        identical(tiling.state_at(code, quads.in_quads(settings), x, y), cell.state)
+      }
+    }
+  } by {
+    quads.block_size_is_ignored(code, settings, x, y)
+  }
+
   Picture { rows, work }
 }
 

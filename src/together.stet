@@ -7,6 +7,8 @@ import ./program { Address, Axis, Instruction, Operand, Program, Register }
 // The pixels fill the area, row by row.
 pub spec data Group { area: Area, pixels: [Pixel] }
 
+pub spec fn Group.is_full(self) -> Bool { @pixels.size == @area.width * @area.height }
+
 // The pixel in this column and row of the picture, or none if it isn't in the group.
 pub spec fn Group.pixel_at(self, x: Int, y: Int) -> Pixel? { @pixels.get(try @area.index_at(x, y)) }
 
