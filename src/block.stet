@@ -26,12 +26,15 @@ pub fn Block.run(edit self, code: Program, edit work: Tally) -> Int {
 
   claim identical(@group(), (old self).group().at_end(code))
   claim result == (old self).group().steps(code).size
+  claim work.entries == old work.entries + together.entries((old self).group().steps(code))
   claim terminates
 
   var steps = 0
   while @next_address() is some(address) {
     invariant identical(@group().at_end(code), (old self).group().at_end(code))
     invariant steps + @group().steps(code).size == (old self).group().steps(code).size
+    invariant work.entries + together.entries(@group().steps(code))
+      == old work.entries + together.entries((old self).group().steps(code))
     decreases @group().fuel()
     invariant if not code.compares_neighbors() {
       every index, start in old @pixels {
@@ -39,11 +42,10 @@ pub fn Block.run(edit self, code: Program, edit work: Tally) -> Int {
       }
     }
 
-    prove together.earliest(@pixels) == address
     spec before = @group()
     working = @step(code, address)
-    prove before.next_step(code) is some(taken) and taken.address == address
     work.record(code.instructions[address].line, working, idle: @pixels.size - working)
+    proof together.takes_step(code, before, address)
     steps += 1
   }
 
@@ -51,6 +53,7 @@ pub fn Block.run(edit self, code: Program, edit work: Tally) -> Int {
 }
 
 fn Block.next_address(self) -> Address? {
+  claim result == together.earliest(@pixels)
   claim (result is none) == every member in @pixels { member.state is not :running }
 
   // Some pixel needs this instruction, and none is left behind at an earlier one.

@@ -7,6 +7,7 @@ import ./program { Program }
 import ./quads
 import ./tally { Tally }
 import ./tiling
+import ./together
 
 pub type Side = Int where 1 <= it < 1 << 31
 pub type StepLimit = Int where it >= 1
@@ -81,12 +82,16 @@ pub fn render(code: Program, settings: Settings) -> Picture {
     }
   }
 
+  claim result.work.entries == together.entries(tiling.steps_below(code, settings, 0))
+
   size = settings.size
   (width, height) = (covered(code, size.width), covered(code, size.height))
   var rows = List<List<Cell>>(), work = Tally()
   while rows.size < height {
     invariant rows.size <= height and every row in rows { row.size == width }
     invariant rows.size == height or rows.size % settings.block.height == 0
+    invariant work.entries + together.entries(tiling.steps_below(code, settings, rows.size))
+      == together.entries(tiling.steps_below(code, settings, 0))
     invariant every y, row in rows {
       every x, cell in row { is_as_in_block(cell, code, settings, x, y) }
     }
@@ -129,7 +134,9 @@ spec fn is_as_alone(cell: Cell, code: Program, settings: Settings, x: Int, y: In
 spec fn is_as_in_block(cell: Cell, code: Program, settings: Settings, x: Int, y: Int) -> Bool {
   opaque
 
-  tiling.state_at(code, settings, x, y) is some(state) and identical(cell.state, state)
+  tiling.state_at(code, settings, x, y) is some(state)
+    and identical(cell.state, state)
+    and tiling.idle_steps_at(code, settings, x, y) == cell.idle_steps
 }
 
 // The last column or row of an odd-sized picture has its neighbors just outside. If they're needed,
@@ -152,6 +159,8 @@ fn render_band(
   proved require band.height
     == min(settings.block.height, tiling.side(code, settings.size.height) - band.top)
 
+  claim work.entries
+    == old work.entries + together.entries(tiling.steps_beside(code, settings, 0, band.top))
   claim result.size == band.height and every row in result { row.size == band.width }
   claim every y, row in result {
     every x, cell in row { is_as_alone(cell, code, settings, x, band.top + y) }
@@ -164,6 +173,8 @@ fn render_band(
   var rows = List.filled(band.height, List<Cell>()), left = 0
   while left < band.width {
     invariant left == band.width or left % settings.block.width == 0
+    invariant work.entries + together.entries(tiling.steps_beside(code, settings, left, band.top))
+      == old work.entries + together.entries(tiling.steps_beside(code, settings, 0, band.top))
     invariant rows.size == band.height and every row in rows { row.size == left }
     invariant every y, row in rows {
       every x, cell in row { is_as_in_block(cell, code, settings, x, band.top + y) }
@@ -181,6 +192,8 @@ fn render_band(
 fn render_block(code: Program, settings: Settings, within: Area, edit work: Tally) -> List<Cell> {
   proved require tiling.area_of(code, settings, within.left, within.top) == within
 
+  claim work.entries
+    == old work.entries + together.entries(tiling.at_start(code, settings, within).steps(code))
   claim result.size == within.width * within.height
   claim every index, cell in result {
     is_as_in_block(cell, code, settings, within.x_of(index), within.y_of(index))
@@ -208,8 +221,11 @@ fn render_block(code: Program, settings: Settings, within: Area, edit work: Tall
   prove every index, ended in group.pixels {
     tiling.state_at(code, settings, within.x_of(index), within.y_of(index)) is some(state)
       and identical(ended.state, state)
+      and tiling.idle_steps_at(code, settings, within.x_of(index), within.y_of(index))
+        == steps - (settings.max_steps - ended.steps_left)
   } by {
     area.index_of_position(within, index)
+    together.counts_own_steps(code, start, index)
     tiling.shares_block(code, settings, within, within.x_of(index), within.y_of(index))
   }
 

@@ -3,12 +3,36 @@ import ./area { Area }
 import ./picture { Settings }
 import ./pixel { Pixel, State }
 import ./program { Number, Program }
-import ./together { Group }
+import ./together { Group, Step }
 
 // How the pixel in this column and row ends.
 pub spec fn state_at(code: Program, settings: Settings, x: Int, y: Int) -> State? {
   block = try block_of(code, settings, x, y)
   (try block.at_end(code).pixel_at(x, y)).state
+}
+
+// How many steps that pixel's block takes without it.
+pub spec fn idle_steps_at(code: Program, settings: Settings, x: Int, y: Int) -> Int? {
+  block = try block_of(code, settings, x, y)
+  index = try block.area.index_at(x, y)
+  block.steps(code).count(step => not step.has(index))
+}
+
+// The steps of all the blocks from this row of the picture down.
+pub spec fn steps_below(code: Program, settings: Settings, top: Int) -> [Step] {
+  decreases side(code, settings.size.height) - top
+
+  first = area_of(code, settings, 0, top) else return []
+  steps_beside(code, settings, 0, top) + steps_below(code, settings, first.top + first.height)
+}
+
+// The steps of the block that has this pixel, and of those to its right.
+pub spec fn steps_beside(code: Program, settings: Settings, left: Int, top: Int) -> [Step] {
+  decreases side(code, settings.size.width) - left
+
+  first = area_of(code, settings, left, top) else return []
+  at_start(code, settings, first).steps(code)
+    + steps_beside(code, settings, first.left + first.width, top)
 }
 
 // The block that a pixel is in, before it has run. Blocks tile the picture from its top left, and

@@ -3,6 +3,7 @@ import ./alone
 import ./area { Area }
 import ./pixel { Pixel, Reply }
 import ./program { Address, Axis, Instruction, Operand, Program, Register }
+import ./tally { Entry }
 
 // The pixels fill the area, row by row.
 pub spec data Group { area: Area, pixels: [Pixel] }
@@ -18,6 +19,15 @@ pub spec fn is_on(member: Pixel, address: Address) -> Bool {
 
 // One instruction that a group ran. `mask` says which of its pixels were switched on.
 pub spec data Step { address: Address, line: Int, mask: [Bool] }
+
+pub spec fn Step.has(self, index: Int) -> Bool { @mask.get(index) == true }
+
+// At each step, each pixel counts once, as working or as idle.
+pub spec fn entries(steps: [Step]) -> [Entry] {
+  steps.map(step => {
+    Entry { line: step.line, working: step.mask.count_of(true), idle: step.mask.count_of(false) }
+  })
+}
 
 // The group once all of its pixels have finished or stopped.
 pub spec fn Group.at_end(self, code: Program) -> Group {
@@ -40,6 +50,16 @@ pub spec fn Group.steps(self, code: Program) -> [Step] {
 // A group runs the earliest instruction that any of its pixels needs. A real pixel never needs one
 // that doesn't exist.
 pub spec fn Group.next_step(self, code: Program) -> Step? {
+  opaque
+
+  claim (result is not none)
+    == (earliest(@pixels) is some(address) and address < code.instructions.size)
+  claim if result is some(step) {
+    earliest(@pixels) == step.address
+      and code.instructions.get(step.address)?.line == step.line
+      and step.mask == @pixels.map(member => is_on(member, step.address))
+  }
+
   claim if result is some(step) { @after(code, step.address).fuel() < @fuel() }
 
   address = try earliest(@pixels)
@@ -137,4 +157,35 @@ pub spec fn after_reply(
   }
 
   alone.counted(after, line)
+}
+
+// A pixel's limit goes down at just the steps that it's switched on for.
+pub proof fn counts_own_steps(code: Program, group: Group, index: Int) {
+  require group.pixels.get(index) is some(member)
+    and (member.steps_left >= 1 or member.state is not :running)
+
+  claim group.steps(code).count(step => step.has(index))
+    == group.pixels[index].steps_left - group.at_end(code).pixels[index].steps_left
+  decreases group.fuel()
+
+  step = group.next_step(code) else return
+  counts_own_steps(code, group.after(code, step.address), index)
+}
+
+// What becomes of a run's end and of its steps, when the first of them is taken.
+pub proof fn takes_step(code: Program, group: Group, address: Address) {
+  require earliest(group.pixels) == address, address < code.instructions.size
+
+  spec next = group.after(code, address)
+  spec working = group.pixels.count(member => is_on(member, address))
+  spec line = code.instructions[address].line
+  claim next.fuel() < group.fuel()
+  claim identical(group.at_end(code), next.at_end(code))
+  claim group.steps(code).size == 1 + next.steps(code).size
+  claim entries(group.steps(code))
+    == [Entry { line, working, idle: group.pixels.size - working }] + entries(next.steps(code))
+
+  step = group.next_step(code) else return
+  prove step.mask.count_of(true) == working
+  prove step.mask.count_of(false) == group.pixels.size - working
 }
