@@ -2,6 +2,7 @@
 import ./alone
 import ./area { Area }
 import ./block { Block }
+import ./paths
 import ./pixel { Pixel, State }
 import ./program { Program }
 import ./quads
@@ -83,6 +84,11 @@ pub fn render(code: Program, settings: Settings) -> Picture {
   }
 
   claim result.work.entries == together.entries(tiling.steps_below(code, settings, 0))
+  claim if paths.has_one_path(code, settings) {
+    every entry in result.work.entries { entry.idle == 0 } and every row in result.rows {
+      every cell in row { cell.idle_steps == 0 }
+    }
+  }
 
   size = settings.size
   (width, height) = (covered(code, size.width), covered(code, size.height))
@@ -116,6 +122,20 @@ pub fn render(code: Program, settings: Settings) -> Picture {
     }
   } by {
     quads.block_size_is_ignored(code, settings, x, y)
+  }
+
+  prove every y, row in rows {
+    every x, cell in row {
+      if paths.has_one_path(code, settings) { cell.idle_steps == 0 }
+    }
+  } by {
+    paths.no_pixel_is_idle(code, settings, x, y)
+  }
+
+  prove if paths.has_one_path(code, settings) {
+    every entry in work.entries { entry.idle == 0 }
+  } by {
+    paths.no_line_is_idle(code, settings)
   }
 
   Picture { rows, work }
