@@ -7,6 +7,8 @@
 // callers, so a call ends before any pixel that skipped it moves on.
 import ./alone
 import ./area { Area }
+import ./bounds
+import ./layout
 import ./pixel { Pixel, Reply }
 import ./program { Address, Axis, Operand, Program, Register }
 import ./tally { Tally }
@@ -18,6 +20,9 @@ pub spec fn Block.group(self) -> Group { Group { area: @area, pixels: @pixels } 
 
 // Runs until every pixel has finished or stopped, and returns how many steps that took.
 pub fn Block.run(edit self, code: Program, edit work: Tally) -> Int {
+  proved require bounds.holds_group(code, @group())
+
+  claim never panics except [tally.count_is_full]
   claim @pixels.size == old @pixels.size
   claim every member in @pixels { member.state is not :running }
   claim if not code.compares_neighbors() {
@@ -35,6 +40,7 @@ pub fn Block.run(edit self, code: Program, edit work: Tally) -> Int {
     invariant steps + @group().steps(code).size == (old self).group().steps(code).size
     invariant work.entries + together.entries(@group().steps(code))
       == old work.entries + together.entries((old self).group().steps(code))
+    invariant bounds.holds_group(code, @group())
     decreases @group().fuel()
     invariant if not code.compares_neighbors() {
       every index, start in old @pixels {
@@ -43,10 +49,20 @@ pub fn Block.run(edit self, code: Program, edit work: Tally) -> Int {
     }
 
     spec before = @group()
+    prove every member in @pixels {
+      code.instructions.get(member.at) is some(instruction)
+        and layout.is_line(instruction.line)
+        and member.can_take(instruction.action)
+        and member.registers.size == code.register_count
+    } by {
+      bounds.has_instruction(code, member)
+    }
+
+    proof bounds.holds_after_step(code, before, address)
     working = @step(code, address)
     work.record(code.instructions[address].line, working, idle: @pixels.size - working)
     proof together.takes_step(code, before, address)
-    steps += 1
+    steps = tally.add(steps, 1)
   }
 
   steps
@@ -79,6 +95,13 @@ fn is_on(member: Pixel, address: Address) -> Bool {
 
 // Returns how many pixels were switched on.
 fn Block.step(edit self, code: Program, address: Address) -> Size {
+  proved require @group().is_full() and address < code.instructions.size
+  proved require every member in @pixels {
+    layout.has_registers(code.instructions[address].action, member.registers.size)
+      and if member.at == address { member.can_take(code.instructions[address].action) }
+  }
+
+  claim never panics
   claim result == (old @pixels).count(member => is_on(member, address))
 
   // A pixel that has ended, or is waiting for another instruction, is left exactly as it was.

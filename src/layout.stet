@@ -54,18 +54,20 @@ pub fn is_sound(
 ) -> Bool {
   outline.owners.size == instructions.size
     and outline.owns(:texture, entry)
-    and register_count > max(program.u_register, program.v_register)
+    and max(program.u_register, program.v_register) < register_count <= Size.max_items()
     and every address, instruction in instructions {
       outline.owns(:nobody, address)
-        or (instruction.line >= 1
+        or (is_line(instruction.line)
           and has_registers(instruction.action, register_count)
           and outline.allows(instruction.action, address))
     }
 }
 
+pub fn is_line(line: Int) -> Bool { 1 <= line < Size.max_items() }
+
 fn Outline.owns(self, owner: Owner, address: Int) -> Bool { @owners.get(address) == owner }
 
-fn has_registers(action: Action, count: Size) -> Bool {
+pub fn has_registers(action: Action, count: Size) -> Bool {
   match action {
     :compute(target, _, a, b, c) =>
       target < count and exists(a, count) and exists(b, count) and exists(c, count)

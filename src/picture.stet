@@ -3,8 +3,9 @@ import ./alone
 import ./area { Area }
 import ./block { Block }
 import ./paths
-import ./pixel { Pixel, State }
-import ./program { Program }
+import ./bounds
+import ./pixel { Pixel, State, StepCount }
+import ./program { Number, Program }
 import ./quads
 import ./tally { Tally }
 import ./tiling
@@ -56,15 +57,23 @@ pub data Picture { rows: List<List<Cell>>, work: Tally }
 
 // u runs from 0 at the left edge to 1 at the right, and v from the top to the bottom. A pixel
 // samples its center.
-fn starting_pixel(code: Program, settings: Settings, x: Int, y: Int) -> Pixel {
+fn starting_pixel(code: Program, settings: Settings, x: Size, y: Size) -> Pixel {
   claim identical(result, tiling.first_state(code, settings, x, y))
 
-  (u, v) = ((F64(x) + 0.5) / F64(settings.size.width), (F64(y) + 0.5) / F64(settings.size.height))
-  Pixel(code, u, v, settings.max_steps)
+  Pixel(code, center(x, settings.size.width), center(y, settings.size.height), settings.max_steps)
+}
+
+fn center(coordinate: Size, side: Side) -> Number {
+  claim never panics
+
+  prove ((F64(coordinate) + 0.5) / F64(side)).abs() <= 1e20
+  (F64(coordinate) + 0.5) / F64(side)
 }
 
 // The blocks at the right and bottom edges are cut to fit, so only branching makes a pixel idle.
 pub fn render(code: Program, settings: Settings) -> Picture {
+  claim never panics except [tally.count_is_full]
+  claim terminates
   claim result.rows.size == settings.size.height
   claim every row in result.rows { row.size == settings.size.width }
   claim every y, row in result.rows {
@@ -145,9 +154,7 @@ pub fn render(code: Program, settings: Settings) -> Picture {
 // Nothing here depends on the block size.
 spec fn is_as_alone(cell: Cell, code: Program, settings: Settings, x: Int, y: Int) -> Bool {
   code.compares_neighbors()
-    or if starting_pixel(code, settings, x, y) returns start {
-      identical(cell.state, alone.at_end(code, start).state)
-    }
+    or identical(cell.state, alone.at_end(code, tiling.first_state(code, settings, x, y)).state)
 }
 
 // With or without comparisons, the cell has what the pixel at x, y gets in its block.
@@ -212,6 +219,7 @@ fn render_band(
 fn render_block(code: Program, settings: Settings, within: Area, edit work: Tally) -> List<Cell> {
   proved require tiling.area_of(code, settings, within.left, within.top) == within
 
+  claim never panics except [tally.count_is_full]
   claim work.entries
     == old work.entries + together.entries(tiling.at_start(code, settings, within).steps(code))
   claim result.size == within.width * within.height
@@ -237,21 +245,27 @@ fn render_block(code: Program, settings: Settings, within: Area, edit work: Tall
   var group = Block { area: within, pixels }
   spec start = tiling.at_start(code, settings, within)
   prove identical(group.group(), start)
+  prove every index, member in start.pixels { bounds.holds(code, member) } by {
+    bounds.holds_at_start(code, settings, within.x_of(index), within.y_of(index))
+  }
+
   steps = group.run(code, edit work)
   prove every index, ended in group.pixels {
     tiling.state_at(code, settings, within.x_of(index), within.y_of(index)) is some(state)
       and identical(ended.state, state)
       and tiling.idle_steps_at(code, settings, within.x_of(index), within.y_of(index))
         == steps - (settings.max_steps - ended.steps_left)
+      and ended.steps_left <= settings.max_steps
   } by {
     area.index_of_position(within, index)
     together.counts_own_steps(code, start, index)
     tiling.shares_block(code, settings, within, within.x_of(index), within.y_of(index))
   }
 
+  prove every ended in group.pixels { ended.steps_left <= settings.max_steps }
   group.pixels.map(ended => cell_of(ended, steps, settings))
 }
 
-fn cell_of(ended: Pixel, block_steps: Int, settings: Settings) -> Cell {
+fn cell_of(ended: Pixel, block_steps: StepCount, settings: Settings) -> Cell {
   Cell { state: ended.state, idle_steps: block_steps - (settings.max_steps - ended.steps_left) }
 }

@@ -2,7 +2,8 @@
 // another pixel.
 import ./alone
 import ./arithmetic { Operation }
-import ./program { Address, Axis, Instruction, Number, Operand, Program, Register }
+import ./layout
+import ./program { Action, Address, Axis, Instruction, Number, Operand, Program, Register }
 import ./together
 
 pub type StepCount = Int where it >= 0
@@ -46,7 +47,18 @@ pub fn Pixel.read(self, operand: Operand) -> Number {
   }
 }
 
+// Whether the pixel has the registers, the helper and the step that this action needs.
+pub spec fn Pixel.can_take(self, action: Action) -> Bool {
+  layout.has_registers(action, @registers.size)
+    and (@steps_left >= 1 or @state is not :running)
+    and @at < Size.max_items()
+    and if action is :call(helper, _) | :go_back(helper) { helper < @return_to.size } else { true }
+}
+
 pub fn Pixel.step(edit self, instruction: Instruction) {
+  proved require @state is :running and @can_take(instruction.action)
+
+  claim never panics
   claim identical(self, alone.after_step(old self, instruction))
 
   line = instruction.line

@@ -1,4 +1,5 @@
 // Counts the work that's done on each line of the source.
+import ./layout
 
 // `steps` counts instructions that a block ran. At each of them, every pixel of that block adds one
 // to either `working` or `idle`.
@@ -28,15 +29,23 @@ pub fn Tally.new() -> Tally {
 }
 
 pub fn Tally.record(edit self, line: Int, working: Size, idle: Size) {
+  proved require layout.is_line(line)
+
+  claim never panics except [count_is_full]
   claim @entries == old @entries + [Entry { line, working, idle }]
 
   @lines.grow_to(line + 1, Work {})
   edit work = @lines[line]
-  work.steps += 1
-  work.working += working
-  work.idle += idle
+  work.steps = add(work.steps, 1)
+  work.working = add(work.working, working)
+  work.idle = add(work.idle, idle)
   @entries = proof_only(@entries + [Entry { line, working, idle }])
 }
+
+pub fn add(count: Int, more: Size) -> Int { count.checked_add(more) else count_is_full() }
+
+// This is the only panic that's left in running a texture, and would take centuries to reach.
+pub fn count_is_full() -> never { panic("a count of steps has passed 2^63") }
 
 pub fn Tally.on_line(self, line: Int) -> Work {
   claim adds_up(result, @entries.filter(entry => entry.line == line))

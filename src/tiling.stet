@@ -75,8 +75,7 @@ pub spec fn at_start(code: Program, settings: Settings, within: Area) -> Group {
 
 pub spec fn first_state(code: Program, settings: Settings, x: Int, y: Int) -> Pixel {
   (u, v) = (center(x, settings.size.width), center(y, settings.size.height))
-  count = min(code.register_count, Size.max_items())  // No list has room for more.
-  registers = range_list(0, count).map(register => {
+  registers = range_list(0, code.register_count).map(register => {
     if register == program.u_register {
       u
     } else if register == program.v_register {

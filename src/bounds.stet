@@ -1,0 +1,72 @@
+// Proves that a pixel stays within the code, so that no register, helper or address that it uses is
+// missing.
+import ./alone
+import ./layout
+import ./picture { Settings }
+import ./pixel { Pixel }
+import ./program { Address, Program }
+import ./tiling
+import ./together { Group }
+
+pub spec fn holds_group(code: Program, group: Group) -> Bool {
+  group.is_full() and every member in group.pixels { holds(code, member) }
+}
+
+// A helper's return address is 0 until it's first called.
+pub spec fn holds(code: Program, member: Pixel) -> Bool {
+  opaque
+
+  member.registers.size == code.register_count
+    and member.return_to.size == code.outline.exits.size
+    and (member.steps_left >= 1 or member.state is not :running)
+    and can_run(code, member, member.at)
+    and every address in member.return_to { address == 0 or can_run(code, member, address) }
+}
+
+// There's an instruction at this address, and if it's in a helper, the pixel has somewhere after
+// that helper to go back to.
+spec fn can_run(code: Program, member: Pixel, address: Address) -> Bool {
+  match code.outline.owners.get(address) else :nobody {
+    :nobody => false
+    :texture => true
+    :helper(helper) => member.return_to.get(helper) is some(back)
+      and code.outline.exits.get(helper) is some(exit)
+      and back > exit
+  }
+}
+
+pub proof fn holds_at_start(code: Program, settings: Settings, x: Int, y: Int) {
+  claim holds(code, tiling.first_state(code, settings, x, y))
+}
+
+// The instruction that a pixel needs is there, and the pixel has all that it names.
+pub proof fn has_instruction(code: Program, member: Pixel) {
+  require holds(code, member)
+
+  claim code.instructions.get(member.at) is some(instruction)
+    and layout.is_line(instruction.line)
+    and member.can_take(instruction.action)
+  claim member.registers.size == code.register_count
+}
+
+pub proof fn holds_after_step(code: Program, group: Group, address: Address) {
+  require holds_group(code, group)
+
+  claim holds_group(code, group.after(code, address))
+
+  instruction = code.instructions.get(address) else return
+  prove every index in 0..group.pixels.size {
+    holds(code, group.moved(index, instruction, address))
+  } by {
+    holds_after_move(code, group, index, address)
+  }
+}
+
+proof fn holds_after_move(code: Program, group: Group, index: Int, address: Address) {
+  require 0 <= index < group.pixels.size, address < code.instructions.size
+  require holds(code, group.pixels[index])
+
+  claim holds(code, group.moved(index, code.instructions[address], address)) by {
+    cases code.instructions[address].action
+  }
+}
