@@ -1,6 +1,7 @@
 // Proves that a pixel stays within the code, so that no register, helper or address that it uses is
 // missing.
 import ./alone
+import ./area { Area }
 import ./layout
 import ./picture { Settings }
 import ./pixel { Pixel }
@@ -35,7 +36,17 @@ spec fn can_run(code: Program, member: Pixel, address: Address) -> Bool {
   }
 }
 
-pub proof fn holds_at_start(code: Program, settings: Settings, x: Int, y: Int) {
+pub proof fn holds_at_start(code: Program, settings: Settings, within: Area) {
+  claim holds_group(code, tiling.at_start(code, settings, within))
+
+  prove every index, member in tiling.at_start(code, settings, within).pixels {
+    holds(code, member)
+  } by {
+    holds_first_state(code, settings, within.x_of(index), within.y_of(index))
+  }
+}
+
+proof fn holds_first_state(code: Program, settings: Settings, x: Int, y: Int) {
   claim holds(code, tiling.first_state(code, settings, x, y))
 }
 
@@ -68,5 +79,34 @@ proof fn holds_after_move(code: Program, group: Group, index: Int, address: Addr
 
   claim holds(code, group.moved(index, code.instructions[address], address)) by {
     cases code.instructions[address].action
+  }
+}
+
+pub proof fn holds_at_time(code: Program, group: Group, time: Int) {
+  require holds_group(code, group)
+
+  claim holds_group(code, group.at_time(code, time))
+  decreases time
+
+  if time <= 0 { return }
+  holds_at_time(code, group, time - 1)
+  before = group.at_time(code, time - 1)
+  step = before.next_step(code) else return
+  holds_after_step(code, before, step.address)
+}
+
+// Only a call or a plain jump takes a pixel backward.
+pub proof fn moves_forward(code: Program, group: Group, index: Int) {
+  require group.pixels.get(index) is some(member)
+    and holds(code, member)
+    and member.state is :running
+
+  spec address = group.pixels[index].at
+  claim if code.instructions.get(address) is some(instruction) {
+    spec moved = group.moved(index, instruction, address)
+    instruction.action is :call(_, _)
+      or (instruction.action is :jump(top) and top <= address)
+      or moved.state is not :running
+      or moved.at > address
   }
 }

@@ -245,10 +245,7 @@ fn render_block(code: Program, settings: Settings, within: Area, edit work: Tall
   var group = Block { area: within, pixels }
   spec start = tiling.at_start(code, settings, within)
   prove identical(group.group(), start)
-  prove every index, member in start.pixels { bounds.holds(code, member) } by {
-    bounds.holds_at_start(code, settings, within.x_of(index), within.y_of(index))
-  }
-
+  proof bounds.holds_at_start(code, settings, within)
   steps = group.run(code, edit work)
   prove every index, ended in group.pixels {
     tiling.state_at(code, settings, within.x_of(index), within.y_of(index)) is some(state)

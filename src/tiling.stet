@@ -89,9 +89,10 @@ pub spec fn first_state(code: Program, settings: Settings, x: Int, y: Int) -> Pi
   Pixel { at: code.entry, registers, return_to, steps_left: settings.max_steps, state: :running }
 }
 
-// The default is for a pixel that's in no picture.
+// The defaults are for a pixel that's in no picture.
 spec fn center(coordinate: Int, side: picture.Side) -> Number {
-  Number.of((F64(coordinate) + 0.5) / F64(side)) else 0.0
+  position = Size.of(coordinate) else return 0.0
+  Number.of((F64(position) + 0.5) / F64(side)) else 0.0
 }
 
 // Blocks don't overlap.

@@ -40,11 +40,25 @@ pub spec fn Group.at_end(self, code: Program) -> Group {
 
 // The steps that take it there.
 pub spec fn Group.steps(self, code: Program) -> [Step] {
-  claim every step in result { step.mask.size == @pixels.size }
+  claim every step in result {
+    step.mask.size == @pixels.size and step.address < code.instructions.size
+  }
+
   decreases @fuel()
 
   step = @next_step(code) else return []
   [step] + @after(code, step.address).steps(code)
+}
+
+// The group once it has taken this many of them.
+pub spec fn Group.at_time(self, code: Program, time: Int) -> Group {
+  claim result.area == @area and result.pixels.size == @pixels.size
+  decreases time
+
+  if time <= 0 { return self }
+  before = @at_time(code, time - 1)
+  step = before.next_step(code) else return before
+  before.after(code, step.address)
 }
 
 // A group runs the earliest instruction that any of its pixels needs. A real pixel never needs one
@@ -188,4 +202,14 @@ pub proof fn takes_step(code: Program, group: Group, address: Address) {
   step = group.next_step(code) else return
   prove step.mask.count_of(true) == working
   prove step.mask.count_of(false) == group.pixels.size - working
+}
+
+pub proof fn step_at(code: Program, group: Group, time: Int) {
+  require 0 <= time < group.steps(code).size
+
+  claim group.at_time(code, time).next_step(code) == group.steps(code)[time]
+  claim group.at_time(code, time).steps(code) == group.steps(code)[time..]
+  decreases time
+
+  if time > 0 { step_at(code, group, time - 1) }
 }
