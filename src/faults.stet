@@ -1,15 +1,22 @@
 // Words the reasons why pixels stopped.
 import ./arithmetic { Operation }
-import ./picture { Picture, Position }
+import ./picture { Cell, Picture, Position }
 import ./pixel { Absence, Cause }
 
 type Sightings { first: Position, count: Int }
 
 // Returns a message for each different error on each line, in the order of the lines.
 pub fn summarize(drawn: Picture) -> List<Text> {
+  claim result.is_empty() == not drawn.has_stopped_pixel()
+
   var seen = Map<(Int, Text), Sightings>()
   for y, row in drawn.rows {
+    invariant seen.is_empty() == every earlier in drawn.rows[..y] { has_no_fault(earlier) }
+
     for x, cell in row {
+      invariant seen.is_empty()
+        == (has_no_fault(row[..x]) and every earlier in drawn.rows[..y] { has_no_fault(earlier) })
+
       :stopped(fault) = cell.state else continue
       key = (fault.line, describe(fault.cause))
       seen.get_or_insert(key, Sightings { first: Position { x, y }, count: 0 }).count += 1
@@ -21,6 +28,10 @@ pub fn summarize(drawn: Picture) -> List<Text> {
     others = if entry.value.count > 1 { " and {entry.value.count - 1} more" } else { "" }
     "line {line}: {description}, at pixel {entry.value.first}{others}"
   })
+}
+
+spec fn has_no_fault(cells: [Cell]) -> Bool {
+  every cell in cells { cell.state is not :stopped(_) }
 }
 
 pub fn describe(cause: Cause) -> Text {

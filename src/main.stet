@@ -41,6 +41,26 @@ const bad_input: u8 = 2
 const output_lost: u8 = 3
 
 fn main() -> u8 {
+  // The report is of the picture that `render`'s claims describe, for this source and these
+  // options.
+  claim before write_report(options, source, drawn, _) {
+    any compiler.compile(compiled) returned code {
+      any picture.render(run, settings) returned rendered {
+        compiled == source
+          and identical(run, code)
+          and identical(rendered, drawn)
+          and settings.size == options.size
+          and settings.block == options.block
+          and settings.max_steps == options.max_steps
+      }
+    }
+  }
+
+  // Once it has drawn a picture, the command succeeds only if no pixel stopped.
+  claim if result == 0 {
+    every picture.render(_, _) returned rendered { not rendered.has_stopped_pixel() }
+  }
+
   options = cli.read<Options>("lockstep") catch e { return cli.report(e) }
   bytes = io.reader_or_stdin(options.file.path()).read_all() catch e {
     return complain(bad_input, "{e}")

@@ -55,6 +55,14 @@ pub data Settings { size: Extent, block: Extent, max_steps: StepLimit }
 pub data Cell { state: State, idle_steps: Int }
 pub data Picture { rows: List<List<Cell>>, work: Tally }
 
+pub spec fn Picture.has_stopped_pixel(self) -> Bool {
+  opaque
+
+  any row in @rows {
+    any cell in row { cell.state is :stopped(_) }
+  }
+}
+
 // u runs from 0 at the left edge to 1 at the right, and v from the top to the bottom. A pixel
 // samples its center.
 fn starting_pixel(code: Program, settings: Settings, x: Size, y: Size) -> Pixel {
@@ -76,6 +84,10 @@ pub fn render(code: Program, settings: Settings) -> Picture {
   claim terminates
   claim result.rows.size == settings.size.height
   claim every row in result.rows { row.size == settings.size.width }
+  claim every row in result.rows {
+    every cell in row { cell.state is not :running }
+  }
+
   claim every y, row in result.rows {
     every x, cell in row { is_as_alone(cell, code, settings, x, y) }
   }
@@ -161,7 +173,10 @@ spec fn is_as_alone(cell: Cell, code: Program, settings: Settings, x: Int, y: In
 spec fn is_as_in_block(cell: Cell, code: Program, settings: Settings, x: Int, y: Int) -> Bool {
   opaque
 
-  tiling.state_at(code, settings, x, y) is some(state)
+  claim if result { cell.state is not :running }
+
+  cell.state is not :running
+    and tiling.state_at(code, settings, x, y) is some(state)
     and identical(cell.state, state)
     and tiling.idle_steps_at(code, settings, x, y) == cell.idle_steps
 }

@@ -20,6 +20,10 @@ pub fn framed(drawn: Picture, symbol: fn(Cell) -> Text) -> Text {
 }
 
 fn shade(state: State) -> Text {
+  // An error never looks like a color, and a color never looks like an error.
+  claim (result == "?") == (state is :stopped(fault) and fault.cause is :no_neighbor(_, _))
+  claim (result == "?" or result == "!") == (state is not :finished(_))
+
   if state is :stopped(fault) and fault.cause is :no_neighbor(_, _) { return "?" }
   :finished(color) = state else return "!"
   "{Char(shades[(brightness(color) * F64(shades.size)).to_int_clamped(0, shades.size - 1)])}"
