@@ -1,3 +1,4 @@
+import random
 import ./area { Area }
 import ./block { Block }
 import ./pixel { Pixel }
@@ -133,4 +134,57 @@ test "a damaged texture is refused or runs, and never crashes" (
   var damaged = copy words
   damaged[position % words.size] = words[patch % words.size]
   expect run(damaged.join(" ")) != "still running"
+}
+
+// Unlike the model's samples, these have endless loops, constant conditions, empty bodies and code
+// that can't be reached.
+fn made_up_flow(edit rng: random.Rng, depth: Int, in_loop: Bool, call: Str) -> Text {
+  var text = ""
+  for _ in 0..rng.below(3) {
+    conditions = ["true", "false", "u < v", "not true", "true or u < v", "u < v and false"]
+    condition = conditions[rng.below(conditions.size)]
+    kind = rng.below(if depth > 0 { 10 } else { 4 })
+    first = if kind < 4 {
+      ""
+    } else {
+      made_up_flow(edit rng, depth - 1, in_loop or kind >= 7, call)
+    }
+
+    second = if kind is 5 | 6 { made_up_flow(edit rng, depth - 1, in_loop, call) } else { "" }
+    text.add(match kind {
+      0 if in_loop => "break "
+      1 if in_loop => "continue "
+      0 | 1 | 2 => "return {call} "
+      3 => "u += {call} "
+      4 => "if {condition} \{ {first} } "
+      5 => "if {condition} \{ {first} } else \{ {second} } "
+      6 => "if u > v \{ {first} } else if {condition} \{ {second} } "
+      7 => "for i{depth} in 0..2 \{ {first} } "
+      8 => "while true \{ {first} } "
+      else => "while {condition} \{ {first} } "
+    })
+  }
+
+  text
+}
+
+// The compiler panics if its code fails the checks of layout.stet.
+test "any flow of control is laid out soundly, or is refused for its returns" {
+  var rng = random.new(1), compiled = 0
+  for _ in 0..1500 {
+    var source = ""
+    for (name, call) in [("f", "1"), ("texture", "f(v, u)"), ("unused", "f(u, v)")] {
+      body = made_up_flow(edit rng, 3, in_loop: false, call: call)
+      source.add("fn {name}(u, v) \{ {body} {if rng.chance(0.6) { "return u" } else { "" }} }\n")
+    }
+
+    _ = compile(source) catch e {
+      expect e.message.ends_with("without a `return`") or e.message.ends_with("never returns")
+      continue
+    }
+
+    compiled += 1
+  }
+
+  expect compiled >= 500
 }

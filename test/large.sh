@@ -41,6 +41,11 @@ echo "fn texture(u, v) { $(repeat 'if u < 2 { ' 998) u = $(repeat 'sin(' 998) u 
   $(repeat '}' 998) return u }" > deep
 "$PROGRAM" deep > out
 
+# The check of the layout stays quick on many loops, and on deep ones.
+echo "fn texture(u, v) { $(repeat 'while u > 2 { ' 998) $(repeat 'while v > 2 { break } ' 50000)
+  $(repeat '}' 998) return u }" > loops
+"$PROGRAM" loops --show preview > out
+
 echo "fn texture(u, v) { return 0 $(repeat '+ 1' 200000) }" > long
 code=0
 "$PROGRAM" long > out 2> err || code=$?
