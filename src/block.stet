@@ -4,7 +4,8 @@
 // one are switched off until the stream reaches them. So there's no stack of masks. Pixels that
 // part at a branch meet again at its end, provided that the code is laid out in the order of the
 // source, and that each loop jumps back only from its last instruction. A helper comes before its
-// callers, so a call ends before any pixel that skipped it moves on.
+// callers, so a call ends before any pixel that skipped it moves on. layout.stet checks that the
+// code is like that, and passes.stet and calls.stet prove what follows.
 import ./alone
 import ./area { Area }
 import ./bounds

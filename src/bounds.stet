@@ -38,16 +38,6 @@ spec fn can_run(code: Program, member: Pixel, address: Address) -> Bool {
 
 pub proof fn holds_at_start(code: Program, settings: Settings, within: Area) {
   claim holds_group(code, tiling.at_start(code, settings, within))
-
-  prove every index, member in tiling.at_start(code, settings, within).pixels {
-    holds(code, member)
-  } by {
-    holds_first_state(code, settings, within.x_of(index), within.y_of(index))
-  }
-}
-
-proof fn holds_first_state(code: Program, settings: Settings, x: Int, y: Int) {
-  claim holds(code, tiling.first_state(code, settings, x, y))
 }
 
 // The instruction that a pixel needs is there, and the pixel has all that it names.
@@ -68,17 +58,6 @@ pub proof fn holds_after_step(code: Program, group: Group, address: Address) {
   instruction = code.instructions.get(address) else return
   prove every index in 0..group.pixels.size {
     holds(code, group.moved(index, instruction, address))
-  } by {
-    holds_after_move(code, group, index, address)
-  }
-}
-
-proof fn holds_after_move(code: Program, group: Group, index: Int, address: Address) {
-  require 0 <= index < group.pixels.size, address < code.instructions.size
-  require holds(code, group.pixels[index])
-
-  claim holds(code, group.moved(index, code.instructions[address], address)) by {
-    cases code.instructions[address].action
   }
 }
 

@@ -71,7 +71,6 @@ proof fn follows_latest(code: Program, group: Group, index: Int, time: Int) {
   (before, step) = (group.at_time(code, time - 1), group.steps(code)[time - 1])
   together.step_at(code, group, time - 1)
   bounds.holds_at_time(code, group, time - 1)
-  prove identical(now, before.moved(index, code.instructions[step.address], step.address))
   follows_latest(code, group, index, time - 1)
   keeps_way_back(code, before, index, step.address, latest(code, group, time - 1))
 }
@@ -118,7 +117,6 @@ proof fn ignores_earlier_helper(
   decreases code.instructions.size - address
 
   some(:helper(owner)) = code.outline.owners.get(address) else return
-  prove owner != helper
   if table.get(owner) is some(next) and next > address {
     ignores_earlier_helper(code, table, helper, back, next)
   }

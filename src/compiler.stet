@@ -2,6 +2,7 @@
 //
 // The order of the instructions decides where pixels meet again, as block.stet explains. So the
 // code keeps the order of the source, and `continue` jumps ahead to the end of its loop.
+// layout.stet checks the result.
 import math
 import ./arithmetic { Operation }
 import ./builtins

@@ -11,8 +11,6 @@ pub fn summarize(drawn: Picture) -> List<Text> {
 
   var seen = Map<(Int, Text), Sightings>()
   for y, row in drawn.rows {
-    invariant seen.is_empty() == every earlier in drawn.rows[..y] { has_no_fault(earlier) }
-
     for x, cell in row {
       invariant seen.is_empty()
         == (has_no_fault(row[..x]) and every earlier in drawn.rows[..y] { has_no_fault(earlier) })

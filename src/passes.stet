@@ -34,7 +34,6 @@ pub proof fn same_step_is_same_place(
     })
 
   if steps[other_time].address != address { return }
-  bounds.holds_at_start(code, settings, block)
   prove every later in address..code.instructions.size {
     turns(code, one_path, later) == visits(stream(steps[..one_time]), later)
       and turns(code, other_path, later) == visits(stream(steps[..other_time]), later)
@@ -47,10 +46,11 @@ pub proof fn same_step_is_same_place(
   (first, second) = (min(one_time, other_time), max(one_time, other_time))
   between = stream(steps[first..second])
   furthest = highest(between)
-  prove address <= furthest < code.instructions.size
   prove stream(steps[..second]) == stream(steps[..first]) + between
   visits_add_up(stream(steps[..first]), between, furthest)
   prove between.count(each => each == furthest) >= 1
+
+  // The block went backward from there, so the later pixel has made a turn that the other hadn't.
   prove turns(code, one_path, furthest) != turns(code, other_path, furthest)
 }
 
@@ -139,7 +139,6 @@ proof fn follows_stream(code: Program, group: Group, index: Int, time: Int, late
   (before, step) = (group.at_time(code, time - 1), steps[time - 1])
   together.step_at(code, group, time - 1)
   bounds.holds_at_time(code, group, time - 1)
-  prove steps[..time] == steps[..time - 1] + [step]
   prove stream(steps[..time]) == stream(steps[..time - 1]) + [step.address]
   prove path(steps[..time], index)
     == path(steps[..time - 1], index) + if step.has(index) { [step.address] } else { [] }

@@ -44,10 +44,7 @@ pub proof fn no_pixel_is_idle(code: Program, settings: Settings, x: Int, y: Int)
 
   claim (tiling.idle_steps_at(code, settings, x, y) else 0) == 0
 
-  within = tiling.area_of(code, settings, x, y) else return
   all_on_in_block(code, settings, x, y)
-  index = within.index_at(x, y) else return
-  prove every step in tiling.at_start(code, settings, within).steps(code) { step.has(index) }
 }
 
 proof fn all_on_below(code: Program, settings: Settings, top: Int) {
@@ -126,6 +123,5 @@ proof fn starts_where_it_is(code: Program, group: Group, index: Int) {
   decreases group.fuel()
 
   step = group.next_step(code) else return
-  starts_with_step(code, group, index)
   starts_where_it_is(code, group.after(code, step.address), index)
 }

@@ -74,7 +74,6 @@ fn starting_pixel(code: Program, settings: Settings, x: Size, y: Size) -> Pixel 
 fn center(coordinate: Size, side: Side) -> Number {
   claim never panics
 
-  prove ((F64(coordinate) + 0.5) / F64(side)).abs() <= 1e20
   (F64(coordinate) + 0.5) / F64(side)
 }
 

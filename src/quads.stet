@@ -27,6 +27,8 @@ pub proof fn block_size_is_ignored(code: Program, settings: Settings, x: Int, y:
   quad = tiling.block_of(code, in_quads(settings), x, y) else return
   starts_even(x, settings.block.width)
   starts_even(y, settings.block.height)
+
+  // A block with even sides cuts no quad.
   prove is_part_of(quad, block)
   part_runs_alone(code, quad, block)
 }
@@ -64,7 +66,6 @@ proof fn part_runs_alone(code: Program, part: Group, whole: Group) {
     prove together.earliest(part.pixels) == step.address
     part_runs_alone(code, part.after(code, step.address), whole.after(code, step.address))
   } else {
-    prove identical(part.after(code, step.address), part)
     part_runs_alone(code, part, whole.after(code, step.address))
   }
 }
@@ -79,8 +80,6 @@ proof fn has_members(part: Group, whole: Group) {
   prove every index, member in part.pixels {
     whole.area.index_at(part.area.x_of(index), part.area.y_of(index)) is some(other)
       and identical(member, whole.pixels[other])
-  } by {
-    area.index_of_position(part.area, index)
   }
 }
 
