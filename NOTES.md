@@ -16,7 +16,7 @@
 2. If my texture doesn't compare neighbors, each pixel gets the color or the error that it would get
    running alone, whatever the block size.
 3. If I ask for a value from a switched-off neighbor, I'm told so. I never get an old value, or one
-   from another pass of a loop.
+   from another pass of a loop or another call.
 4. If my neighbor is on the same path as I am, I get the true difference between us.
 5. The idle shares are honest: at each step, each pixel of the block counts once, as working or as
    idle, and a texture in which all pixels take the same path wastes nothing.

@@ -98,24 +98,56 @@ preview). It also stops if a result isn't a finite number, as with `1 / 0`, or i
 
 ## What's proved, and what's tested
 
-The proofs are about the compiled instructions, for any texture, picture size and block size.
+The proofs start at the compiled instructions, and end at the picture and the counts that are handed
+to the code that prints them. They hold for any texture that compiles, and any picture size, block
+size and step limit. src/alone.stet, src/together.stet and src/tiling.stet say what running a pixel,
+a block and a picture means, and the real code is proved to do just that.
 
+**Colors**
 - An instruction leaves each switched-off pixel exactly as it was. It changes no variable there and
   raises no error.
 - Without neighbor comparisons, every pixel of the picture ends with the color or the error that it
   gets by running alone.
+- With them, and any block with even sides, every pixel ends as it does when its 2x2 quad runs
+  alone. With an odd side, it ends as it does in its own block.
+
+**Neighbors**
 - A pixel that asks for a difference gets one only if its quad neighbor is in its block and switched
   on for that same instruction. It then gets the difference of their present values, or an error if
-  that overflows. Otherwise it stops with a missing-neighbor error, and its variables don't change.
+  that overflows, and no other variable changes. Otherwise it stops with an error that has the right
+  line, axis and reason, and no variable changes.
+- Pixels that are switched on together are in the same pass of each loop, and came through the same
+  calls. A pixel's passes are its jumps back to the loop's top since it last left that loop.
+- Two pixels of a block that come to the same instruction, in the same passes and calls, run it in
+  the same step. So a neighbor on the same path is always there to answer.
 
-These are only tested. The first four are compared with a separate, slow model on made-up textures.
+**Waste**
+- A line's counts are the steps that the blocks ran on it, and the pixels that were on and off at
+  each. The totals are those of all the steps, and a pixel's idle steps are those that its block
+  took without it.
+- If all the pixels run the same instructions in the same order, no line and no pixel is ever idle.
+  That includes the pixels that run just outside an odd-sized picture.
 
-- The compiler: that variables, branches, loops, returns and calls mean what the source says.
-- That two pixels at the same instruction are in the same pass of a loop and the same call, and that
-  pixels meet again where a branch ends.
-- That with comparisons, all blocks with even sides give the same colors.
-- The idle counts.
-- Vecs, the built-in functions, each pixel's u and v, and the printing of reports and errors.
-- That a run ends, and doesn't crash.
+**Errors**
+- Drawing a picture ends, with a color or an error for every pixel. It doesn't crash, unless memory
+  runs out or a count of steps passes 2^63.
+- If a pixel of the picture stopped, the list of errors isn't empty and the exit code isn't 0. In
+  the plain preview, `?` and `!` stand for just those pixels.
 
-That every value is finite, and that a pixel keeps within its steps, is checked as it runs.
+**Checked on every run.** The compiler isn't proved, so src/layout.stet checks its output before any
+pixel runs, and the proofs above rely on that check. In all the code that a pixel can reach, every
+register, helper and address has to exist. A helper has to come before its callers, and be entered
+only by a call. Loops have to nest, and jump back only from their last instruction. If a bug in the
+compiler broke any of that, the command would crash there, and not draw a wrong picture.
+
+**Only tested.** The first three are compared with a separate, slow model on made-up textures. Those
+have vecs, branches, loops, nested calls and comparisons, and run at odd and even sizes, with and
+without a low step limit.
+
+- The compiler: that variables, vecs, branches, loops, returns and calls mean what the source says.
+- That each step and each error is put down to the right line.
+- That a loop or a call in the source becomes one loop or call in the instructions.
+- That reading and compiling a source ends and doesn't crash, and that the code passes the check.
+- What each operator and built-in function works out. The proofs use the code's own arithmetic.
+- The rest of the printing: the percentages, the waste map's marks, the colors, and the wording and
+  counts of errors.
