@@ -131,8 +131,8 @@ a block and a picture means, and the real code is proved to do just that.
 **Errors**
 - Drawing a picture ends, with a color or an error for every pixel. It doesn't crash, unless memory
   runs out or a count of steps passes 2^63.
-- If a pixel of the picture stopped, the list of errors isn't empty and the exit code isn't 0. In
-  the plain preview, `?` and `!` stand for just those pixels.
+- If a pixel of the picture stopped, the list of errors isn't empty and the exit code isn't 0. A
+  pixel's symbol for the preview is `?` or `!` if it stopped, and never otherwise.
 
 **Checked on every run.** The compiler isn't proved, so src/layout.stet checks its output before any
 pixel runs, and the proofs above rely on that check. In all the code that a pixel can reach, every
@@ -149,5 +149,5 @@ without a low step limit.
 - That a loop or a call in the source becomes one loop or call in the instructions.
 - That reading and compiling a source ends and doesn't crash, and that the code passes the check.
 - What each operator and built-in function works out. The proofs use the code's own arithmetic.
-- The rest of the printing: the percentages, the waste map's marks, the colors, and the wording and
-  counts of errors.
+- The rest of the printing: where each symbol goes, the percentages, the waste map's marks, the
+  colors, and the wording and counts of errors.

@@ -56,7 +56,8 @@ fn main() -> u8 {
     }
   }
 
-  // Once it has drawn a picture, the command succeeds only if no pixel stopped.
+  // Apart from --help, the command succeeds only if it wrote the report and no pixel stopped.
+  claim if result == 0 { cli.report called or write_report returned _ }
   claim if result == 0 {
     every picture.render(_, _) returned rendered { not rendered.has_stopped_pixel() }
   }
