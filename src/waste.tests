@@ -54,3 +54,12 @@ test "a comment can't send control characters to the terminal" {
   listing = by_line(draw(source, 4).work, source)
   expect listing.contains("\{  return u") and not listing.contains("\u{1b}")
 }
+
+// A pixel just outside the picture would stop at the square root, and then idle.
+test "a helper that's never called adds no waste to an odd-sized picture" {
+  source = `fn slope(x) { return dx(x) } fn texture(u, v) { return 2 * sqrt(1 - u) }`
+  size = Extent { width: 3, height: 1 }
+  settings = Settings { size, block: Extent { width: 8, height: 4 }, max_steps: 1000 }
+  expect picture.render(compiler.compile(source), settings).work.total()
+    == Work { steps: 4, working: 12, idle: 0 }
+}
