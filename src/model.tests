@@ -462,6 +462,37 @@ test "each line's steps and each pixel's idle steps are those of the model's mas
   }
 }
 
+type Unreached = helper_above | helper_below | after_return
+
+// Each addition goes on a line that's already there, so that the lines keep their numbers.
+fn with_unreached(source: Str, where_to: Unreached, expression: Str) -> Text {
+  spare = "fn spare(u, v) \{ return {expression} }"
+  match where_to {
+    :helper_above => "{spare} {source}"
+    :helper_below => "{source} {spare}"
+    :after_return => "{source.trim_suffix("}")} u = {expression} }"
+  }
+}
+
+test "code that no pixel can reach changes no color and no count" (
+  seed: u32,
+  where_to: Unreached,
+  width: Side,
+  height: Side,
+) {
+  sample = samples.make_up(seed, compares: false)
+  settings = settings_for(seed, Extent { width, height })
+  plain = draw(sample, settings)
+  for expression in ["1 / 0", "dx(u)", "dy(v)", "fwidth(u * v)"] {
+    source = with_unreached(sample.source, where_to, expression)
+    drawn = picture.render(compiler.compile(source), settings)
+    expect drawn.rows == plain.rows
+    for line in 0..=source.lines().size {
+      expect drawn.work.on_line(line) == plain.work.on_line(line)
+    }
+  }
+}
+
 test "an odd-sized picture is as the model says, at every step limit" {
   sample = samples.make_up(u32(each(0..12)), compares: true)
   size = Extent { width: 3, height: 1 }
