@@ -31,6 +31,8 @@
 - If a texture compares neighbors and the picture has an odd side, one more column or row runs just
   outside it. Those pixels count in the lines' numbers. They aren't shown, and their errors appear
   only as the reason that a neighbor got no answer.
+- A `dx`, `dy` or `fwidth` doesn't count as comparing neighbors if it's in a helper that's never
+  called, or follows a `return`, `break` or `continue`. One in a branch that no pixel takes does.
 - A pixel that has returned or stopped is idle for the rest of its block's run.
 - The waste map is scaled to the pixel that idled longest, so compare two maps by their legends.
 - The steps of a closing brace are the jump past an `else`, back to a loop's top, or out of a helper.

@@ -55,6 +55,7 @@ pub fn Block.run(edit self, code: Program, edit work: Tally) -> Int {
         and layout.is_line(instruction.line)
         and member.can_take(instruction.action)
         and member.registers.size == code.register_count
+        and code.outline.reaches(member.at)
     } by {
       bounds.has_instruction(code, member)
     }
@@ -97,6 +98,7 @@ fn is_on(member: Pixel, address: Address) -> Bool {
 // Returns how many pixels were switched on.
 fn Block.step(edit self, code: Program, address: Address) -> Size {
   proved require @group().is_full() and address < code.instructions.size
+  proved require code.outline.reaches(address)
   proved require every member in @pixels {
     layout.has_registers(code.instructions[address].action, member.registers.size)
       and if member.at == address { member.can_take(code.instructions[address].action) }

@@ -48,6 +48,7 @@ pub proof fn has_instruction(code: Program, member: Pixel) {
     and layout.is_line(instruction.line)
     and member.can_take(instruction.action)
   claim member.registers.size == code.register_count
+  claim code.outline.reaches(member.at)
 }
 
 pub proof fn holds_after_step(code: Program, group: Group, address: Address) {

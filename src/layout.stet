@@ -65,6 +65,8 @@ pub fn is_sound(
 
 pub fn is_line(line: Int) -> Bool { 1 <= line < Size.max_items() }
 
+pub fn Outline.reaches(self, address: Address) -> Bool { not @owns(:nobody, address) }
+
 fn Outline.owns(self, owner: Owner, address: Int) -> Bool { @owners.get(address) == owner }
 
 pub fn has_registers(action: Action, count: Size) -> Bool {

@@ -45,7 +45,7 @@ fn run_model(sample: Sample, settings: Settings) -> Model {
   var model = Model { helpers: sample.helpers, max_steps: settings.max_steps }
 
   // A texture that compares neighbors runs on whole quads, even where they stick out.
-  unit = if sample.has_comparison { 2 } else { 1 }
+  unit = if sample.has_comparison() { 2 } else { 1 }
   (width, height) = (size.width.round_up(unit), size.height.round_up(unit))
   for top in 0..height {
     for left in 0..width {

@@ -49,11 +49,18 @@ pub fn Program.of(
   Program { instructions, entry, register_count, outline }
 }
 
+// A comparison doesn't count if no pixel can reach it, as in a helper that's never called.
 pub fn Program.compares_neighbors(self) -> Bool {
   // The claims about running alone leave out these programs, so this mustn't be true of any other.
-  claim result == any instruction in @instructions { instruction.action is :difference(_, _, _) }
+  claim result == any address, instruction in @instructions {
+    instruction.action is :difference(_, _, _) and @outline.reaches(address)
+  }
 
-  @instructions.any(instruction => instruction.action is :difference(_, _, _))
+  for address, instruction in @instructions {
+    if instruction.action is :difference(_, _, _) and @outline.reaches(address) { return true }
+  }
+
+  false
 }
 
 // A pixel starts with its surface position in these.

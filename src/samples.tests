@@ -37,7 +37,7 @@ pub data Body { lines: List<Line>, end_line: Int }
 // Every function has the numbers u, v, a and b, and the vec p. `f` takes u and v and returns a
 // number, and `g` takes p too and returns a vec. `texture` may return either. It first rounds u and
 // v to small whole numbers, so that ties and divisions by zero are common.
-pub data Sample { source: Text, helpers: Map<Text, Body>, texture: Body, has_comparison: Bool }
+pub data Sample { source: Text, helpers: Map<Text, Body>, texture: Body }
 
 type Author {
   rng: random.Rng,
@@ -56,9 +56,62 @@ pub fn make_up(seed: u32, compares: Bool) -> Sample {
   }
 
   texture = author.function("texture", depth: 3)
-  source = author.lines.join("\n")
-  has_comparison = ["dx(", "dy(", "fwidth("].any(call => source.contains(call))
-  Sample { source, helpers: author.helpers, texture, has_comparison }
+  Sample { source: author.lines.join("\n"), helpers: author.helpers, texture }
+}
+
+// Leaves out the helpers that are never called, and whatever follows a line that always leaves.
+pub fn Sample.has_comparison(self) -> Bool { @body_compares(@texture) }
+
+fn Sample.body_compares(self, body: Body) -> Bool {
+  for line in body.lines {
+    if @form_compares(line.form) { return true }
+    if always_leaves(line.form) { break }
+  }
+
+  false
+}
+
+fn always_leaves(form: Form) -> Bool {
+  match form {
+    :leave_loop | :next_pass | :give(_) => true
+    :branch(arms, some(otherwise)) => (arms.map(arm => arm.body) + [otherwise]).all(
+      body => body.lines.any(line => always_leaves(line.form))
+    )
+    else => false
+  }
+}
+
+fn Sample.form_compares(self, form: Form) -> Bool {
+  match form {
+    :declare(_, term) | :set(_, term) | :give(term) => @term_compares(term)
+    :branch(arms, otherwise) => arms.any(
+      arm => @test_compares(arm.condition) or @body_compares(arm.body)
+    ) or (otherwise is some(body) and @body_compares(body))
+    :repeat(_, from, limit, body) =>
+      @term_compares(from) or @term_compares(limit) or @body_compares(body)
+    :repeat_while(condition, body) => @test_compares(condition) or @body_compares(body)
+    :leave_loop | :next_pass => false
+  }
+}
+
+fn Sample.test_compares(self, condition: Test) -> Bool {
+  match condition {
+    :less(left, right) => @term_compares(left) or @term_compares(right)
+    :both(left, right) | :either(left, right) => @test_compares(left) or @test_compares(right)
+    :opposite(inner) => @test_compares(inner)
+  }
+}
+
+fn Sample.term_compares(self, term: Term) -> Bool {
+  match term {
+    :constant(_) | :variable(_) => false
+    :arithmetic(_, left, right) => @term_compares(left) or @term_compares(right)
+    :component(whole, _) => @term_compares(whole)
+    :builtin(:dx | :dy | :fwidth, _) => true
+    :builtin(_, terms) => terms.any(each => @term_compares(each))
+    :helper(name, terms) =>
+      terms.any(each => @term_compares(each)) or @body_compares(@helpers[name])
+  }
 }
 
 fn Author.function(edit self, name: Str, depth: Int) -> Body {
