@@ -63,3 +63,14 @@ test "a helper that's never called adds no waste to an odd-sized picture" {
   expect picture.render(compiler.compile(source), settings).work.total()
     == Work { steps: 4, working: 12, idle: 0 }
 }
+
+// The pixel to the right of the picture stops at the square root, and so does the one below that.
+test "the map tells of the waste just outside an odd-sized picture" {
+  source = `fn texture(u, v) { return fwidth(u) * sqrt(1 - u) }`
+  size = Extent { width: 3, height: 1 }
+  settings = Settings { size, block: Extent { width: 8, height: 4 }, max_steps: 1000 }
+  drawn = picture.render(compiler.compile(source), settings)
+  expect by_line(drawn.work, source).contains("idle: 4 of 72 pixel steps")
+  expect map(drawn)
+    == "+---+\n|   |\n+---+\nNeighbors that run just outside the picture add 4 idle steps.\n"
+}
