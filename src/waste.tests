@@ -1,5 +1,6 @@
 import ./compiler
 import ./picture { Extent, Settings }
+import ./samples
 
 fn draw(source: Str, block_width: Int) -> Picture {
   size = Extent { width: 4, height: 1 }
@@ -73,4 +74,32 @@ test "the map tells of the waste just outside an odd-sized picture" {
   expect by_line(drawn.work, source).contains("idle: 4 of 72 pixel steps")
   expect map(drawn)
     == "+---+\n|   |\n+---+\nNeighbors that run just outside the picture add 4 idle steps.\n"
+}
+
+// Returns the number that follows these words, or 0 if the text doesn't have them.
+fn number_after(words: Str, text: Str) -> Int {
+  rest = text.cut_text(words).1 else return 0
+  rest.cut(' ').0.replace(",", "").to_int() else panic("a number follows the words")
+}
+
+test "the map and its legend account for all the waste that the lines show" {
+  var outside_only = 0, both = 0
+  for seed in 0..150 {
+    source = samples.make_up(u32(seed), compares: true).source
+    size = Extent { width: 1 + seed % 5, height: 1 + seed % 3 }
+    settings = Settings { size, block: Extent { width: 4, height: 2 }, max_steps: 1000 }
+    drawn = picture.render(compiler.compile(source), settings)
+    idle_steps = drawn.rows.flat_map(row => row.map(cell => cell.idle_steps))
+    in_all = number_after("% idle: ", by_line(drawn.work, source))
+    legend = map(drawn)
+    outside = number_after("outside the picture add ", legend)
+
+    expect legend.contains("No pixel was ever idle") == (in_all == 0)
+    expect number_after("rises to ", legend) == idle_steps.max()
+    expect idle_steps.sum() + outside == in_all
+    outside_only += Int(0 < outside == in_all)
+    both += Int(0 < outside < in_all)
+  }
+
+  expect outside_only >= 5 and both >= 5
 }
