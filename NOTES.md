@@ -29,8 +29,8 @@
   across the cut stops, as if its neighbor were switched off.
 - Blocks at the picture's edge are cut to fit, and the missing pixels don't count as idle.
 - If a texture compares neighbors and the picture has an odd side, one more column or row runs just
-  outside it. Those pixels count in the lines' numbers. They aren't shown, and their errors appear
-  only as the reason that a neighbor got no answer.
+  outside it. Those pixels count in the lines' numbers, and the map's legend gives their idle steps.
+  They aren't shown, and their errors appear only as the reason that a neighbor got no answer.
 - A `dx`, `dy` or `fwidth` doesn't count as comparing neighbors if it's in a helper that's never
   called, or follows a `return`, `break` or `continue`. One in a branch that no pixel takes does.
 - A pixel that has returned or stopped is idle for the rest of its block's run.

@@ -15,14 +15,28 @@ pub fn map(drawn: Picture) -> Text {
     for cell in row { most = max(most, cell.idle_steps) }
   }
 
-  legend = if most == 0 {
-    "No pixel was ever idle."
-  } else {
-    "Blank is never idle, and {marks} rises to {most.with_noun("idle step", "idle steps")}."
+  preview.framed(drawn, cell => mark(cell.idle_steps, most)) + legend(drawn, most)
+}
+
+fn legend(drawn: Picture, most: Int) -> Text {
+  in_all = drawn.work.total().idle
+  if in_all == 0 { return "No pixel was ever idle.\n" }
+
+  var text = ""
+  if most > 0 {
+    text.add("Blank is never idle, and {marks} rises to {spell_idle(most)}.\n")
   }
 
-  "{preview.framed(drawn, cell => mark(cell.idle_steps, most))}{legend}\n"
+  // The lines' numbers include these pixels, but the map has no place for them.
+  outside = in_all - drawn.rows.sum(row => row.sum(cell => cell.idle_steps))
+  if outside > 0 {
+    text.add("Neighbors that run just outside the picture add {spell_idle(outside)}.\n")
+  }
+
+  text
 }
+
+fn spell_idle(steps: Int) -> Text { steps.with_noun("idle step", "idle steps") }
 
 fn mark(idle_steps: Int, most: Int) -> Text {
   if idle_steps == 0 { return " " }

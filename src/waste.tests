@@ -84,9 +84,12 @@ fn number_after(words: Str, text: Str) -> Int {
 
 test "the map and its legend account for all the waste that the lines show" {
   var outside_only = 0, both = 0
-  for seed in 0..150 {
+  for seed in 0..600 {
     source = samples.make_up(u32(seed), compares: true).source
-    size = Extent { width: 1 + seed % 5, height: 1 + seed % 3 }
+
+    // It's mostly in a picture of one pixel that all of the waste is outside.
+    (width, height) = if seed < 300 { (1 + seed % 5, 1 + seed % 3) } else { (1, 1) }
+    size = Extent { width, height }
     settings = Settings { size, block: Extent { width: 4, height: 2 }, max_steps: 1000 }
     drawn = picture.render(compiler.compile(source), settings)
     idle_steps = drawn.rows.flat_map(row => row.map(cell => cell.idle_steps))
