@@ -113,6 +113,12 @@ test "a texture that can't be read or compiled is refused" with scenarios {
   })
 }
 
+test "a comment ends at a carriage return" with scenarios {
+  with_texture("fn texture(u, v) \{\n  u = 1 # white\r  u = 0.5\n  return u\n}", () => {
+    expect run_command("in -s 1x1 --show values").stdout == "0 0 0.5 0.5 0.5\n"
+  })
+}
+
 test "an option that's out of range is refused" with scenarios {
   with_texture(ramp, () => {
     for option in [
