@@ -1,5 +1,6 @@
 // These tests run the real main on a simulated machine.
 import server/scenarios { CommandResult, run_command, start_command }
+import ./samples
 
 const ramp = `fn texture(u, v) { return u }`
 
@@ -116,6 +117,29 @@ test "a texture that can't be read or compiled is refused" with scenarios {
 test "a comment ends at a carriage return" with scenarios {
   with_texture("fn texture(u, v) \{\n  u = 1 # white\r  u = 0.5\n  return u\n}", () => {
     expect run_command("in -s 1x1 --show values").stdout == "0 0 0.5 0.5 0.5\n"
+  })
+}
+
+table LineEnding | text: Str {
+  lf             | "\n"
+  cr_lf          | "\r\n"
+  cr             | "\r"
+}
+
+type LineEndings = List<LineEnding> where it.size >= 1
+
+// Ends the lines with each of these in turn. No line is empty, so a CR and an LF never meet.
+fn joined(lines: [Text], endings: LineEndings) -> Text {
+  List.filled_by(lines.size, index => lines[index] + endings[index % endings.size].text).join("")
+}
+
+test "the report is the same however the lines end" (seed: u32, endings: LineEndings)
+    with scenarios {
+  lines = samples.make_up(seed, compares: true).source.lines().map(line => "{line} # a comment")
+  with_texture(joined(lines, [:lf]), () => {
+    expected = run_command("in -s 4x2")
+    expect expected.stdout.contains("In all")
+    expect run_command("- -s 4x2", input: joined(lines, endings)) == expected
   })
 }
 
