@@ -44,6 +44,7 @@
   works out its bounds once, and its counter can't be assigned to.
 - Line breaks and `;` mean nothing to the grammar. A function that can reach its end without a
   `return` is refused, and so is recursion.
+- A line, and a comment on it, ends with LF, CR LF or CR.
 - Nesting, or a chain of operators, that's more than 1,000 deep is refused, to protect the stack.
 - Only the first mistake in a source is reported. Pixels' errors go to standard error, one line for
   each kind on each source line, with the first pixel and a count. Pixels are counted from 0,0.

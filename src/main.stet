@@ -3,6 +3,7 @@ import cli
 import io
 import system
 import ./compiler
+import ./decoding
 import ./faults
 import ./picture { Extent, Picture, Position, Settings, StepLimit }
 import ./preview
@@ -33,8 +34,6 @@ Options is cli.Cli {
   show as "--show",
   pixels as "-p --pixel X,Y"
 }
-
-const byte_order_mark = "\u{feff}"
 
 const pixels_stopped: u8 = 1
 const bad_input: u8 = 2
@@ -67,8 +66,7 @@ fn main() -> u8 {
     return complain(bad_input, "{e}")
   }
 
-  text = bytes.utf8() else return complain(bad_input, "the texture isn't UTF-8 text")
-  source = text.trim_prefix(byte_order_mark)
+  source = decoding.decode(bytes) else return complain(bad_input, "the texture isn't UTF-8 text")
   code = compiler.compile(source) catch e {
     return complain(bad_input, "line {e.line}: {e.message}")
   }
