@@ -110,7 +110,9 @@ test "a texture that can't be read or compiled is refused" with scenarios {
     expect run_command("in") == refusal("line 2: there's no variable `w` here")
     expect run_command("x") == refusal(`"x": no such file or folder`)
     scenarios.write_file("binary", [u8(0xff)])
-    expect run_command("binary") == refusal("the texture isn't UTF-8 text")
+    expect run_command("binary") == refusal("line 1: this isn't UTF-8 text")
+    scenarios.write_file("latin1", concat([ramp, "\n\n# 45", [u8(0xb0)], "\n"]))
+    expect run_command("latin1") == refusal("line 3: this isn't UTF-8 text")
   })
 }
 
