@@ -145,6 +145,36 @@ test "the report is the same however the lines end" (seed: u32, endings: LineEnd
   })
 }
 
+// There's one for each stage that can refuse a source: decoding, tokens, grammar, names and types.
+const faulty_lines: List<List<u8>> = [
+  concat(["# ", [u8(0xb0)]]),
+  concat(["# ", [u8(0xe2), 0x82]]),
+  concat(["$"]),
+  concat(["let 5"]),
+  concat(["u = nowhere"]),
+  concat(["u = true"]),
+]
+
+test "any mistake is reported with its line" (seed: u32, position: u16, ending: LineEnding)
+    with scenarios {
+  lines = samples.make_up(seed, compares: true).source.lines().map(line => "{line} # é")
+  openings = List.filled_by(lines.size, index => index).filter(index => lines[index].contains("\{"))
+  above = openings[position % openings.size] + 1
+  with_texture("", () => {
+    for faulty in faulty_lines {
+      input = concat([
+        joined(lines[..above], [ending]),
+        faulty,
+        ending.text,
+        joined(lines[above..], [ending]),
+      ])
+      refused = run_command("-", input: input)
+      expect refused.exit_code == 2 and refused.stdout == ""
+      expect refused.stderr.starts_with("lockstep: line {above + 1}: ")
+    }
+  })
+}
+
 test "an option that's out of range is refused" with scenarios {
   with_texture(ramp, () => {
     for option in [
