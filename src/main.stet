@@ -7,6 +7,7 @@ import ./decoding
 import ./faults
 import ./picture { Extent, Picture, Position, Settings, StepLimit }
 import ./preview
+import ./tokens { Mistake }
 import ./values
 import ./waste
 
@@ -66,11 +67,8 @@ fn main() -> u8 {
     return complain(bad_input, "{e}")
   }
 
-  source = decoding.decode(bytes) else return complain(bad_input, "the texture isn't UTF-8 text")
-  code = compiler.compile(source) catch e {
-    return complain(bad_input, "line {e.line}: {e.message}")
-  }
-
+  source = decoding.decode(bytes) catch e { return refuse(e) }
+  code = compiler.compile(source) catch e { return refuse(e) }
   settings = Settings { size: options.size, block: options.block, max_steps: options.max_steps }
   drawn = picture.render(code, settings)
   io.with_stdout(add => write_report(options, source, drawn, add)) catch e {
@@ -111,6 +109,10 @@ fn heading(section: Section, options: Options) -> Text {
 
 fn Options.sampled_pixels(self) -> List<Position> {
   if @pixels.is_empty() { values.landmarks(@size) } else { @pixels }
+}
+
+fn refuse(mistake: Mistake) -> u8 {
+  complain(bad_input, "line {mistake.line}: {mistake.message}")
 }
 
 fn complain(exit_code: u8, message: Str) -> u8 {
