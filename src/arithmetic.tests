@@ -29,6 +29,12 @@ test "operations give the usual answers" {
   expect answer(:sin, 1e300, 0.0, 0.0) is not none
 }
 
+// A width such as exp(-745) is the smallest number there is.
+test "smoothstep has an answer between edges that are very close" {
+  expect answer(:smoothstep, 0.0, 5e-324, 0.0) == 0.0
+  expect answer(:smoothstep, -5e-324, 5e-324, 0.0) == 0.5
+}
+
 test "an operation that has no answer gives no finite number" {
   expect answer(:divide, 1.0, 0.0, 0.0) is none
   expect answer(:divide, 0.0, 0.0, 0.0) is none
