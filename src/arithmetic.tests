@@ -35,6 +35,35 @@ test "smoothstep has an answer between edges that are very close" {
   expect answer(:smoothstep, -5e-324, 5e-324, 0.0) == 0.5
 }
 
+type Small = Int where -7 <= it <= 7
+
+// Scaling by a power of two is exact, from the smallest numbers there are to the largest.
+test "an answer that depends only on proportions is the same at any scale" (
+  a: Small,
+  b: Small,
+  c: Small,
+) {
+  for operation in [Operation.smoothstep, :step, :atan2, :less, :equal] {
+    usual = answer(operation, F64(a), F64(b), F64(c))
+    expect usual is not none
+    for power in [-1074, -1073, -1022, -500, 500, 1020, 1021] {
+      expect answer(operation, F64(a).ldexp(power), F64(b).ldexp(power), F64(c).ldexp(power))
+        == usual
+    }
+  }
+}
+
+test "smoothstep goes from 0 at one edge to 1 at the other, and never beyond" (
+  from: F64,
+  to: F64,
+  x: F64,
+) {
+  if not [from, to, x].all(number => number.is_finite()) { return }  // No pixel holds these.
+  expect answer(:smoothstep, from, to, x) is some(share) and 0.0 <= share <= 1.0
+  expect answer(:smoothstep, from, to, to) == 1.0
+  expect from == to or answer(:smoothstep, from, to, from) == 0.0
+}
+
 test "an operation that has no answer gives no finite number" {
   expect answer(:divide, 1.0, 0.0, 0.0) is none
   expect answer(:divide, 0.0, 0.0, 0.0) is none
