@@ -85,7 +85,8 @@ pub fn truth(condition: Bool) -> F64 {
 fn smoothstep(from: F64, to: F64, x: F64) -> F64 {
   if from == to { return truth(x >= from) }
 
-  // Halving first keeps both differences finite.
-  share = ((x / 2.0 - from / 2.0) / (to / 2.0 - from / 2.0)).clamp(0.0, 1.0)
-  noise.ease(share)
+  // Halving keeps the width finite between huge edges, but could make tiny ones equal.
+  scale = if (to - from).is_finite() { 1.0 } else { 0.5 }
+  share = (x * scale - from * scale) / (to * scale - from * scale)
+  noise.ease(share.clamp(0.0, 1.0))
 }
