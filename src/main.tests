@@ -65,6 +65,48 @@ test "color values are neither clamped nor, in the full list, rounded" with scen
   })
 }
 
+// Gives x as red and y as green, in a 4x3 picture.
+const grid = `fn texture(u, v) { return rgb(floor(u * 4), floor(v * 3), 7) }`
+
+test "each color is printed beside its own pixel's position" with scenarios {
+  with_texture(grid, () => {
+    var every_pixel = ""
+    for y in 0..3 {
+      for x in 0..4 { every_pixel.add("{x} {y} {x} {y} 7\n") }
+    }
+
+    expect run_command("in -s 4x3 -b 3x2 --show values").stdout == every_pixel
+    expect run_command("in -s 4x3 --show colors").stdout == """
+      pixel     red   green    blue
+        0,0  0.0000  0.0000  7.0000
+        3,0  3.0000  0.0000  7.0000
+        2,1  2.0000  1.0000  7.0000
+        0,2  0.0000  2.0000  7.0000
+        3,2  3.0000  2.0000  7.0000
+
+      """
+    expect run_command("in -s 4x3 --show colors -p 1,2 -p 2,0").stdout
+      .ends_with("blue\n  1,2  1.0000  2.0000  7.0000\n  2,0  2.0000  0.0000  7.0000\n")
+  })
+}
+
+test "the preview and the map have their top row first" with scenarios {
+  with_texture(`fn texture(u, v) { if v > 0.5 { return u } return 0 + v + 0 }`, () => {
+    expect run_command("in -s 2x2 --show preview").stdout == "+--+\n|::|\n|:#|\n+--+\n"
+    expect run_command("in -s 2x2 --show waste").stdout
+      == "+--+\n|--|\n|@@|\n+--+\nBlank is never idle, and .:-=+*#%@ rises to 3 idle steps.\n"
+  })
+}
+
+test "green looks brightest and blue darkest, and a channel counts only from 0 to 1"
+    with scenarios {
+  (color, shade) =
+    each(("1, 0, 0", ":"), ("0, 1, 0", "#"), ("0, 0, 1", " "), ("9, 0, 0", ":"), ("-9, 1, 0", "#"))
+  with_texture("fn texture(u, v) \{ return rgb({color}) }", () => {
+    expect run_command("in -s 1x1 --show preview").stdout == "+-+\n|{shade}|\n+-+\n"
+  })
+}
+
 test "a huge color value keeps its exponent" with scenarios {
   with_texture(`fn texture(u, v) { return 1e300 }`, () => {
     expect run_command("in -s 1x1 --show colors").stdout.ends_with("0,0  1e+300  1e+300  1e+300\n")
@@ -101,6 +143,18 @@ test "a request to a switched-off neighbor is marked and reported" with scenario
       stdout: "+----+\n|@?::|\n+----+\n",
       stderr: "lockstep: line 3: dx needs a neighbor that is switched off because it has "
         + "returned, at pixel 1,0\n",
+    }
+  })
+}
+
+test "each kind of error is marked and reported, in a color preview too" with scenarios {
+  with_texture("fn texture(u, v) \{\nv = sqrt(u - 0.5)\nreturn dx(u) }", () => {
+    expect run_command("in -s 2x2 --show preview --color") == CommandResult {
+      exit_code: 1,
+      stdout: "+--+\n|!?|\n|!?|\n+--+\n",
+      stderr: "lockstep: line 2: square root of a negative number, at pixel 0,0 and 1 more\n"
+        + "lockstep: line 3: dx needs a neighbor that is switched off because it stopped at line 2, "
+        + "at pixel 1,0 and 1 more\n",
     }
   })
 }
