@@ -29,6 +29,13 @@ test "operations give the usual answers" {
   expect answer(:sin, 1e300, 0.0, 0.0) is not none
 }
 
+test "exp and log are to base e, and angles are in radians" {
+  expect answer(:exp, 2.0, 0.0, 0.0) is some(power) and power.is_near(7.389056, 0.00001)
+  expect answer(:log, 10.0, 0.0, 0.0) is some(exponent) and exponent.is_near(2.302585, 0.00001)
+  expect answer(:sin, 1.0, 0.0, 0.0) is some(sine) and sine.is_near(0.841471, 0.00001)
+  expect answer(:cos, 1.0, 0.0, 0.0) is some(cosine) and cosine.is_near(0.540302, 0.00001)
+}
+
 // A width such as exp(-745) is the smallest number there is.
 test "smoothstep has an answer between edges that are very close" {
   expect answer(:smoothstep, 0.0, 5e-324, 0.0) == 0.0
