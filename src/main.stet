@@ -62,6 +62,12 @@ fn main() -> u8 {
     every picture.render(_, _) returned rendered { not rendered.has_stopped_pixel() }
   }
 
+  // Once the report is written, the exit code says just whether a pixel stopped.
+  claim every picture.render(_, _) returned rendered {
+    not io.with_stdout returned _
+      or result == if rendered.has_stopped_pixel() { pixels_stopped } else { 0 }
+  }
+
   options = cli.read<Options>("lockstep") catch e { return cli.report(e) }
   bytes = io.reader_or_stdin(options.file.path()).read_all() catch e {
     return complain(bad_input, "{e}")

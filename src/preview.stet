@@ -35,6 +35,10 @@ fn brightness(color: Color) -> F64 {
 }
 
 fn swatch(state: State) -> Text {
+  // This is so in color too.
+  claim (result == "?") == (state is :stopped(fault) and fault.cause is :no_neighbor(_, _))
+  claim (result == "?" or result == "!") == (state is not :finished(_))
+
   :finished(color) = state else return shade(state)
   "\u{1b}[48;2;{level(color.red)};{level(color.green)};{level(color.blue)}m \u{1b}[0m"
 }
