@@ -8,7 +8,20 @@
 - **Does an error in one pixel end the run?** Here it stops that pixel alone. Ending the run would
   make the error that's reported depend on the block size.
 - **What about a loop that never ends?** The spec gives no limit. Here each pixel may take 100,000
-  steps of its own, and `--max-steps` changes that.
+  steps of its own, and `--max-steps` changes that. The run as a whole has no limit, so an endless
+  loop over a megapixel takes minutes, and longer if a block's pixels get stuck one after another.
+- **Should pixels run outside an odd-sized picture?** Here they do, as on a GPU, so that the last
+  column and row have neighbors. But their u or v is above 1. So `dx(sqrt(1 - u))` gets `?` down its
+  right edge, and a texture can show waste though all the pixels in view take one path, which bends
+  rule 5. The extra row runs even if there's only a `dx`. The alternatives are to pair the last
+  pixel with the one before it, or to refuse odd sizes for a texture that compares neighbors.
+- **Is there a largest picture or block?** The spec gives none, so none is refused. A picture takes
+  about 64 bytes a pixel, and a block up to 8 bytes for each pixel and instruction. One that's too
+  large ends with "out of memory", or is killed by the system. A limit would give a clean refusal.
+- **Should `length` and `normalize` be exact for extreme vecs?** Here they square the parts, as
+  GLSL's formula does, and the steps count that. Above about 1e154 the pixel stops, blaming `*`.
+  Below about 1e-154 they lose digits, and then the length is 0. Scaling first would mend that, but
+  would change the steps of every line that uses them.
 
 ## Rules that must always hold
 
@@ -42,10 +55,12 @@
 - Colors aren't gamma-corrected. The preview clamps them to 0 to 1, and the printed values don't.
 - A variable keeps its first type, lasts to the end of its braces, and can't hide another. A `for`
   works out its bounds once, and its counter can't be assigned to.
-- Line breaks and `;` mean nothing to the grammar. A function that can reach its end without a
-  `return` is refused, and so is recursion.
+- Line breaks mean nothing to the grammar. A `;` is allowed before or after a statement, and nowhere
+  else. A function that can reach its end without a `return` is refused, and so is recursion.
 - A line, and a comment on it, ends with LF, CR LF or CR.
 - Nesting, or a chain of operators, that's more than 1,000 deep is refused, to protect the stack.
-- Only the first mistake in a source is reported. Pixels' errors go to standard error, one line for
-  each kind on each source line, with the first pixel and a count. Pixels are counted from 0,0.
+- Only one mistake in a source is reported. Characters are checked first, then the grammar, and then
+  names and types, so it may not be the one nearest the top.
+- Pixels' errors go to standard error, one line for each kind on each source line, with the first
+  pixel and a count. Pixels are counted from 0,0.
 - A section that's printed by itself has no heading.

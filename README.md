@@ -68,8 +68,9 @@ switched off during its steps, and *waste* is that line's part of all the idling
 | every pixel's color, to all its digits | `tmp/lockstep examples/marble.texture --show values` |
 
 `--help` lists the options. The exit code is 0 if every pixel got a color, 1 if some stopped, 2 for
-a bad texture or option, and 3 if the output couldn't be written. A megapixel of an example takes
-one to four seconds, and about 64 MB.
+a bad texture or option, and 3 if the report couldn't be written. It's 141 if the reader went away,
+as with `| head`, and 102 if memory ran out. A megapixel of an example takes up to four seconds, and
+about 64 MB.
 
 ## The language
 
@@ -131,8 +132,10 @@ a block and a picture means, and the real code is proved to do just that.
 **Errors**
 - Drawing a picture ends, with a color or an error for every pixel. It doesn't crash, unless memory
   runs out or a count of steps passes 2^63.
-- If a pixel of the picture stopped, the list of errors isn't empty and the exit code isn't 0. A
-  pixel's symbol for the preview is `?` or `!` if it stopped, and never otherwise.
+- If a pixel of the picture stopped, the list of errors isn't empty and the exit code isn't 0. Once
+  the report is written, the exit code is 1 if one stopped, and 0 if none did.
+- A pixel's symbol for the preview, with or without `--color`, is `?` or `!` if it stopped, and
+  never otherwise.
 
 **Checked on every run.** The compiler isn't proved, so src/layout.stet checks its output before any
 pixel runs, and the proofs above rely on that check. In all the code that a pixel can reach, every
@@ -140,14 +143,16 @@ register, helper and address has to exist. A helper has to come before its calle
 only by a call. Loops have to nest, and jump back only from their last instruction. If a bug in the
 compiler broke any of that, the command would crash there, and not draw a wrong picture.
 
-**Only tested.** The first three are compared with a separate, slow model on made-up textures. Those
+**Only tested.** The first four are compared with a separate, slow model on made-up textures. Those
 have vecs, branches, loops, nested calls and comparisons, and run at odd and even sizes, with and
 without a low step limit.
 
 - The compiler: that variables, vecs, branches, loops, returns and calls mean what the source says.
 - That each step and each error is put down to the right line.
 - That a loop or a call in the source becomes one loop or call in the instructions.
+- That a `dx` which no pixel can reach, as in an unused helper, doesn't count as a comparison.
+- That the source which is compiled is the file's text, whatever its line endings.
 - That reading and compiling a source ends and doesn't crash, and that the code passes the check.
 - What each operator and built-in function works out. The proofs use the code's own arithmetic.
-- The rest of the printing: where each symbol goes, the percentages, the waste map's marks, the
-  colors, and the wording and counts of errors.
+- The rest of the printing: where each symbol goes, the percentages, the waste map's marks and
+  legend, the colors, and the wording and counts of errors.
