@@ -2,26 +2,9 @@
 
 ## Open questions about the spec
 
-- **What becomes of a pixel that asks a switched-off neighbor for a value?** The spec says only that
-  it's reported. Here that pixel stops and has no color, since any stand-in, even 0, would look like
-  a measurement. The rest of the picture is still drawn.
-- **Does an error in one pixel end the run?** Here it stops that pixel alone. Ending the run would
-  make the error that's reported depend on the block size.
-- **What about a loop that never ends?** The spec gives no limit. Here each pixel may take 100,000
-  steps of its own, and `--max-steps` changes that. The run as a whole has no limit, so an endless
-  loop over a megapixel takes minutes, and longer if a block's pixels get stuck one after another.
-- **Should pixels run outside an odd-sized picture?** Here they do, as on a GPU, so that the last
-  column and row have neighbors. But their u or v is above 1. So `dx(sqrt(1 - u))` gets `?` down its
-  right edge, and a texture can show waste though all the pixels in view take one path, which bends
-  rule 5. The extra row runs even if there's only a `dx`. The alternatives are to pair the last
-  pixel with the one before it, or to refuse odd sizes for a texture that compares neighbors.
-- **Is there a largest picture or block?** The spec gives none, so none is refused. A picture takes
-  about 64 bytes a pixel, and a block up to 8 bytes for each pixel and instruction. One that's too
-  large ends with "out of memory", or is killed by the system. A limit would give a clean refusal.
-- **Should `length` and `normalize` be exact for extreme vecs?** Here they square the parts, as
-  GLSL's formula does, and the steps count that. Above about 1e154 the pixel stops, blaming `*`.
-  Below about 1e-154 they lose digits, and then the length is 0. Scaling first would mend that, but
-  would change the steps of every line that uses them.
+- **What's the size of a `%`'s right side, if that's a vec?** Here each part is judged for blame
+  against its own part of the right side, since `%` works on each part. Going by the vec's length
+  would let a long period hide the jumps of a short one.
 
 ## Rules that must always hold
 
@@ -35,15 +18,26 @@
    idle, and a texture in which all pixels take the same path wastes nothing.
 6. A mistake in my texture is reported with its line. It never crashes or hangs the command, and
    never turns into a color.
+7. A smooth color comes from all 17 runs or there is none: an error is never averaged away.
+   Seventeen equal colors give exactly that color, and no shimmer.
+8. Asking for `shimmer` or `smooth` changes nothing in the other sections.
+9. If my texture doesn't compare neighbors, `shimmer` and `smooth` are the same for any block size.
 
 ## Other rules that a user would notice
 
+- A pixel that stops gets no stand-in color or value, and stops alone.
+- Each pixel may take 100,000 steps of its own in each run, unless `--max-steps` says otherwise. The
+  command as a whole has no limit, so an endless loop over a megapixel takes minutes.
+- No picture or block is refused for its size. One that's too large ends with "out of memory", or is
+  killed by the system. A block takes up to 8 bytes for each pixel and instruction.
 - A block may have any size. One with an odd side cuts some quads in two, and a pixel that asks
   across the cut stops, as if its neighbor were switched off.
 - Blocks at the picture's edge are cut to fit, and the missing pixels don't count as idle.
 - If a texture compares neighbors and the picture has an odd side, one more column or row runs just
   outside it. Those pixels count in the lines' numbers, and the map's legend gives their idle steps.
-  They aren't shown, and their errors appear only as the reason that a neighbor got no answer.
+  They aren't shown, and their errors appear only as the reason that a neighbor got no answer. Their
+  u or v is above 1, so `dx(sqrt(1 - u))` gets `?` down its right edge, and a texture can show waste
+  though all the pixels in view take one path.
 - A `dx`, `dy` or `fwidth` doesn't count as comparing neighbors if it's in a helper that's never
   called, or follows a `return`, `break` or `continue`. One in a branch that no pixel takes does.
 - A pixel that has returned or stopped is idle for the rest of its block's run.
@@ -64,3 +58,10 @@
 - Pixels' errors go to standard error, one line for each kind on each source line, with the first
   pixel and a count. Pixels are counted from 0,0.
 - A section that's printed by itself has no heading.
+- The shifted runs are made only for `shimmer` or `smooth`, so only then can their errors make the
+  exit code 1. Their steps are in no idle share. They end once every pixel in view has stopped.
+- Shimmer is worked out in 64-bit floats, with no tolerance. So rounding can decide a value that on
+  paper is exactly a tenth, or which of two runs is furthest.
+- A pixel is blamed only for what it works out itself. A neighbor's jump that reaches it through
+  `dx`, `dy` or `fwidth` has no line, unless it makes something later in that pixel jump.
+- `--color` doesn't change `shimmer`. A tab inside a line of source is printed as two spaces.
