@@ -7,6 +7,7 @@ import ./bounds
 import ./pixel { Pixel, State, StepCount }
 import ./program { Number, Program }
 import ./quads
+import ./runs { Offset, Run }
 import ./tally { Tally }
 import ./tiling
 import ./together
@@ -49,7 +50,7 @@ pub fn Extent.has(self, position: Position) -> Bool { position.x < @width and po
 fn read_size(text: Str) -> Size? { Size.of(try text.parse_digits(10)) }
 fn read_side(text: Str) -> Side? { Side.of(try text.parse_digits(10)) }
 
-pub data Settings { size: Extent, block: Extent, max_steps: StepLimit }
+pub data Settings { size: Extent, block: Extent, max_steps: StepLimit, run: Run = runs.ordinary }
 
 // `idle_steps` counts the steps that the pixel's block took without it.
 pub data Cell { state: State, idle_steps: Int }
@@ -64,17 +65,19 @@ pub spec fn Picture.has_stopped_pixel(self) -> Bool {
 }
 
 // u runs from 0 at the left edge to 1 at the right, and v from the top to the bottom. A pixel
-// samples its center.
+// samples its center, unless the run is shifted.
 fn starting_pixel(code: Program, settings: Settings, x: Size, y: Size) -> Pixel {
   claim identical(result, tiling.first_state(code, settings, x, y))
 
-  Pixel(code, center(x, settings.size.width), center(y, settings.size.height), settings.max_steps)
+  u = point(x, runs.across(settings.run), settings.size.width)
+  v = point(y, runs.down(settings.run), settings.size.height)
+  Pixel(code, u, v, settings.max_steps)
 }
 
-fn center(coordinate: Size, side: Side) -> Number {
+fn point(coordinate: Size, offset: Offset, side: Side) -> Number {
   claim never panics
 
-  (F64(coordinate) + 0.5) / F64(side)
+  (F64(coordinate) + offset) / F64(side)
 }
 
 // The blocks at the right and bottom edges are cut to fit, so only branching makes a pixel idle.

@@ -77,3 +77,18 @@ test "the edges of an odd-sized picture have neighbors too" {
   expect drawn.rows
     == [[Cell { state: :finished(Color { red: 1.0, green: 1.0, blue: 0.0 }), idle_steps: 0 }]]
 }
+
+// Which seventeenth of the way down a pixel each run samples.
+const rows_sampled = [10, 14, 1, 5, 9, 13, 0, 4, 8, 12, 16, 3, 7, 11, 15, 2, 6]
+
+test "a run moves every pixel's point alike, even just outside the picture" {
+  run = each(0..17)
+  code = compiler.compile(`fn texture(u, v) { return rgb(u * 51, v * 17, fwidth(u * 3 + v)) }`)
+  size = Extent { width: 3, height: 1 }
+  for x, cell in render(code, Settings { size, block: quad, max_steps: 100, run }).rows[0] {
+    :finished(color) = cell.state else panic("a pixel has no color")
+    expect (color.red - (F64(17 * x + run) + 0.5)).abs() < 1e-12
+    expect (color.green - (F64(rows_sampled[run]) + 0.5)).abs() < 1e-12
+    expect (color.blue - 2.0).abs() < 1e-12
+  }
+}

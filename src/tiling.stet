@@ -3,6 +3,7 @@ import ./area { Area }
 import ./picture { Settings }
 import ./pixel { Pixel, State }
 import ./program { Number, Program }
+import ./runs { Offset }
 import ./together { Group, Step }
 
 // How the pixel in this column and row ends.
@@ -74,7 +75,8 @@ pub spec fn at_start(code: Program, settings: Settings, within: Area) -> Group {
 }
 
 pub spec fn first_state(code: Program, settings: Settings, x: Int, y: Int) -> Pixel {
-  (u, v) = (center(x, settings.size.width), center(y, settings.size.height))
+  u = point(x, runs.across(settings.run), settings.size.width)
+  v = point(y, runs.down(settings.run), settings.size.height)
   registers = range_list(0, code.register_count).map(register => {
     if register == program.u_register {
       u
@@ -90,9 +92,9 @@ pub spec fn first_state(code: Program, settings: Settings, x: Int, y: Int) -> Pi
 }
 
 // The defaults are for a pixel that's in no picture.
-spec fn center(coordinate: Int, side: picture.Side) -> Number {
+spec fn point(coordinate: Int, offset: Offset, side: picture.Side) -> Number {
   position = Size.of(coordinate) else return 0.0
-  Number.of((F64(position) + 0.5) / F64(side)) else 0.0
+  Number.of((F64(position) + offset) / F64(side)) else 0.0
 }
 
 // Blocks don't overlap.
