@@ -1,26 +1,49 @@
 // Words the reasons why pixels stopped.
 import ./arithmetic { Operation }
 import ./picture { Cell, Picture, Position }
-import ./pixel { Absence, Cause }
+import ./pixel { Absence, Cause, Fault }
+import ./survey { Survey }
 
 type Sightings { first: Position, count: Int }
+
+// The key is an error's line and its description.
+type Seen = Map<(Int, Text), Sightings>
 
 // Returns a message for each different error on each line, in the order of the lines.
 pub fn summarize(drawn: Picture) -> List<Text> {
   claim result.is_empty() == not drawn.has_stopped_pixel()
 
-  var seen = Map<(Int, Text), Sightings>()
+  var seen: Seen = Map()
   for y, row in drawn.rows {
     for x, cell in row {
       invariant seen.is_empty()
         == (has_no_fault(row[..x]) and every earlier in drawn.rows[..y] { has_no_fault(earlier) })
 
-      :stopped(fault) = cell.state else continue
-      key = (fault.line, describe(fault.cause))
-      seen.get_or_insert(key, Sightings { first: Position { x, y }, count: 0 }).count += 1
+      if cell.state is :stopped(fault) { record(edit seen, fault, Position { x, y }) }
     }
   }
 
+  in_words(seen)
+}
+
+// Does the same for the pixels that stopped only in shifted runs.
+pub fn summarize_shifted(surveyed: Survey) -> List<Text> {
+  var seen: Seen = Map()
+  for y, row in surveyed.rows {
+    for x, ended in row {
+      if ended is :stopped_when_shifted(fault) { record(edit seen, fault, Position { x, y }) }
+    }
+  }
+
+  in_words(seen).map(message => "{message} (shifted)")
+}
+
+fn record(edit seen: Seen, fault: Fault, position: Position) {
+  key = (fault.line, describe(fault.cause))
+  seen.get_or_insert(key, Sightings { first: position, count: 0 }).count += 1
+}
+
+fn in_words(seen: Seen) -> List<Text> {
   seen.entry_list().sorted_by(entry => entry.key.0).map(entry => {
     (line, description) = entry.key
     others = if entry.value.count > 1 { " and {entry.value.count - 1} more" } else { "" }

@@ -7,11 +7,12 @@ import ./decoding
 import ./faults
 import ./picture { Extent, Picture, Position, Settings, StepLimit }
 import ./preview
+import ./survey { Survey }
 import ./tokens { Mistake }
 import ./values
 import ./waste
 
-type Section = preview | waste | colors | lines | values
+type Section = preview | waste | colors | lines | values | smooth
 
 const default_sections: List<Section> = [:preview, :waste, :colors, :lines]
 const default_size = Extent { width: 64, height: 32 }
@@ -22,9 +23,9 @@ data Options {
   file: cli.FileOrDash,            // the texture, or - for standard input
   size: Extent = default_size,     // the picture's size in pixels
   block: Extent = default_block,   // the pixels that run together
-  show: List<Section>,             // print only these parts, in place of all but values
+  show: List<Section>,             // print only these parts, in place of the first four
   pixels: List<Position>,          // list these pixels' colors, in place of the corners and center
-  color: Bool,                     // draw the preview in 24-bit color
+  color: Bool,                     // draw the previews in 24-bit color
   max_steps: StepLimit = 100_000,  // how many steps each pixel may take
 } where pixels.all(position => size.has(position)), "--pixel is outside the picture"
 
@@ -43,7 +44,7 @@ const output_lost: u8 = 3
 fn main() -> u8 {
   // The report is of the picture that `render`'s claims describe, for this source and these
   // options.
-  claim before write_report(options, source, drawn, _) {
+  claim before write_report(options, source, drawn, _, _) {
     any compiler.compile(compiled) returned code {
       any picture.render(run, settings) returned rendered {
         compiled == source
@@ -77,28 +78,39 @@ fn main() -> u8 {
   code = compiler.compile(source) catch e { return refuse(e) }
   settings = Settings { size: options.size, block: options.block, max_steps: options.max_steps }
   drawn = picture.render(code, settings)
-  io.with_stdout(add => write_report(options, source, drawn, add)) catch e {
+  surveyed = if options.needs_survey() { survey.of(code, settings, drawn) } else { none }
+  io.with_stdout(add => write_report(options, source, drawn, surveyed, add)) catch e {
     return complain(output_lost, "the output is incomplete: {e.text()}")
   }
 
-  errors = faults.summarize(drawn)
+  var errors = faults.summarize(drawn)
+  if surveyed is some(found) { errors.append(faults.summarize_shifted(found)) }
   for message in errors { _ = complain(pixels_stopped, message) }
   if errors.is_empty() { 0 } else { pixels_stopped }
 }
 
 // A section that's printed by itself has no heading, so that it can be piped.
-fn write_report(options: Options, source: Str, drawn: Picture, add: fn([u8]) fails io.Error) {
+fn write_report(
+  options: Options,
+  source: Str,
+  drawn: Picture,
+  surveyed: Survey?,
+  add: fn([u8]) fails io.Error,
+) {
   sections = if options.show.is_empty() { default_sections } else { options.show }
   for index, section in sections {
     if index > 0 { add("\n") }
     if sections.size > 1 { add("{heading(section, options)}\n") }
     match section {
-      :preview =>
-        add(if options.color { preview.in_color(drawn) } else { preview.in_shades(drawn) })
+      :preview => add(preview.draw(drawn.rows, options.color, cell => cell.state))
       :waste => add(waste.map(drawn))
       :lines => add(waste.by_line(drawn.work, source))
       :colors => add(values.sample(drawn, options.sampled_pixels()))
       :values => for y in 0..drawn.rows.size { add(values.of_row(drawn, y)) }
+      :smooth => {
+        found = surveyed else panic("this section needs a survey")
+        add(preview.draw(found.rows, options.color, pixel => pixel.smooth_state()))
+      }
     }
   }
 }
@@ -110,8 +122,11 @@ fn heading(section: Section, options: Options) -> Text {
     :colors => "Colors"
     :lines => "Idle share of each line"
     :values => "Every pixel's x, y, red, green and blue"
+    :smooth => "Smooth preview"
   }
 }
+
+fn Options.needs_survey(self) -> Bool { @show.has(:smooth) }
 
 fn Options.sampled_pixels(self) -> List<Position> {
   if @pixels.is_empty() { values.landmarks(@size) } else { @pixels }

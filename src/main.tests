@@ -256,3 +256,43 @@ test "a reader that goes away ends the tool with 141" with scenarios {
     expect process.wait_for_exit(1m) == 141
   })
 }
+
+test "the smooth preview averages clamped colors" with scenarios {
+  with_texture(`fn texture(u, v) { return rgb(step(0.3, u) * 40 - 20, 0.4, u) }`, () => {
+    expect run_command("in -s 2x1 --color --show smooth") == CommandResult {
+      stdout: "+--+\n|\u{1b}[48;2;105;102;64m \u{1b}[0m\u{1b}[48;2;255;102;191m \u{1b}[0m|\n+--+\n",
+    }
+
+    expect run_command("in -s 2x1 --show smooth") == CommandResult { stdout: "+--+\n|-+|\n+--+\n" }
+  })
+}
+
+test "a pixel that stops only when shifted is listed once, after the others" with scenarios {
+  source = """
+    fn texture(u, v) \{
+      let a = sqrt(abs(u - 0.25) - 0.05)
+      let b = log(abs(u - 0.02) - 0.02)
+      let c = sqrt(0.95 - u)
+      return 1 / (0.875 - u)
+    }
+    """
+  with_texture(source, () => {
+    expect run_command("in -s 4x2 --show smooth") == CommandResult {
+      exit_code: 1,
+      stdout: "+----+\n|!!@!|\n|!!@!|\n+----+\n",
+      stderr: """
+        lockstep: line 5: division by zero, at pixel 3,0 and 1 more
+        lockstep: line 2: square root of a negative number, at pixel 1,0 and 1 more (shifted)
+        lockstep: line 3: logarithm of zero or a negative number, at pixel 0,0 and 1 more (shifted)
+
+        """,
+    }
+  })
+}
+
+test "a shifted run's error counts only if a section needs that run" with scenarios {
+  with_texture(`fn texture(u, v) { return sqrt(u - 0.1) }`, () => {
+    expect run_command("in -s 1x1") is CommandResult { exit_code: 0, stderr: "", .. }
+    expect run_command("in -s 1x1 --show smooth").exit_code == 1
+  })
+}

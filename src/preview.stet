@@ -1,21 +1,20 @@
 // Shows a picture's colors as text. A screen can't show a value outside 0 to 1, so those are
 // clamped.
-import ./picture { Cell, Picture }
 import ./pixel { Color, State }
 
 const shades = " .:-=+*#%@"
 
-// One character for each pixel, from dark to bright.
-pub fn in_shades(drawn: Picture) -> Text { framed(drawn, cell => shade(cell.state)) }
-
-// One blank for each pixel, with its color as the terminal's background.
-pub fn in_color(drawn: Picture) -> Text { framed(drawn, cell => swatch(cell.state)) }
+// Draws one character for each pixel, from dark to bright. In color it's a blank, with the pixel's
+// color as the terminal's background.
+pub fn draw<T>(rows: [List<T>], in_color: Bool, state_of: fn(T) -> State) -> Text {
+  framed(rows, cell => if in_color { swatch(state_of(cell)) } else { shade(state_of(cell)) })
+}
 
 // The frame shows where a picture with blank edges ends.
-pub fn framed(drawn: Picture, symbol: fn(Cell) -> Text) -> Text {
-  edge = "+{"-".repeat(drawn.rows[0].size)}+\n"
+pub fn framed<T>(rows: [List<T>], symbol: fn(T) -> Text) -> Text {
+  edge = "+{"-".repeat(rows[0].size)}+\n"
   var text = copy edge
-  for row in drawn.rows { text.add("|{row.map(symbol).join("")}|\n") }
+  for row in rows { text.add("|{row.map(symbol).join("")}|\n") }
   text + edge
 }
 

@@ -15,7 +15,7 @@ pub fn map(drawn: Picture) -> Text {
     for cell in row { most = max(most, cell.idle_steps) }
   }
 
-  preview.framed(drawn, cell => mark(cell.idle_steps, most)) + legend(drawn, most)
+  preview.framed(drawn.rows, cell => mark(cell.idle_steps, most)) + legend(drawn, most)
 }
 
 fn legend(drawn: Picture, most: Int) -> Text {
