@@ -7,12 +7,13 @@ import ./decoding
 import ./faults
 import ./picture { Extent, Picture, Position, Settings, StepLimit }
 import ./preview
+import ./shimmer
 import ./survey { Survey }
 import ./tokens { Mistake }
 import ./values
 import ./waste
 
-type Section = preview | waste | colors | lines | values | smooth
+type Section = preview | waste | colors | lines | values | shimmer | smooth
 
 const default_sections: List<Section> = [:preview, :waste, :colors, :lines]
 const default_size = Extent { width: 64, height: 32 }
@@ -107,6 +108,10 @@ fn write_report(
       :lines => add(waste.by_line(drawn.work, source))
       :colors => add(values.sample(drawn, options.sampled_pixels()))
       :values => for y in 0..drawn.rows.size { add(values.of_row(drawn, y)) }
+      :shimmer => {
+        found = surveyed else panic("this section needs a survey")
+        add(shimmer.map(found))
+      }
       :smooth => {
         found = surveyed else panic("this section needs a survey")
         add(preview.draw(found.rows, options.color, pixel => pixel.smooth_state()))
@@ -122,11 +127,12 @@ fn heading(section: Section, options: Options) -> Text {
     :colors => "Colors"
     :lines => "Idle share of each line"
     :values => "Every pixel's x, y, red, green and blue"
+    :shimmer => "Shimmer"
     :smooth => "Smooth preview"
   }
 }
 
-fn Options.needs_survey(self) -> Bool { @show.has(:smooth) }
+fn Options.needs_survey(self) -> Bool { @show.has(:shimmer) or @show.has(:smooth) }
 
 fn Options.sampled_pixels(self) -> List<Position> {
   if @pixels.is_empty() { values.landmarks(@size) } else { @pixels }

@@ -296,3 +296,24 @@ test "a shifted run's error counts only if a section needs that run" with scenar
     expect run_command("in -s 1x1 --show smooth").exit_code == 1
   })
 }
+
+// The first of these is line 2.
+fn texture_of(lines: [Str]) -> Text { "fn texture(u, v) \{\n  {lines.join("\n  ")}\n}\n" }
+
+test "a softened edge doesn't shimmer" with scenarios {
+  with_texture(texture_of(["let w = fwidth(u)", "return smoothstep(0.3 - w, 0.3 + w, u)"]), () => {
+    expect run_command("in -s 5x3 --show shimmer") == CommandResult {
+      stdout: "+-----+\n|     |\n|     |\n|     |\n+-----+\n0 of 15 pixels shimmer. Mean 0.0109.\n",
+    }
+  })
+}
+
+test "if every pixel stops, there's no mean shimmer" with scenarios {
+  with_texture(texture_of([`while u < 2 { v += 1 }`, "return v"]), () => {
+    expect run_command("in -s 2x2 --max-steps 50 --show shimmer") == CommandResult {
+      exit_code: 1,
+      stdout: "+--+\n|!!|\n|!!|\n+--+\n0 of 0 pixels shimmer.\n",
+      stderr: "lockstep: line 2: still running at the limit of --max-steps, at pixel 0,0 and 3 more\n",
+    }
+  })
+}

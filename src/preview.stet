@@ -18,7 +18,7 @@ pub fn framed<T>(rows: [List<T>], symbol: fn(T) -> Text) -> Text {
   text + edge
 }
 
-fn shade(state: State) -> Text {
+pub fn shade(state: State) -> Text {
   // An error never looks like a color, and a color never looks like an error.
   claim (result == "?") == (state is :stopped(fault) and fault.cause is :no_neighbor(_, _))
   claim (result == "?" or result == "!") == (state is not :finished(_))
