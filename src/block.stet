@@ -70,6 +70,15 @@ pub fn Block.run(edit self, code: Program, edit work: Tally) -> Int {
   steps
 }
 
+// Runs until the pixel at `index` has taken one step.
+pub fn Block.advance(edit self, code: Program, index: Size) {
+  while @next_address() is some(address) {
+    is_its_turn = is_on(@pixels[index], address)
+    _ = @step(code, address)
+    if is_its_turn { return }
+  }
+}
+
 fn Block.next_address(self) -> Address? {
   claim result == together.earliest(@pixels)
   claim (result is none) == every member in @pixels { member.state is not :running }

@@ -254,14 +254,8 @@ fn render_block(code: Program, settings: Settings, within: Area, edit work: Tall
     )
   }
 
-  pixels = List.filled_by(within.width * within.height, index => {
-    (x, y) = (within.coordinate(index, :across), within.coordinate(index, :down))
-    starting_pixel(code, settings, x, y)
-  })
-
-  var group = Block { area: within, pixels }
+  var group = starting_block(code, settings, within)
   spec start = tiling.at_start(code, settings, within)
-  prove identical(group.group(), start)
   proof bounds.holds_at_start(code, settings, within)
   steps = group.run(code, edit work)
   prove every index, ended in group.pixels {
@@ -278,6 +272,17 @@ fn render_block(code: Program, settings: Settings, within: Area, edit work: Tall
 
   prove every ended in group.pixels { ended.steps_left <= settings.max_steps }
   group.pixels.map(ended => cell_of(ended, steps, settings))
+}
+
+pub fn starting_block(code: Program, settings: Settings, within: Area) -> Block {
+  claim identical(result.group(), tiling.at_start(code, settings, within))
+
+  pixels = List.filled_by(within.width * within.height, index => {
+    (x, y) = (within.coordinate(index, :across), within.coordinate(index, :down))
+    starting_pixel(code, settings, x, y)
+  })
+
+  Block { area: within, pixels }
 }
 
 fn cell_of(ended: Pixel, block_steps: StepCount, settings: Settings) -> Cell {

@@ -1,0 +1,59 @@
+// Finds the line at which two runs of a pixel first jump apart.
+//
+// It runs both again, side by side. So drawing a picture records nothing, and a long loop takes no
+// memory here.
+import ./area { Area }
+import ./arithmetic { Operation }
+import ./picture { Position, Settings }
+import ./program { Program }
+import ./runs { Run }
+
+// `settings` are those of the ordinary run. The pixel has to get a color in both runs.
+pub fn line(code: Program, settings: Settings, position: Position, run: Run) -> Int? {
+  within = surroundings(code, settings, position)
+  index = (position.y - within.top) * within.width + position.x - within.left
+  var ordinary = picture.starting_block(code, settings, within)
+  var shifted = picture.starting_block(code, Settings { ..settings, run }, within)
+
+  // Until a comparison comes out differently, the pixel runs the same instructions in both.
+  while ordinary.pixels[index].state is :running {
+    instruction = code.instructions[ordinary.pixels[index].at]
+    ordinary.advance(code, index)
+    shifted.advance(code, index)
+
+    // Only a loop's count overwrites its own operand, so a `%` still has its right side here.
+    :compute(target, operation, _, right, _) = instruction.action else continue
+    gap = ordinary.pixels[index].registers[target] - shifted.pixels[index].registers[target]
+    if is_jump(operation, gap.abs(), ordinary.pixels[index].read(right)) { return instruction.line }
+  }
+
+  none
+}
+
+// `gap` is the distance between the operation's two answers.
+fn is_jump(operation: Operation, gap: F64, ordinary_right: F64) -> Bool {
+  match operation {
+    :less | :at_most | :greater | :at_least | :equal | :unequal => gap != 0.0
+    :floor | :fract | :step | :smoothstep | :sin | :cos | :noise | :random => gap > 0.25
+    :remainder => gap * 4.0 > ordinary_right.abs()
+    :assign | :negate | :add | :subtract | :multiply | :divide => false
+    :abs | :sqrt | :exp | :log | :tan | :atan2 | :pow | :min | :max | :clamp | :mix => false
+  }
+}
+
+// The pixels that can affect this one: the part of its quad that's in its block.
+fn surroundings(code: Program, settings: Settings, position: Position) -> Area {
+  if not code.compares_neighbors() {
+    return Area { left: position.x, top: position.y, width: 1, height: 1 }
+  }
+
+  (left, width) = pair_in_block(position.x, settings.block.width)
+  (top, height) = pair_in_block(position.y, settings.block.height)
+  Area { left, top, width, height }
+}
+
+// Returns the first column or row, and how many there are.
+fn pair_in_block(coordinate: Size, block_side: picture.Side) -> (Size, area.Side) {
+  first = coordinate - coordinate % 2
+  if (first + 1) % block_side == 0 { (coordinate, 1) } else { (first, 2) }
+}
