@@ -111,6 +111,7 @@ fn write_report(
       :shimmer => {
         found = surveyed else panic("this section needs a survey")
         add(shimmer.map(found))
+        add(shimmer.by_line(found, source))
       }
       :smooth => {
         found = surveyed else panic("this section needs a survey")

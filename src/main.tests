@@ -317,3 +317,196 @@ test "if every pixel stops, there's no mean shimmer" with scenarios {
     }
   })
 }
+
+test "a hard edge shimmers, and its line is named" with scenarios {
+  source = """
+    fn texture(u, v) \{
+      return step(0.3, u)
+    }
+    """
+  with_texture(source, () => {
+    stdout = """
+      +----+
+      | 1  |
+      | 1  |
+      +----+
+      2 of 8 pixels shimmer. Mean 0.0441.
+      line  pixels  source
+         2       2  return step(0.3, u)
+
+      """
+    expect run_command("in -s 4x2 --show shimmer") == CommandResult { stdout }
+  })
+}
+
+test "the lines with most pixels come first, and pixels with no line last" with scenarios {
+  source = """
+    fn stripes(t) \{
+      return floor(t) % 2
+    }
+    fn texture(u, v) \{
+      if v < 0.25 \{
+        return abs(u * 4 - 1.5) * 2
+      }
+      if v < 0.5 \{
+        return stripes(u * 9.3)
+      }
+      if v < 0.75 \{
+        return (u % 0.11) * 9
+      }
+      let sum = 0
+      for i in 0..u * 2.7 \{
+        sum += 0.45
+      }
+      return sum - 0.45
+    }
+    """
+  with_texture(source, () => {
+    stdout = """
+      +----+
+      | 4  |
+      |5555|
+      |2 14|
+      | 2  |
+      +----+
+      9 of 16 pixels shimmer. Mean 0.2476.
+      line  pixels  source
+         2       4  return floor(t) % 2
+        12       3  return (u % 0.11) * 9
+        15       1  for i in 0..u * 2.7 \{
+         -       1
+
+      """
+    expect run_command("in -s 4x4 -b 3x3 --show shimmer") == CommandResult { stdout }
+  })
+}
+
+test "a pixel that stops in any run is marked, and left out of the total" with scenarios {
+  source = """
+    fn texture(u, v) \{
+      let a = sqrt(u - 0.05)
+      let b = 1 / (u - 0.875)
+      return step(0.55, u)
+    }
+    """
+  with_texture(source, () => {
+    stdout = """
+      Preview, 4x1 pixels
+      +----+
+      |  @!|
+      +----+
+
+      Smooth preview
+      +----+
+      |! %!|
+      +----+
+
+      Shimmer
+      +----+
+      |! 1!|
+      +----+
+      1 of 2 pixels shimmer. Mean 0.0882.
+      line  pixels  source
+         4       1  return step(0.55, u)
+
+      """
+    stderr = "lockstep: line 3: division by zero, at pixel 3,0\n"
+      + "lockstep: line 2: square root of a negative number, at pixel 0,0 (shifted)\n"
+    expect run_command("in -s 4x1 --show preview --show smooth --show shimmer")
+      == CommandResult { exit_code: 1, stdout, stderr }
+  })
+}
+
+test "a neighbor that's switched off in a shifted run doesn't answer from another" with scenarios {
+  source = """
+    fn texture(u, v) \{
+      if u < 0.1 \{
+        return 0
+      }
+      return 0.35 + dx(u)
+    }
+    """
+  with_texture(source, () => {
+    stdout = """
+      Preview, 4x2 pixels
+      +----+
+      |****|
+      |****|
+      +----+
+
+      Shimmer
+      +----+
+      |2?  |
+      |2?  |
+      +----+
+      2 of 6 pixels shimmer. Mean 0.0824.
+      line  pixels  source
+         2       2  if u < 0.1 \{
+
+      """
+    stderr = "lockstep: line 5: dx needs a neighbor that is switched off because it has returned, "
+      + "at pixel 1,0 and 1 more (shifted)\n"
+    expect run_command("in -s 4x2 --show preview --show shimmer")
+      == CommandResult { exit_code: 1, stdout, stderr }
+  })
+}
+
+test "each run has its own step limit, and only the ordinary one counts as work" with scenarios {
+  source = """
+    fn texture(u, v) \{
+      if u < 0.3 \{
+        return 0
+      }
+      return rgb(0.2, 5, v)
+    }
+    """
+  with_texture(source, () => {
+    stdout = """
+      Shimmer
+      +----+
+      | 1  |
+      | 1  |
+      +----+
+      2 of 8 pixels shimmer. Mean 0.0441.
+      line  pixels  source
+         2       2  if u < 0.3 \{
+
+      Idle share of each line
+      line  steps   idle  waste                   source
+         1                                        fn texture(u, v) \{
+         2      2   0.0%                            if u < 0.3 \{
+         3      1  75.0%  75.0%  ###############      return 0
+         4                                          }
+         5      1  25.0%  25.0%  #####              return rgb(0.2, 5, v)
+         6                                        }
+      In all, 25.0% idle: 8 of 32 pixel steps.
+
+      Work wasted by branching, in 8x4 blocks
+      +----+
+      |@@@@|
+      |@@@@|
+      +----+
+      Blank is never idle, and .:-=+*#%@ rises to 1 idle step.
+
+      """
+    expect run_command("in -s 4x2 --max-steps 3 --show shimmer --show lines --show waste")
+      == CommandResult { stdout }
+  })
+}
+
+test "the table breaks ties by line, and its counts have commas" with scenarios {
+  source = texture_of([
+    "\tif v > 0.75 \{\treturn step(0.5, fract(u * 1000)) }  ",
+    `if v < 0.25 { return step(0.5, fract(u * 1000)) }`,
+    "return floor(u * 2000) % 2",
+  ])
+  with_texture("\n".repeat(997) + source, () => {
+    expect run_command("in -s 1000x4 --show shimmer").stdout.lines()[6..].join("\n") == """
+      4,000 of 4,000 pixels shimmer. Mean 0.4706.
+      line  pixels  source
+      1001   2,000  return floor(u * 2000) % 2
+       999   1,000  if v > 0.75 \{  return step(0.5, fract(u * 1000)) }
+      1000   1,000  if v < 0.25 \{ return step(0.5, fract(u * 1000)) }
+      """
+  })
+}

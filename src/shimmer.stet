@@ -1,5 +1,8 @@
-// Shows where a picture shimmers.
+// Shows where a texture shimmers: in the picture, and in the source.
+import unicode
+import ./blame
 import ./outcome { Outcome, Spread }
+import ./picture { Position }
 import ./preview
 import ./survey { Survey }
 
@@ -26,4 +29,31 @@ fn summary(surveyed: Survey) -> Text {
 
   mean = if measured == 0 { "" } else { " Mean {(total / F64(measured)).to_fixed(4)}." }
   "{shimmering.with_commas()} of {measured.with_commas()} pixels shimmer.{mean}\n"
+}
+
+// Counts the shimmering pixels by the line to blame. It's empty if there are none.
+pub fn by_line(surveyed: Survey, source: Str) -> Text {
+  var counts = Map<Int, Int>(), unexplained = 0
+  for y, row in surveyed.rows {
+    for x, pixel in row {
+      :measured(spread) = pixel else continue
+      if not shimmers(spread) { continue }
+      match blame.line(surveyed.code, surveyed.settings, Position { x, y }, spread.furthest) {
+        some(line) => counts.increment(line)
+        none => unexplained += 1
+      }
+    }
+  }
+
+  if counts.is_empty() and unexplained == 0 { return "" }
+
+  lines = source.lines()
+  var rows: List<List<Text>> = [["line", "pixels", "source"]]
+  for entry in counts.entry_list().sorted_by(each => (-each.value, each.key)) {
+    text = lines[entry.key - 1].trim().replace("\t", "  ")
+    rows.push(["{entry.key}", entry.value.with_commas(), text])
+  }
+
+  if unexplained > 0 { rows.push(["-", unexplained.with_commas()]) }
+  unicode.format_table(rows, [:right, :right])
 }

@@ -4,11 +4,13 @@ import ./picture { Picture, Settings }
 import ./program { Program }
 import ./runs { Run }
 
-pub data Survey { rows: List<List<Outcome>> }
+// The code and the settings are kept so that a pixel can be run again, to find the line to blame.
+pub data Survey { code: Program, settings: Settings, rows: List<List<Outcome>> }
 
 // `ordinary` is the picture that has already been drawn with these settings.
 pub fn of(code: Program, settings: Settings, ordinary: Picture) -> Survey {
-  var surveyed = Survey { rows: ordinary.rows.map(row => row.map(cell => Outcome(cell.state))) }
+  rows = ordinary.rows.map(row => row.map(cell => Outcome(cell.state)))
+  var surveyed = Survey { code, settings, rows }
   for run in 0..runs.count {
     // No later run could change anything, and each might sit through the same endless loop.
     if not surveyed.has_measured_pixel() { break }
