@@ -510,3 +510,27 @@ test "the table breaks ties by line, and its counts have commas" with scenarios 
       """
   })
 }
+
+test "asking for shimmer and smooth changes nothing in the other sections" (
+  seed: u32,
+  compares: Bool,
+) with scenarios {
+  others = "--show preview --show waste --show colors --show lines --show values"
+  with_texture(samples.make_up(seed, compares, wavy: true).source, () => {
+    plain = run_command("in -s 5x3 {others}")
+    full = run_command("in -s 5x3 --show shimmer --show smooth {others}")
+    expect plain.stdout.starts_with("Preview") and full.stdout.ends_with("\n\n{plain.stdout}")
+    expect full.stderr.starts_with(plain.stderr)
+    expect full.stderr.trim_prefix(plain.stderr).lines().all(line => line.ends_with(" (shifted)"))
+  })
+}
+
+test "without comparisons, shimmer and smooth are the same for any block size" (seed: u32)
+    with scenarios {
+  command = "in -s 5x3 --color --show shimmer --show smooth"
+  with_texture(samples.make_up(seed, compares: false, wavy: true).source, () => {
+    alone = run_command("{command} -b 1x1")
+    expect alone.stdout.contains("pixels shimmer")
+    for block in ["2x2", "3x1", "8x4"] { expect run_command("{command} -b {block}") == alone }
+  })
+}

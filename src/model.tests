@@ -3,12 +3,15 @@
 //
 // It counts steps as README.md defines them: an operation on one number, a copy or a jump. So a
 // compiler that emits more or fewer has to change the model too, as it changes what a user sees.
+import math
 import random
+import ./blame
 import ./compiler
 import ./picture { Extent, Picture, Position, Settings }
 import ./pixel { Absence, State }
 import ./program { Axis }
 import ./samples { Body, Builtin, Line, Operator, Sample, Term, Test }
+import ./survey
 import ./tally { Work }
 
 type Ending =
@@ -17,7 +20,17 @@ type Ending =
   | refused(line: Int, axis: Axis, absence: Absence)
   | out_of_steps(line: Int)
 
-type Lane { x: Int, y: Int, ending: Ending? = none, own_steps: Int = 0, idle_steps: Int = 0 }
+// An answer that's to blame if another run's is more than `allowed` away from it.
+type Suspect { line: Int, answer: F64, allowed: F64 }
+
+type Lane {
+  x: Int,
+  y: Int,
+  ending: Ending? = none,
+  own_steps: Int = 0,
+  idle_steps: Int = 0,
+  suspects: List<Suspect> = [],
+}
 
 // These have an item for each lane. The numbers of lanes that are off mean nothing.
 type Mask = List<Bool>
@@ -47,6 +60,8 @@ fn run_model(sample: Sample, settings: Settings) -> Model {
   // A texture that compares neighbors runs on whole quads, even where they stick out.
   unit = if sample.has_comparison() { 2 } else { 1 }
   (width, height) = (size.width.round_up(unit), size.height.round_up(unit))
+  across = (F64(settings.run) + 0.5) / 17.0
+  down = (F64((4 * settings.run + 10) % 17) + 0.5) / 17.0
   for top in 0..height {
     for left in 0..width {
       if left % group.width != 0 or top % group.height != 0 { continue }
@@ -54,8 +69,8 @@ fn run_model(sample: Sample, settings: Settings) -> Model {
         for x in left..min(left + group.width, width) { model.lanes.push(Lane { x, y }) }
       }
 
-      us = model.lanes.map(lane => F64(2 * lane.x + 1) / F64(2 * size.width))
-      vs = model.lanes.map(lane => F64(2 * lane.y + 1) / F64(2 * size.height))
+      us = model.lanes.map(lane => (F64(lane.x) + across) / F64(size.width))
+      vs = model.lanes.map(lane => (F64(lane.y) + down) / F64(size.height))
       var call = new_call([[us], [vs]], is_helper: false)
       _ = model.run(sample.texture, edit call, List.filled(us.size, true))
       model.ended.append(replace(edit model.lanes, []))
@@ -122,6 +137,24 @@ fn Model.compute(
   })
 }
 
+fn Model.suspect(edit self, answers: Value, allowed: Value, mask: Mask, line: Int) {
+  on = @switched_on(mask)
+  for index, numbers in answers {
+    limits = part(allowed, index)
+    for i, edit lane in @lanes {
+      if on[i] {
+        lane.suspects.push(Suspect { line, answer: numbers[i], allowed: limits[i] })
+      }
+    }
+  }
+}
+
+fn Model.less(edit self, a: Numbers, b: Numbers, mask: Mask, line: Int) -> Mask {
+  passed = narrowed(mask, i => a[i] < b[i])
+  @suspect([passed.map(is_less => F64(Int(is_less)))], [List.filled(mask.size, 0.0)], mask, line)
+  passed
+}
+
 // Returns the lanes that come out at the body's end.
 fn Model.run(edit self, body: Body, edit call: Call, outer: Mask) -> Mask {
   var mask = copy outer
@@ -166,7 +199,8 @@ fn Model.run_line(edit self, statement: Line, edit call: Call, mask: Mask) {
       while @switched_on(looping).has(true) {
         call.variables[counter] = [counts]
         @spend(2, looping, line)  // These compare, and jump.
-        looping = @run_pass(body, edit call, narrowed(looping, i => counts[i] < limits[i]))
+        passed = @less(counts, limits, looping, line)
+        looping = @run_pass(body, edit call, passed)
         @spend(2, looping, body.end_line)  // These count, and jump.
         counts = counts.map(count => count + 1.0)
       }
@@ -241,7 +275,7 @@ fn Model.passing(edit self, condition: Test, call: Call, mask: Mask, line: Int) 
     :less(left, right) => {
       (a, b) = (@numbers(left, call, mask, line), @numbers(right, call, mask, line))
       @spend(1, mask, line)
-      narrowed(mask, i => a[i] < b[i])
+      @less(a, b, mask, line)
     }
     :both(left, right) => {
       first = @passing(left, call, mask, line)
@@ -280,7 +314,16 @@ fn Model.value(edit self, term: Term, call: Call, mask: Mask, line: Int) -> Valu
     }
     :component(whole, index) => [@value(whole, call, mask, line)[index]]
     :builtin(builtin, terms) => {
-      @builtin(builtin, terms.map(each => @value(each, call, mask, line)), mask, line)
+      given = terms.map(each => @value(each, call, mask, line))
+      answers = @builtin(builtin, given, mask, line)
+      if builtin is :floor | :fract | :sin | :step {
+        @suspect(answers, [List.filled(mask.size, 0.25)], mask, line)
+      } else if builtin is :remainder {
+        quarters = given[1].map(numbers => numbers.map(right => right.abs() / 4.0))
+        @suspect(answers, quarters, mask, line)
+      }
+
+      answers
     }
     :helper(name, terms) => {
       given = terms.map(each => @value(each, call, mask, line))
@@ -303,6 +346,10 @@ fn Model.builtin(edit self, builtin: Builtin, given: [Value], mask: Mask, line: 
   match builtin {
     :sqrt => @compute(a, a, mask, line, (x, _) => x.sqrt())
     :floor => @compute(a, a, mask, line, (x, _) => x.floor())
+    :fract => @compute(a, a, mask, line, (x, _) => x.floor_mod(1.0))
+    :sin => @compute(a, a, mask, line, (x, _) => x.sin_full_range())
+    :step => @compute(a, given[1], mask, line, (edge, x) => if x < edge { 0.0 } else { 1.0 })
+    :remainder => @compute(a, given[1], mask, line, (x, y) => x.floor_mod(y))
     :min => @compute(a, given[1], mask, line, (x, y) => min(x, y))
     :dx => a.map(numbers => @differences(numbers, :across, mask, line))
     :dy => a.map(numbers => @differences(numbers, :down, mask, line))
@@ -550,4 +597,88 @@ test "the made-up textures use each part of the language" {
   }
 
   expect sources.any(source => source.cut_text("fn texture").0.contains("= f("))
+}
+
+// Returns, for each pixel in view, its lane in each of the 17 runs.
+fn run_all(sample: Sample, settings: Settings) -> List<List<Lane>> {
+  pictures =
+    List.filled_by(17, run => run_model(sample, Settings { ..settings, run }).shown(settings.size))
+  List.filled_by(pictures[0].size, index => pictures.map(lanes => lanes[index]))
+}
+
+fn Lane.clamped(self) -> List<F64>? {
+  some(:color(levels)) = @ending else return none
+  levels.map(level => min(max(level, 0.0), 1.0))
+}
+
+fn distance(one: [F64], other: [F64]) -> F64 {
+  [0, 1, 2].map(channel => (one[channel] - other[channel]).abs()).max()
+    else panic("there are three")
+}
+
+fn first_jump(ordinary: Lane, shifted: Lane) -> Int? {
+  for index, own in ordinary.suspects {
+    if (own.answer - shifted.suspects[index].answer).abs() > own.allowed { return own.line }
+  }
+
+  none
+}
+
+// Returns the source of the line that's blamed for each shimmering pixel, or "-".
+fn expect_survey_as_model(sample: Sample, settings: Settings) -> List<Text> {
+  code = compiler.compile(sample.source)
+  surveyed = survey.of(code, settings, picture.render(code, settings))
+  var blamed = List<Text>()
+  for lanes in run_all(sample, settings) {
+    position = Position { x: lanes[8].x, y: lanes[8].y }
+    found = surveyed.rows[position.y][position.x]
+    if lanes.find_where(lane => lane.clamped() is none) is some(lowest) {
+      is_shifted = lanes[8].clamped() is not none
+      expect ending_of(found.smooth_state()) == lanes[if is_shifted { lowest } else { 8 }].ending
+      expect (found is :stopped_when_shifted(_)) == is_shifted
+      continue
+    }
+
+    colors = lanes.filter_map(lane => lane.clamped())
+    mean = [0, 1, 2].map(channel => math.exact_sum(colors.map(color => color[channel])) / 17.0)
+    (:measured(spread), :finished(smooth)) = (found, found.smooth_state()) else panic("no color")
+    expect distance([smooth.red, smooth.green, smooth.blue], mean) < 1e-14
+    expect (spread.shimmer() - distance(colors[8], mean)).abs() < 1e-14
+    expect spread.furthest == colors.find_max_by(color => distance(color, colors[8]))
+
+    line = first_jump(lanes[8], lanes[spread.furthest])
+    expect blame.line(code, settings, position, spread.furthest) == line
+    if spread.shimmer() >= 0.1 {
+      blamed.push(if line is some(number) { sample.source.lines()[number - 1] } else { "-" })
+    }
+  }
+
+  blamed
+}
+
+test "each pixel's smooth color, shimmer, error and blame are the model's" (
+  seed: u32,
+  compares: Bool,
+  wavy: Bool,
+  width: Side,
+  height: Side,
+) {
+  sample = samples.make_up(seed, compares, wavy)
+  _ = expect_survey_as_model(sample, settings_for(seed, Extent { width, height }))
+}
+
+// Without this, the test above could pass on textures that never shimmer.
+test "the wavy textures are blamed on each kind of line, in blocks that cut quads too" {
+  var blamed = List<Text>()
+  block = Extent { width: 3, height: 2 }
+  settings = Settings { size: Extent { width: 5, height: 3 }, block, max_steps: 1_000_000 }
+  for seed in 0..150 {
+    sample = samples.make_up(u32(seed), compares: true, wavy: true)
+    blamed.append(expect_survey_as_model(sample, settings))
+  }
+
+  expect blamed.has("-")
+  for words in ["if ", "for ", "while ", "fract(", "sin(", " % "] {
+    expect blamed.any(line => line.contains(words))
+  }
 }

@@ -8,7 +8,21 @@ pub table Operator | spelling: Str {
   over             | "/"
 }
 
-pub type Builtin = sqrt | floor | min | dx | dy | fwidth | vec | dot | length | normalize
+pub type Builtin =
+  | sqrt
+  | floor
+  | min
+  | dx
+  | dy
+  | fwidth
+  | vec
+  | dot
+  | length
+  | normalize
+  | fract
+  | sin
+  | step
+  | remainder
 
 pub type Term =
   | constant(Int)
@@ -36,20 +50,22 @@ pub data Body { lines: List<Line>, end_line: Int }
 
 // Every function has the numbers u, v, a and b, and the vec p. `f` takes u and v and returns a
 // number, and `g` takes p too and returns a vec. `texture` may return either. It first rounds u and
-// v to small whole numbers, so that ties and divisions by zero are common.
+// v to small whole numbers, so that ties and divisions by zero are common. A `wavy` texture only
+// scales them, so that it varies within a pixel, and it also uses `fract`, `sin`, `step` and `%`.
 pub data Sample { source: Text, helpers: Map<Text, Body>, texture: Body }
 
 type Author {
   rng: random.Rng,
   compares: Bool,
+  wavy: Bool,
   function_name: Text = "",
   helpers: Map<Text, Body> = Map(),
   readable: List<Text> = ["u", "v", "a", "b"],  // and the counters of the loops that are open
   lines: List<Text> = [],
 }
 
-pub fn make_up(seed: u32, compares: Bool) -> Sample {
-  var author = Author { rng: random.new(seed), compares }
+pub fn make_up(seed: u32, compares: Bool, wavy: Bool = false) -> Sample {
+  var author = Author { rng: random.new(seed), compares, wavy }
   for (name, depth) in [("f", 1), ("g", 2)] {
     helper = author.function(name, depth)
     author.helpers[name] = helper
@@ -121,7 +137,7 @@ fn Author.function(edit self, name: Str, depth: Int) -> Body {
   if name == "texture" {
     for (variable, cells) in [("u", 8), ("v", 4)] {
       scaled = Term.arithmetic(:times, :variable(variable), :constant(cells))
-      lines.push(@set(variable, :builtin(:floor, [scaled])))
+      lines.push(@set(variable, if @wavy { scaled } else { :builtin(:floor, [scaled]) }))
     }
   }
 
@@ -248,6 +264,9 @@ fn Author.term(edit self, depth: Int) -> Term {
     17 => :component(@vec_term(depth), @rng.below(3))
     18 => :builtin(:dot, [@vec_term(depth - 1), @vec_term(depth - 1)])
     19 => :builtin(:length, [@vec_term(depth - 1)])
+    20..=22 if @wavy => :builtin([Builtin.floor, :fract, :sin][@rng.below(3)], [@term(depth - 1)])
+    23 if @wavy => :builtin(:step, [@term(depth - 1), @term(depth - 1)])
+    24 | 25 if @wavy => :builtin(:remainder, [@term(depth - 1), @term(depth - 1)])
     _ if @rng.chance(0.15) => :component(:variable("p"), @rng.below(3))
     _ if @rng.chance(0.25) => :constant(@rng.below(5))
     else => :variable(@readable[@rng.below(@readable.size)])
@@ -266,6 +285,8 @@ fn Author.vec_term(edit self, depth: Int) -> Term {
     7 if @compares => :builtin([Builtin.dx, :dy, :fwidth][@rng.below(3)], [@vec_term(depth - 1)])
     8..=11 if @helpers.has("g") =>
       :helper("g", [@term(depth - 1), @term(depth - 1), @vec_term(depth - 1)])
+    12 if @wavy => :builtin(:fract, [@vec_term(depth - 1)])
+    13 if @wavy => :builtin(:remainder, [@term(depth - 1), @vec_term(depth - 1)])
     _ if @rng.chance(0.5) => :variable("p")
     else => :builtin(:vec, List.filled_by(3, _ => @term(depth - 1)))
   }
@@ -277,6 +298,7 @@ fn spell(term: Term) -> Text {
     :variable(name) => name
     :arithmetic(operator, left, right) => "({spell(left)} {operator.spelling} {spell(right)})"
     :component(whole, index) => "{spell(whole)}.{Char("xyz"[index])}"
+    :builtin(:remainder, sides) => "({spell(sides[0])} % {spell(sides[1])})"
     :builtin(builtin, arguments) => "{builtin.name}({arguments.map(spell).join(", ")})"
     :helper(name, arguments) => "{name}({arguments.map(spell).join(", ")})"
   }
