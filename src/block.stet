@@ -104,8 +104,9 @@ fn is_on(member: Pixel, address: Address) -> Bool {
   member.state is :running and member.at == address
 }
 
-// Returns how many pixels were switched on.
-fn Block.step(edit self, code: Program, address: Address) -> Size {
+// Returns how many pixels were switched on. With two callers, this has to ask to be inlined, and so
+// do `reply` and `Pixel.step`, or drawing gets slower.
+inline fn Block.step(edit self, code: Program, address: Address) -> Size {
   proved require @group().is_full() and address < code.instructions.size
   proved require code.outline.reaches(address)
   proved require every member in @pixels {
@@ -157,7 +158,7 @@ fn Block.step(edit self, code: Program, address: Address) -> Size {
 }
 
 // This is the only place where one pixel's registers are read for another.
-fn Block.reply(self, index: Size, axis: Axis, operand: Operand, address: Address) -> Reply {
+inline fn Block.reply(self, index: Size, axis: Axis, operand: Operand, address: Address) -> Reply {
   claim if index < @pixels.size and @pixels[index].at == address {
     identical(result, @group().reply(index, axis, operand))
   }

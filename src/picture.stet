@@ -274,7 +274,7 @@ fn render_block(code: Program, settings: Settings, within: Area, edit work: Tall
   group.pixels.map(ended => cell_of(ended, steps, settings))
 }
 
-pub fn starting_block(code: Program, settings: Settings, within: Area) -> Block {
+pub inline fn starting_block(code: Program, settings: Settings, within: Area) -> Block {
   claim identical(result.group(), tiling.at_start(code, settings, within))
 
   pixels = List.filled_by(within.width * within.height, index => {

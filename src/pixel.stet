@@ -55,7 +55,7 @@ pub spec fn Pixel.can_take(self, action: Action) -> Bool {
     and if action is :call(helper, _) | :go_back(helper) { helper < @return_to.size } else { true }
 }
 
-pub fn Pixel.step(edit self, instruction: Instruction) {
+pub inline fn Pixel.step(edit self, instruction: Instruction) {
   proved require @state is :running and @can_take(instruction.action)
 
   claim never panics
