@@ -4,6 +4,7 @@
 // memory here.
 import ./area { Area }
 import ./arithmetic { Operation }
+import ./bounds
 import ./picture { Position, Settings }
 import ./program { Program }
 import ./runs { Run }
@@ -17,6 +18,9 @@ pub fn line(code: Program, settings: Settings, position: Position, run: Run) -> 
 
   // Until a comparison comes out differently, the pixel runs the same instructions in both.
   while ordinary.pixels[index].state is :running {
+    invariant bounds.holds_group(code, ordinary.group())
+      and bounds.holds_group(code, shifted.group())
+
     instruction = code.instructions[ordinary.pixels[index].at]
     ordinary.advance(code, index)
     shifted.advance(code, index)

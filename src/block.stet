@@ -72,7 +72,23 @@ pub fn Block.run(edit self, code: Program, edit work: Tally) -> Int {
 
 // Runs until the pixel at `index` has taken one step.
 pub fn Block.advance(edit self, code: Program, index: Size) {
+  proved require bounds.holds_group(code, @group())
+
+  claim bounds.holds_group(code, @group())
+
   while @next_address() is some(address) {
+    invariant bounds.holds_group(code, @group())
+
+    prove every member in @pixels {
+      code.instructions.get(member.at) is some(instruction)
+        and member.can_take(instruction.action)
+        and member.registers.size == code.register_count
+        and code.outline.reaches(member.at)
+    } by {
+      bounds.has_instruction(code, member)
+    }
+
+    proof bounds.holds_after_step(code, @group(), address)
     is_its_turn = is_on(@pixels[index], address)
     _ = @step(code, address)
     if is_its_turn { return }

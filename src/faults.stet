@@ -1,5 +1,6 @@
 // Words the reasons why pixels stopped.
 import ./arithmetic { Operation }
+import ./outcome { Outcome }
 import ./picture { Cell, Picture, Position }
 import ./pixel { Absence, Cause, Fault }
 import ./survey { Survey }
@@ -28,9 +29,15 @@ pub fn summarize(drawn: Picture) -> List<Text> {
 
 // Does the same for the pixels that stopped only in shifted runs.
 pub fn summarize_shifted(surveyed: Survey) -> List<Text> {
+  claim result.is_empty() == not surveyed.has_shifted_error()
+
   var seen: Seen = Map()
   for y, row in surveyed.rows {
     for x, ended in row {
+      invariant seen.is_empty()
+        == (has_no_shifted_fault(row[..x])
+          and every earlier in surveyed.rows[..y] { has_no_shifted_fault(earlier) })
+
       if ended is :stopped_when_shifted(fault) { record(edit seen, fault, Position { x, y }) }
     }
   }
@@ -53,6 +60,10 @@ fn in_words(seen: Seen) -> List<Text> {
 
 spec fn has_no_fault(cells: [Cell]) -> Bool {
   every cell in cells { cell.state is not :stopped(_) }
+}
+
+spec fn has_no_shifted_fault(outcomes: [Outcome]) -> Bool {
+  every ended in outcomes { ended is not :stopped_when_shifted(_) }
 }
 
 pub fn describe(cause: Cause) -> Text {

@@ -7,6 +7,7 @@ import ./decoding
 import ./faults
 import ./picture { Extent, Picture, Position, Settings, StepLimit }
 import ./preview
+import ./runs
 import ./shimmer
 import ./survey { Survey }
 import ./tokens { Mistake }
@@ -44,8 +45,8 @@ const output_lost: u8 = 3
 
 fn main() -> u8 {
   // The report is of the picture that `render`'s claims describe, for this source and these
-  // options.
-  claim before write_report(options, source, drawn, _, _) {
+  // options. It's the ordinary run, whichever sections are shown.
+  claim before write_report(options, source, drawn, surveyed, _) {
     any compiler.compile(compiled) returned code {
       any picture.render(run, settings) returned rendered {
         compiled == source
@@ -54,6 +55,9 @@ fn main() -> u8 {
           and settings.size == options.size
           and settings.block == options.block
           and settings.max_steps == options.max_steps
+          and settings.run == runs.ordinary
+          and (surveyed is not none) == options.needs_survey()
+          and if surveyed is some(found) { found.is_of(code, settings) }
       }
     }
   }
@@ -61,13 +65,13 @@ fn main() -> u8 {
   // Apart from --help, the command succeeds only if it wrote the report and no pixel stopped.
   claim if result == 0 { cli.report called or write_report returned _ }
   claim if result == 0 {
-    every picture.render(_, _) returned rendered { not rendered.has_stopped_pixel() }
+    every write_report(_, _, drawn, surveyed, _) returned _ { not has_error(drawn, surveyed) }
   }
 
   // Once the report is written, the exit code says just whether a pixel stopped.
-  claim every picture.render(_, _) returned rendered {
+  claim every write_report(_, _, drawn, surveyed, _) returned _ {
     not io.with_stdout returned _
-      or result == if rendered.has_stopped_pixel() { pixels_stopped } else { 0 }
+      or result == if has_error(drawn, surveyed) { pixels_stopped } else { 0 }
   }
 
   options = cli.read<Options>("lockstep") catch e { return cli.report(e) }
@@ -88,6 +92,10 @@ fn main() -> u8 {
   if surveyed is some(found) { errors.append(faults.summarize_shifted(found)) }
   for message in errors { _ = complain(pixels_stopped, message) }
   if errors.is_empty() { 0 } else { pixels_stopped }
+}
+
+spec fn has_error(drawn: Picture, surveyed: Survey?) -> Bool {
+  drawn.has_stopped_pixel() or (surveyed is some(found) and found.has_shifted_error())
 }
 
 // A section that's printed by itself has no heading, so that it can be piped.

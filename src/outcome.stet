@@ -14,6 +14,8 @@ pub data Channel { ordinary: F64, drift: F64 }
 
 // The outcome before any run has been added.
 pub fn Outcome.new(ordinary: State) -> Outcome {
+  require ordinary is not :running
+
   match ordinary {
     :finished(color) => :measured(Spread {
       red: Channel(color.red),
@@ -29,6 +31,8 @@ pub fn Outcome.new(ordinary: State) -> Outcome {
 
 // The runs have to come in order, since the first error is kept, and so is the first of a tie.
 pub fn Outcome.with_run(self, run: Run, state: State) -> Outcome {
+  require state is not :running
+
   :measured(spread) = self else return self
   match state {
     :finished(color) => :measured(spread.with_color(run, color))
@@ -39,13 +43,18 @@ pub fn Outcome.with_run(self, run: Run, state: State) -> Outcome {
 
 // The smooth color or the error, for a preview to draw.
 pub fn Outcome.smooth_state(self) -> State {
+  claim (result is :finished(_)) == (self is :measured(_))
+  claim if self is :stopped(fault) | :stopped_when_shifted(fault) {
+    identical(result, :stopped(fault))
+  }
+
   match self {
     :measured(spread) => :finished(spread.smooth())
     :stopped(fault) | :stopped_when_shifted(fault) => :stopped(fault)
   }
 }
 
-fn Spread.smooth(self) -> Color {
+pub fn Spread.smooth(self) -> Color {
   Color { red: @red.mean(), green: @green.mean(), blue: @blue.mean() }
 }
 
@@ -73,6 +82,9 @@ fn Channel.new(level: F64) -> Channel { Channel { ordinary: level.clamp(0.0, 1.0
 fn Channel.gap(self, level: F64) -> F64 { level.clamp(0.0, 1.0) - @ordinary }
 
 fn Channel.with_level(self, level: F64) -> Channel {
+  claim identical(result.ordinary, @ordinary)
+  claim if @drift == 0.0 and level.clamp(0.0, 1.0) == @ordinary { result.drift == 0.0 }
+
   Channel { ..self, drift: @drift + @gap(level) }
 }
 

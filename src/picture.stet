@@ -2,6 +2,7 @@
 import ./alone
 import ./area { Area }
 import ./block { Block }
+import ./gathering
 import ./paths
 import ./bounds
 import ./pixel { Pixel, State, StepCount }
@@ -64,6 +65,14 @@ pub spec fn Picture.has_stopped_pixel(self) -> Bool {
   }
 }
 
+pub spec fn Picture.is_of(self, code: Program, settings: Settings) -> Bool {
+  @rows.size == settings.size.height and every y, row in @rows {
+    row.size == settings.size.width and every x, cell in row {
+      cell.state is not :running and identical(cell.state, gathering.state_at(code, settings, x, y))
+    }
+  }
+}
+
 // u runs from 0 at the left edge to 1 at the right, and v from the top to the bottom. A pixel
 // samples its center, unless the run is shifted.
 fn starting_pixel(code: Program, settings: Settings, x: Size, y: Size) -> Pixel {
@@ -106,6 +115,7 @@ pub fn render(code: Program, settings: Settings) -> Picture {
     }
   }
 
+  claim result.is_of(code, settings)
   claim result.work.entries == together.entries(tiling.steps_below(code, settings, 0))
   claim if paths.has_one_path(code, settings) {
     every entry in result.work.entries { entry.idle == 0 } and every row in result.rows {
@@ -256,7 +266,6 @@ fn render_block(code: Program, settings: Settings, within: Area, edit work: Tall
 
   var group = starting_block(code, settings, within)
   spec start = tiling.at_start(code, settings, within)
-  proof bounds.holds_at_start(code, settings, within)
   steps = group.run(code, edit work)
   prove every index, ended in group.pixels {
     tiling.state_at(code, settings, within.x_of(index), within.y_of(index)) is some(state)
@@ -275,8 +284,13 @@ fn render_block(code: Program, settings: Settings, within: Area, edit work: Tall
 }
 
 pub inline fn starting_block(code: Program, settings: Settings, within: Area) -> Block {
-  claim identical(result.group(), tiling.at_start(code, settings, within))
+  require within.left < 1 << 31, within.top < 1 << 31
 
+  claim never panics
+  claim identical(result.group(), tiling.at_start(code, settings, within))
+  claim bounds.holds_group(code, result.group())
+
+  proof bounds.holds_at_start(code, settings, within)
   pixels = List.filled_by(within.width * within.height, index => {
     (x, y) = (within.coordinate(index, :across), within.coordinate(index, :down))
     starting_pixel(code, settings, x, y)

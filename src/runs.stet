@@ -10,5 +10,7 @@ pub const ordinary: Run = 8
 // A share of a pixel's width or height.
 pub type Offset = F64 where 0.0 <= it <= 1.0
 
-pub fn across(run: Run) -> Offset { (F64(run) + 0.5) / F64(count) }
-pub fn down(run: Run) -> Offset { across((4 * run + 10) % count) }
+const offsets = List<Offset>.filled_by(count, slot => (F64(slot) + 0.5) / F64(count))
+
+pub fn across(run: Run) -> Offset { offsets[run] }
+pub fn down(run: Run) -> Offset { offsets[(4 * run + 10) % count] }

@@ -10,6 +10,9 @@ import ./survey { Survey }
 pub fn map(surveyed: Survey) -> Text { preview.framed(surveyed.rows, mark) + summary(surveyed) }
 
 fn mark(pixel: Outcome) -> Text {
+  // An error never looks like a measurement, and a measurement never looks like an error.
+  claim (result == "?" or result == "!") == (pixel is not :measured(_))
+
   :measured(spread) = pixel else return preview.shade(pixel.smooth_state())
   if shimmers(spread) { "{(spread.shimmer() * 10.0).to_int_clamped(1, 9)}" } else { " " }
 }

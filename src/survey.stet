@@ -1,19 +1,59 @@
 // Draws the shifted runs of a picture, and gathers each pixel's outcome.
+import ./gathering
 import ./outcome { Outcome }
-import ./picture { Picture, Settings }
+import ./picture { Cell, Picture, Settings }
 import ./program { Program }
 import ./runs { Run }
 
 // The code and the settings are kept so that a pixel can be run again, to find the line to blame.
 pub data Survey { code: Program, settings: Settings, rows: List<List<Outcome>> }
 
-// `ordinary` is the picture that has already been drawn with these settings.
+pub spec fn Survey.has_shifted_error(self) -> Bool {
+  opaque
+
+  any row in @rows {
+    any pixel in row { pixel is :stopped_when_shifted(_) }
+  }
+}
+
+pub spec fn Survey.is_of(self, code: Program, settings: Settings) -> Bool {
+  identical(@code, code) and @settings == settings and @has_runs(17)
+}
+
+// Each pixel in view has the outcome of its own first `count` runs.
+spec fn Survey.has_runs(self, count: Int) -> Bool {
+  require 0 <= count <= 17
+
+  @rows.size == @settings.size.height and every y, row in @rows {
+    row.size == @settings.size.width and every x, pixel in row {
+      identical(gathering.gathered(gathering.states_at(@code, @settings, x, y), count), pixel)
+    }
+  }
+}
+
 pub fn of(code: Program, settings: Settings, ordinary: Picture) -> Survey {
+  proved require settings.run == runs.ordinary and ordinary.is_of(code, settings)
+
+  claim result.is_of(code, settings)
+
   rows = ordinary.rows.map(row => row.map(cell => Outcome(cell.state)))
   var surveyed = Survey { code, settings, rows }
   for run in 0..runs.count {
+    invariant identical(surveyed.code, code) and surveyed.settings == settings
+    invariant surveyed.has_runs(run)
+
     // No later run could change anything, and each might sit through the same endless loop.
-    if not surveyed.has_measured_pixel() { break }
+    if not surveyed.has_measured_pixel() {
+      prove every y, row in surveyed.rows {
+        every x, pixel in row {
+          identical(gathering.gathered(gathering.states_at(code, settings, x, y), 17), pixel)
+        }
+      } by {
+        gathering.stays_stopped(gathering.states_at(code, settings, x, y), run)
+      }
+
+      break
+    }
 
     if run == runs.ordinary {
       surveyed.add(run, ordinary)
@@ -30,7 +70,18 @@ fn Survey.has_measured_pixel(self) -> Bool {
 }
 
 fn Survey.add(edit self, run: Run, drawn: Picture) {
-  for y, edit row in @rows {
-    for x, edit pixel in row { pixel = pixel.with_run(run, drawn.rows[y][x].state) }
-  }
+  proved require @has_runs(run) and drawn.is_of(@code, Settings { ..@settings, run })
+
+  claim @has_runs(run + 1)
+
+  for y, edit row in @rows { add_row(edit row, run, drawn.rows[y]) }
+}
+
+fn add_row(edit row: List<Outcome>, run: Run, cells: [Cell]) {
+  proved require cells.size == row.size and every cell in cells { cell.state is not :running }
+
+  claim row.size == old row.size
+  claim every x, pixel in row { identical(pixel, (old row)[x].with_run(run, cells[x].state)) }
+
+  for x, edit pixel in row { pixel = pixel.with_run(run, cells[x].state) }
 }

@@ -1,0 +1,125 @@
+// What it means to gather a pixel's 17 runs, and proofs of what follows. Only claims use this.
+import ./alone
+import ./outcome { Outcome }
+import ./picture { Extent, Settings }
+import ./pixel { Color, State }
+import ./program { Program }
+import ./tiling
+
+// How the pixel in this column and row ends, in the run that the settings name.
+pub spec fn state_at(code: Program, settings: Settings, x: Int, y: Int) -> State {
+  if code.compares_neighbors() { return tiling.state_at(code, settings, x, y) else :running }
+  alone.at_end(code, tiling.first_state(code, settings, x, y)).state
+}
+
+// How it ends in each of the runs.
+pub spec fn states_at(code: Program, settings: Settings, x: Int, y: Int) -> [State] {
+  opaque
+
+  claim result.size == 17
+  claim every run in 0..17 {
+    identical(result[run], state_at(code, Settings { ..settings, run }, x, y))
+  }
+
+  range_list(0, 17).map(run => state_at(code, Settings { ..settings, run }, x, y))
+}
+
+// The outcome once the first `count` runs have been added. It's none if one of them hadn't ended.
+pub spec fn gathered(states: [State], count: Int) -> Outcome? {
+  require states.size == 17, 0 <= count <= 17
+
+  decreases count
+
+  if count == 0 {
+    return if states[8] is :running { none } else { Outcome(states[8]) }
+  }
+
+  earlier = try gathered(states, count - 1)
+  if earlier is not :measured(_) { return earlier }
+  if states[count - 1] is :running { none } else { earlier.with_run(count - 1, states[count - 1]) }
+}
+
+// A pixel is measured just if it got a color in every run. Otherwise it has the error of the
+// ordinary run, or else that of the lowest.
+pub proof fn no_error_is_lost(states: [State], count: Int) {
+  require states.size == 17, 0 <= count <= 17
+
+  claim if gathered(states, count) is some(found) {
+    match found {
+      :measured(_) => states[8] is :finished(_) and have_colors(states, count)
+      :stopped(fault) => identical(states[8], :stopped(fault))
+      :stopped_when_shifted(fault) => states[8] is :finished(_) and any run in 0..count {
+        identical(states[run], :stopped(fault)) and have_colors(states, run)
+      }
+    }
+  }
+
+  decreases count
+
+  if count > 0 { no_error_is_lost(states, count - 1) }
+}
+
+spec fn have_colors(states: [State], count: Int) -> Bool {
+  every run, state in states { run >= count or state is :finished(_) }
+}
+
+pub proof fn equal_colors_are_kept(states: [State], color: Color) {
+  require states.size == 17,
+    every state in states { state is :finished(own) and looks_same(own, color) }
+
+  claim gathered(states, 17) is some(:measured(spread))
+    and spread.shimmer() == 0.0
+    and spread.smooth().red == color.red.clamp(0.0, 1.0)
+    and spread.smooth().green == color.green.clamp(0.0, 1.0)
+    and spread.smooth().blue == color.blue.clamp(0.0, 1.0)
+
+  never_drifts(states, color, 17)
+}
+
+spec fn looks_same(one: Color, other: Color) -> Bool {
+  one.red.clamp(0.0, 1.0) == other.red.clamp(0.0, 1.0)
+    and one.green.clamp(0.0, 1.0) == other.green.clamp(0.0, 1.0)
+    and one.blue.clamp(0.0, 1.0) == other.blue.clamp(0.0, 1.0)
+}
+
+proof fn never_drifts(states: [State], color: Color, count: Int) {
+  require states.size == 17, 0 <= count <= 17
+  require every state in states { state is :finished(own) and looks_same(own, color) }
+
+  claim gathered(states, count) is some(:measured(spread))
+    and is_still(spread.red, color.red)
+    and is_still(spread.green, color.green)
+    and is_still(spread.blue, color.blue)
+  decreases count
+
+  if count > 0 { never_drifts(states, color, count - 1) }
+}
+
+spec fn is_still(channel: outcome.Channel, level: F64) -> Bool {
+  channel.ordinary == level.clamp(0.0, 1.0) and channel.drift == 0.0
+}
+
+// So the later runs can be skipped once every pixel has stopped.
+pub proof fn stays_stopped(states: [State], count: Int) {
+  require states.size == 17, 0 <= count <= 17, gathered(states, count) is not some(:measured(_))
+
+  claim identical(gathered(states, 17), gathered(states, count))
+  decreases 17 - count
+
+  if count < 17 { stays_stopped(states, count + 1) }
+}
+
+pub proof fn block_size_is_ignored(
+  code: Program,
+  settings: Settings,
+  block: Extent,
+  x: Int,
+  y: Int,
+) {
+  require not code.compares_neighbors()
+
+  claim identical(
+    states_at(code, settings, x, y),
+    states_at(code, Settings { ..settings, block }, x, y),
+  )
+}
