@@ -4,17 +4,26 @@
 // memory here.
 import ./area { Area }
 import ./arithmetic { Operation }
+import ./block { Block }
 import ./bounds
-import ./picture { Position, Settings }
+import ./picture { Extent, Position, Settings }
 import ./program { Program }
+import ./quads
 import ./runs { Run }
+import ./tiling
 
 // `settings` are those of the ordinary run. The pixel has to get a color in both runs.
 pub fn line(code: Program, settings: Settings, position: Position, run: Run) -> Int? {
   within = surroundings(code, settings, position)
   index = (position.y - within.top) * within.width + position.x - within.left
-  var ordinary = picture.starting_block(code, settings, within)
-  var shifted = picture.starting_block(code, Settings { ..settings, run }, within)
+  ordinary = picture.starting_block(code, settings, within)
+  shifted = picture.starting_block(code, Settings { ..settings, run }, within)
+  first_jump(code, ordinary, shifted, index)
+}
+
+fn first_jump(code: Program, take ordinary: Block, take shifted: Block, index: Size) -> Int? {
+  proved require bounds.holds_group(code, ordinary.group())
+    and bounds.holds_group(code, shifted.group())
 
   // Until a comparison comes out differently, the pixel runs the same instructions in both.
   while ordinary.pixels[index].state is :running {
@@ -58,6 +67,42 @@ fn surroundings(code: Program, settings: Settings, position: Position) -> Area {
 
 // Returns the first column or row, and how many there are.
 fn pair_in_block(coordinate: Size, block_side: picture.Side) -> (Size, area.Side) {
+  spec start = coordinate - coordinate % block_side
+  spec other = area.partner(coordinate)
+  claim if start <= other < start + block_side {
+    result.0 == min(coordinate, other) and result.1 == 2
+  } else {
+    result.0 == coordinate and result.1 == 1
+  }
+
   first = coordinate - coordinate % 2
   if (first + 1) % block_side == 0 { (coordinate, 1) } else { (first, 2) }
+}
+
+// So a pixel that's run again ends as it did in its whole block.
+pub proof fn surroundings_are_enough(code: Program, settings: Settings, position: Position) {
+  require code.compares_neighbors(), settings.size.has(position)
+
+  spec part = tiling.at_start(code, settings, surroundings(code, settings, position))
+  claim identical(
+    part.at_end(code).pixel_at(position.x, position.y)?.state,
+    tiling.state_at(code, settings, position.x, position.y),
+  )
+
+  whole = tiling.block_of(code, settings, position.x, position.y) else return
+  prove quads.is_part_of(part, whole)
+  quads.part_runs_alone(code, part, whole)
+}
+
+pub proof fn block_size_is_ignored(
+  code: Program,
+  settings: Settings,
+  block: Extent,
+  position: Position,
+  run: Run,
+) {
+  require not code.compares_neighbors()
+
+  claim line(code, settings, position, run)
+    == line(code, Settings { ..settings, block }, position, run)
 }

@@ -40,7 +40,7 @@ proof fn starts_even(coordinate: Int, side: Int) {
 }
 
 // Each pixel of `part` is in `whole` too, and has no neighbor there that it lacks in `part`.
-spec fn is_part_of(part: Group, whole: Group) -> Bool {
+pub spec fn is_part_of(part: Group, whole: Group) -> Bool {
   part.is_full() and whole.is_full() and every x: Int {
     every y: Int {
       if part.area.has(x, y) {
@@ -53,7 +53,7 @@ spec fn is_part_of(part: Group, whole: Group) -> Bool {
 }
 
 // Each step of the whole either is the part's own next step, or leaves the part as it was.
-proof fn part_runs_alone(code: Program, part: Group, whole: Group) {
+pub proof fn part_runs_alone(code: Program, part: Group, whole: Group) {
   require is_part_of(part, whole)
 
   claim is_part_of(part.at_end(code), whole.at_end(code))
