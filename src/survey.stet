@@ -36,11 +36,19 @@ pub fn of(code: Program, settings: Settings, ordinary: Picture) -> Survey {
 
   claim result.is_of(code, settings)
 
+  // If every pixel has stopped already, the report doesn't wait for another run.
+  spec have_all_stopped = every row in ordinary.rows {
+    every cell in row { cell.state is :stopped(_) }
+  }
+
+  claim if have_all_stopped { picture.render never called }
+
   rows = ordinary.rows.map(row => row.map(cell => Outcome(cell.state)))
   var surveyed = Survey { code, settings, rows }
   for run in 0..runs.count {
     invariant identical(surveyed.code, code) and surveyed.settings == settings
     invariant surveyed.has_runs(run)
+    invariant if have_all_stopped { not surveyed.has_measured_pixel() }
 
     // No later run could change anything, and each might sit through the same endless loop.
     if not surveyed.has_measured_pixel() {
