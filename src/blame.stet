@@ -27,9 +27,6 @@ fn first_jump(code: Program, take ordinary: Block, take shifted: Block, index: S
 
   // Until a comparison comes out differently, the pixel runs the same instructions in both.
   while ordinary.pixels[index].state is :running {
-    invariant bounds.holds_group(code, ordinary.group())
-      and bounds.holds_group(code, shifted.group())
-
     instruction = code.instructions[ordinary.pixels[index].at]
     ordinary.advance(code, index)
     shifted.advance(code, index)

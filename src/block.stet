@@ -77,8 +77,6 @@ pub fn Block.advance(edit self, code: Program, index: Size) {
   claim bounds.holds_group(code, @group())
 
   while @next_address() is some(address) {
-    invariant bounds.holds_group(code, @group())
-
     prove every member in @pixels {
       code.instructions.get(member.at) is some(instruction)
         and member.can_take(instruction.action)

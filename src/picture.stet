@@ -290,7 +290,6 @@ pub inline fn starting_block(code: Program, settings: Settings, within: Area) ->
   claim identical(result.group(), tiling.at_start(code, settings, within))
   claim bounds.holds_group(code, result.group())
 
-  proof bounds.holds_at_start(code, settings, within)
   pixels = List.filled_by(within.width * within.height, index => {
     (x, y) = (within.coordinate(index, :across), within.coordinate(index, :down))
     starting_pixel(code, settings, x, y)

@@ -46,7 +46,6 @@ pub fn of(code: Program, settings: Settings, ordinary: Picture) -> Survey {
   rows = ordinary.rows.map(row => row.map(cell => Outcome(cell.state)))
   var surveyed = Survey { code, settings, rows }
   for run in 0..runs.count {
-    invariant identical(surveyed.code, code) and surveyed.settings == settings
     invariant surveyed.has_runs(run)
     invariant if have_all_stopped { not surveyed.has_measured_pixel() }
 
