@@ -2,6 +2,8 @@
 import ./compiler
 import ./faults
 import ./picture { Extent, Picture, Settings }
+import ./shimmer
+import ./survey
 
 const files = embed "../examples/"
 
@@ -39,6 +41,18 @@ test "the floor changes too fast at the horizon, and filtering makes it gray the
   expect reds("floor_speed", 15).all(red => red < 0.5)
   expect reds("floor_filtered", 0).all(red => 0.45 < red < 0.55)
   expect reds("floor_filtered", 13).any(red => red > 0.9)  // This row is clear of any edge.
+}
+
+fn shimmer_total(source: Str) -> Text {
+  code = compiler.compile(source)
+  size = Extent { width: 32, height: 8 }
+  settings = Settings { size, block: size, max_steps: 100_000 }
+  shimmer.map(survey.of(code, settings, picture.render(code, settings))).lines()[size.height + 2]
+}
+
+test "the floor shimmers as README.md shows, and much less once it's filtered" {
+  expect shimmer_total(source_of("floor")) == "228 of 256 pixels shimmer. Mean 0.4148."
+  expect shimmer_total(source_of("floor_filtered")) == "12 of 256 pixels shimmer. Mean 0.0220."
 }
 
 test "the broken rings are mended by comparing before the branch" {

@@ -24,6 +24,21 @@ done
 [ "$(wc -l < 1x1.out)" -eq 307200 ]
 grep -q 'line 4: square root of a negative number' 1x1.err
 
+# So are the shimmer, its blame and the smooth colors.
+for block in 1x1 37x11 5000x5000; do
+  code=0
+  "$PROGRAM" specks --size 320x240 --block $block --color --show shimmer --show smooth \
+    > "$block.out" 2> "$block.err" || code=$?
+  [ $code = 1 ]
+  cmp 1x1.out "$block.out"
+  cmp 1x1.err "$block.err"
+done
+grep -q 'line 4: square root of a negative number, .* (shifted)$' 1x1.err
+
+echo 'fn texture(u, v) { return random(u, v) + dx(u) }' > static
+"$PROGRAM" static --size 1001x1001 --show shimmer > out
+grep -q ' of 1,002,001 pixels shimmer' out
+
 echo 'fn texture(u, v) { return fwidth(u * v) }' > slope
 "$PROGRAM" slope --size 1921x1081 > out
 grep -q 'In all, 0.0% idle' out
@@ -33,6 +48,11 @@ code=0
 "$PROGRAM" endless > out 2> err || code=$?
 [ $code = 1 ]
 grep -q 'limit of --max-steps, at pixel 0,0 and 2047 more' err
+
+code=0
+"$PROGRAM" endless --show shimmer > out 2> shimmer.err || code=$?
+[ $code = 1 ]
+cmp err shimmer.err
 
 repeat() { awk -v text="$1" -v count="$2" 'BEGIN { while (count-- > 0) printf "%s", text }'; }
 
