@@ -3,7 +3,8 @@
 `lockstep` shows why a procedural texture is slow or shimmers. You write a function from surface
 position to color. It runs blocks of pixels through one instruction stream, as a GPU does, and
 switches off those that take another path. Then it prints a preview, a map of the work that
-branching wasted, color values, and the idle share of each line.
+branching wasted, color values, and the idle share of each line. If you ask, it also measures the
+shimmer, and names the lines behind it.
 
     stet build -o tmp/lockstep
     tmp/lockstep examples/disc.texture --size 24x8 --block 4x2 --pixel 12,4
@@ -61,6 +62,7 @@ switched off during its steps, and *waste* is that line's part of all the idling
 |-|-|
 | how large blocks waste work | `tmp/lockstep examples/mandelbrot.texture --block 16x16` |
 | a floor that shimmers | `tmp/lockstep examples/floor.texture --show preview` |
+| how it should look | `tmp/lockstep examples/floor.texture --show smooth` |
 | where it changes too fast | `tmp/lockstep examples/floor_speed.texture --show preview` |
 | the cure | `tmp/lockstep examples/floor_filtered.texture --show preview` |
 | pixels that ask a switched-off neighbor | `tmp/lockstep examples/rings_broken.texture` |
@@ -71,6 +73,77 @@ switched off during its steps, and *waste* is that line's part of all the idling
 a bad texture or option, and 3 if the report couldn't be written. It's 141 if the reader went away,
 as with `| head`, and 102 if memory ran out. A megapixel of an example takes up to four seconds, and
 about 64 MB.
+
+## Shimmer
+
+`--show shimmer` and `--show smooth` draw the picture 17 times. Run k, from 0 to 16, samples each
+pixel (k + ½)/17 of the way across and ((4k + 10) mod 17 + ½)/17 of the way down. Run 8 is the
+ordinary picture, and the others are *shifted*. That takes about 17 times as long, more if many
+pixels need blaming, and three to four times the memory.
+
+With each color clamped to 0 to 1, a pixel's *smooth color* is the mean of its 17, and `smooth` draws
+those as the preview would. Its *shimmer* is the largest difference, in any channel, between its
+ordinary and smooth colors. It *shimmers* at 0.1 or more, and `shimmer` draws its whole tenths.
+
+    tmp/lockstep examples/floor.texture --size 32x8 --show shimmer
+
+```text
++--------------------------------+
+|45245444542554545544453555564567|
+|36354545455654444344547476655444|
+|26324554555766777766754554452431|
+|75427542744354444445344814581468|
+|5 2445144442444444442444416442 7|
+|44427444435444444444453444481444|
+| 12      1            1      42 |
+|74444443544444444444444534444448|
++--------------------------------+
+228 of 256 pixels shimmer. Mean 0.4148.
+line  pixels  source
+   7     228  return (floor(x) + floor(z)) % 2
+```
+
+The cure is to average the tiles over each pixel's width:
+
+    tmp/lockstep examples/floor_filtered.texture --size 32x8 --show shimmer
+
+```text
++--------------------------------+
+|                                |
+|                                |
+|                                |
+|                                |
+|11   11                  11   11|
+|                                |
+|   1           11           1   |
+|                                |
++--------------------------------+
+12 of 256 pixels shimmer. Mean 0.0220.
+line  pixels  source
+   5       8  return 1 - abs(t % 2 - 1)
+   -       4
+```
+
+The table counts the shimmering pixels by the line to blame. Each is followed, into helpers too,
+through its ordinary run and the one whose color is furthest from it (the lowest k on a tie). The
+first of these gets the blame, and `-` counts the pixels that meet none:
+
+- a comparison, or a loop's test, that comes out differently
+- a `floor`, `fract`, `step`, `smoothstep`, `sin`, `cos`, `noise` or `random` whose answers differ by
+  more than ¼
+- a `%` whose answers differ by more than a quarter of the size of its ordinary right side
+
+This has two limits:
+
+- **An earlier jump can take the blame,** even if it does nothing to the color. Above, the `%` on
+  line 5 jumps, though the `abs` around it joins the pieces up again.
+- **17 points can miss fine detail.** A thin line can pass between them, and stripes that repeat 17
+  times in a pixel look the same at all of them.
+
+A pixel that stops in any run has no smooth color and no shimmer, and is left out of the total and
+the mean. Both sections mark it `?` or `!`, by its ordinary run's error or else that of its lowest k,
+and the exit code is 1. Pixels that stop only when shifted are listed after the other errors, with
+`(shifted)`. Neighbors answer only within a run, and each run has its own `--max-steps`.
 
 ## The language
 
@@ -85,7 +158,9 @@ from 0 at the left to 1 at the right, and v from the top down. `#` starts a comm
   are built in.
 - **Functions,** as in GLSL: `abs floor fract sqrt exp log sin cos tan atan2 pow min max step clamp
   mix smoothstep dot length normalize`. `noise` is smooth and `random` isn't. Both give 0 to 1, for
-  a vec or up to three numbers.
+  a vec or up to three numbers. `length` and `normalize` square a vec's parts, as GLSL's formula
+  does, so they're good for lengths from about 1e-154 to 1e154. Above that the pixel stops, blaming
+  `*`. Below it they lose digits, and under about 1e-162 the length is 0.
 - **Your own functions** go above their callers, as in `fn glow(p: vec, power) { … }`. A parameter
   is a number unless it says `vec` or `bool`.
 - **Neighbors:** pixels are paired in 2x2 quads. `dx(e)` is e in the right pixel of the pair minus e
@@ -129,13 +204,26 @@ a block and a picture means, and the real code is proved to do just that.
 - If all the pixels run the same instructions in the same order, no line and no pixel is ever idle.
   That includes the pixels that run just outside an odd-sized picture.
 
+**Shimmer**
+- A pixel's smooth color and shimmer are gathered from its own 17 runs, each drawn as above. It has
+  them just if it got a color in all 17. Otherwise it has its ordinary run's error, or else that of
+  its lowest k.
+- Seventeen colors that are equal once clamped give exactly that color, and a shimmer of 0.
+- Without neighbor comparisons, a pixel's smooth color, shimmer, error and line to blame are the
+  same for any block size.
+- With them, blame reruns only the part of a pixel's quad that's in its block. That's enough for the
+  pixel to end as it did.
+- The other sections are handed the ordinary run's picture and counts, whichever sections are shown.
+- If every pixel stops in the ordinary run, no shifted run is drawn.
+
 **Errors**
 - Drawing a picture ends, with a color or an error for every pixel. It doesn't crash, unless memory
   runs out or a count of steps passes 2^63.
 - If a pixel of the picture stopped, the list of errors isn't empty and the exit code isn't 0. Once
-  the report is written, the exit code is 1 if one stopped, and 0 if none did.
-- A pixel's symbol for the preview, with or without `--color`, is `?` or `!` if it stopped, and
-  never otherwise.
+  the report is written, the exit code is 1 if one stopped, and 0 if none did. With `shimmer` or
+  `smooth`, that includes the shifted runs.
+- A pixel's symbol for either preview, with or without `--color`, and for the shimmer map, is `?` or
+  `!` if it stopped, and never otherwise.
 
 **Checked on every run.** The compiler isn't proved, so src/layout.stet checks its output before any
 pixel runs, and the proofs above rely on that check. In all the code that a pixel can reach, every
@@ -143,7 +231,7 @@ register, helper and address has to exist. A helper has to come before its calle
 only by a call. Loops have to nest, and jump back only from their last instruction. If a bug in the
 compiler broke any of that, the command would crash there, and not draw a wrong picture.
 
-**Only tested.** The first four are compared with a separate, slow model on made-up textures. Those
+**Only tested.** The first six are compared with a separate, slow model on made-up textures. Those
 have vecs, branches, loops, nested calls and comparisons, and run at odd and even sizes, with and
 without a low step limit.
 
@@ -151,8 +239,10 @@ without a low step limit.
 - That each step and each error is put down to the right line.
 - That a loop or a call in the source becomes one loop or call in the instructions.
 - That a `dx` which no pixel can reach, as in an unused helper, doesn't count as a comparison.
+- Where the 17 points lie, the mean and the shimmer of colors that differ, and which run is furthest.
+- That the right line is blamed, and that measuring and blaming end and don't crash.
 - That the source which is compiled is the file's text, whatever its line endings.
 - That reading and compiling a source ends and doesn't crash, and that the code passes the check.
 - What each operator and built-in function works out. The proofs use the code's own arithmetic.
 - The rest of the printing: where each symbol goes, the percentages, the waste map's marks and
-  legend, the colors, and the wording and counts of errors.
+  legend, the shimmer's digits, total and table, the colors, and the wording and counts of errors.
