@@ -135,6 +135,11 @@ pub fn render(code: Program, settings: Settings) -> Picture {
       every x, cell in row { is_as_in_block(cell, code, settings, x, y) }
     }
 
+    // The prover can find this one itself, but only by its longer search.
+    invariant every y, row in rows {
+      every x, cell in row { is_as_alone(cell, code, settings, x, y) }
+    }
+
     band = Area {
       left: 0,
       top: rows.size,
