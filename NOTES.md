@@ -42,7 +42,8 @@
   called, or follows a `return`, `break` or `continue`. One in a branch that no pixel takes does.
 - A pixel that has returned or stopped is idle for the rest of its block's run.
 - The waste map is scaled to the pixel that idled longest, so compare two maps by their legends.
-- The steps of a closing brace are the jump past an `else`, back to a loop's top, or out of a helper.
+- The steps of a closing brace are the jump past an `else`, back to a loop's top, or out of a
+  helper.
 - `and` and `or` are branches: a pixel that doesn't need the right side is switched off for it.
 - `%` has the sign of its right side, so patterns repeat evenly across 0.
 - `smoothstep` with equal edges is a hard step, and not an error.

@@ -81,9 +81,9 @@ pixel (k + ½)/17 of the way across and ((4k + 10) mod 17 + ½)/17 of the way do
 ordinary picture, and the others are *shifted*. That takes about 17 times as long, more if many
 pixels need blaming, and three to four times the memory.
 
-With each color clamped to 0 to 1, a pixel's *smooth color* is the mean of its 17, and `smooth` draws
-those as the preview would. Its *shimmer* is the largest difference, in any channel, between its
-ordinary and smooth colors. It *shimmers* at 0.1 or more, and `shimmer` draws its whole tenths.
+With each color clamped to 0 to 1, a pixel's *smooth color* is the mean of its 17, and `smooth`
+draws those as the preview would. Its *shimmer* is the largest difference, in any channel, between
+its ordinary and smooth colors. It *shimmers* at 0.1 or more, and `shimmer` draws its whole tenths.
 
     tmp/lockstep examples/floor.texture --size 32x8 --show shimmer
 
@@ -129,8 +129,8 @@ through its ordinary run and the one whose color is furthest from it (the lowest
 first of these gets the blame, and `-` counts the pixels that meet none:
 
 - a comparison, or a loop's test, that comes out differently
-- a `floor`, `fract`, `step`, `smoothstep`, `sin`, `cos`, `noise` or `random` whose answers differ by
-  more than ¼
+- a `floor`, `fract`, `step`, `smoothstep`, `sin`, `cos`, `noise` or `random` whose answers differ
+  by more than ¼
 - a `%` whose answers differ by more than a quarter of the size of its ordinary right side
 
 This has two limits:
@@ -141,9 +141,9 @@ This has two limits:
   times in a pixel look the same at all of them.
 
 A pixel that stops in any run has no smooth color and no shimmer, and is left out of the total and
-the mean. Both sections mark it `?` or `!`, by its ordinary run's error or else that of its lowest k,
-and the exit code is 1. Pixels that stop only when shifted are listed after the other errors, with
-`(shifted)`. Neighbors answer only within a run, and each run has its own `--max-steps`.
+the mean. Both sections mark it `?` or `!`, by its ordinary run's error or else that of its lowest
+k, and the exit code is 1. Pixels that stop only when shifted are listed after the other errors,
+with `(shifted)`. Neighbors answer only within a run, and each run has its own `--max-steps`.
 
 ## The language
 
@@ -239,7 +239,8 @@ without a low step limit.
 - That each step and each error is put down to the right line.
 - That a loop or a call in the source becomes one loop or call in the instructions.
 - That a `dx` which no pixel can reach, as in an unused helper, doesn't count as a comparison.
-- Where the 17 points lie, the mean and the shimmer of colors that differ, and which run is furthest.
+- Where the 17 points lie, the mean and the shimmer of colors that differ, and which run is
+  furthest.
 - That the right line is blamed, and that measuring and blaming end and don't crash.
 - That the source which is compiled is the file's text, whatever its line endings.
 - That reading and compiling a source ends and doesn't crash, and that the code passes the check.
