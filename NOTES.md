@@ -2,9 +2,13 @@
 
 ## Open questions about the spec
 
-- **What's the size of a `%`'s right side, if that's a vec?** Here each part is judged for blame
-  against its own part of the right side, since `%` works on each part. Going by the vec's length
-  would let a long period hide the jumps of a short one.
+- **May a pixel outside a crop run, if it's the neighbor of one inside?** The ticket says not to run
+  pixels outside the crop, but rule 4 promises the true difference, and a crop's edge can cut a
+  quad. Here rule 4 wins. If the texture compares neighbors, the rest of each cut quad runs too, as
+  at the edge of an odd-sized picture. Otherwise a crop would put a `?` on pixels that have a color.
+- **Should those neighbors count in the lines' numbers?** Here they do, as at the picture's edge,
+  since rule 5 counts each pixel of a block. The map's legend keeps its words, so with a crop its
+  "just outside the picture" means just outside the part that's drawn.
 
 ## Rules that must always hold
 
@@ -22,6 +26,8 @@
    Seventeen equal colors give exactly that color, and no shimmer.
 8. Asking for `shimmer` or `smooth` changes nothing in the other sections.
 9. If my texture doesn't compare neighbors, `shimmer` and `smooth` are the same for any block size.
+10. Cropping never moves a pixel. In every run it samples the same point as in the whole picture.
+11. A small crop is quick and takes little memory, however large the picture is.
 
 ## Other rules that a user would notice
 
@@ -32,12 +38,16 @@
   killed by the system. A block takes up to 8 bytes for each pixel and instruction.
 - A block may have any size. One with an odd side cuts some quads in two, and a pixel that asks
   across the cut stops, as if its neighbor were switched off.
-- Blocks at the picture's edge are cut to fit, and the missing pixels don't count as idle.
+- Blocks at the edge of the picture or the crop are cut to fit, and the missing pixels don't count
+  as idle. So a pixel may idle less in a crop than in the whole picture.
 - If a texture compares neighbors and the picture has an odd side, one more column or row runs just
   outside it. Those pixels count in the lines' numbers, and the map's legend gives their idle steps.
   They aren't shown, and their errors appear only as the reason that a neighbor got no answer. Their
   u or v is above 1, so `dx(sqrt(1 - u))` gets `?` down its right edge, and a texture can show waste
   though all the pixels in view take one path.
+- Likewise, if a texture compares neighbors, one more column or row runs at each edge of a crop that
+  cuts quads, even if it's in another block. No other pixel outside a crop runs.
+- If both `--crop` and `--pixel` are out of place, the refusal names `--crop`.
 - A `dx`, `dy` or `fwidth` doesn't count as comparing neighbors if it's in a helper that's never
   called, or follows a `return`, `break` or `continue`. One in a branch that no pixel takes does.
 - A pixel that has returned or stopped is idle for the rest of its block's run.
@@ -63,6 +73,7 @@
   exit code 1. Their steps are in no idle share. They end once every pixel in view has stopped.
 - Shimmer is worked out in 64-bit floats, with no tolerance. So rounding can decide a value that on
   paper is exactly a tenth, or which of two runs is furthest.
+- For blame, each part of a `%` is judged against its own part of the right side.
 - A pixel is blamed only for what it works out itself. A neighbor's jump that reaches it through
   `dx`, `dy` or `fwidth` has no line, unless it makes something later in that pixel jump.
 - `--color` doesn't change `shimmer`. A tab inside a line of source is printed as two spaces.
