@@ -1,4 +1,4 @@
-// The rectangle that a block covers, and who is whose neighbor in it.
+// The rectangle that a block or a whole run covers, and who is whose neighbor in it.
 //
 // As on a GPU, the picture is tiled with 2x2 quads from its top left. A pixel's neighbors are the
 // others in its quad's row and column, so they don't depend on the block size.
@@ -8,6 +8,10 @@ pub type Side = Int where 1 <= it <= 1 << 31
 
 // A pixel's index counts from the area's top left, row by row.
 pub data Area { left: Size, top: Size, width: Side, height: Side }
+
+// These are the first column and the first row past the area.
+pub fn Area.right(self) -> Int { @left + @width }
+pub fn Area.bottom(self) -> Int { @top + @height }
 
 // Returns the pixel's column or row in the picture.
 pub fn Area.coordinate(self, index: Size, axis: Axis) -> Int {

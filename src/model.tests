@@ -7,7 +7,7 @@ import math
 import random
 import ./blame
 import ./compiler
-import ./picture { Extent, Picture, Position, Settings }
+import ./picture { Crop, Extent, Picture, Position, Settings }
 import ./pixel { Absence, State }
 import ./program { Axis }
 import ./samples { Body, Builtin, Line, Operator, Sample, Term, Test }
@@ -52,7 +52,8 @@ type Model {
   work: Map<Int, Work> = Map(),  // by line
 }
 
-// Runs the whole picture, in groups of the size of a block.
+// Goes through the whole picture, in groups of the size of a block, and runs the pixels that the
+// crop needs.
 fn run_model(sample: Sample, settings: Settings) -> Model {
   (size, group) = (settings.size, settings.block)
   var model = Model { helpers: sample.helpers, max_steps: settings.max_steps }
@@ -60,15 +61,19 @@ fn run_model(sample: Sample, settings: Settings) -> Model {
   // A texture that compares neighbors runs on whole quads, even where they stick out.
   unit = if sample.has_comparison() { 2 } else { 1 }
   (width, height) = (size.width.round_up(unit), size.height.round_up(unit))
+  needed = Set.of(in_view(settings).map(((x, y)) => (x / unit, y / unit)))
   across = (F64(settings.run) + 0.5) / 17.0
   down = (F64((4 * settings.run + 10) % 17) + 0.5) / 17.0
   for top in 0..height {
     for left in 0..width {
       if left % group.width != 0 or top % group.height != 0 { continue }
       for y in top..min(top + group.height, height) {
-        for x in left..min(left + group.width, width) { model.lanes.push(Lane { x, y }) }
+        for x in left..min(left + group.width, width) {
+          if needed.has((x / unit, y / unit)) { model.lanes.push(Lane { x, y }) }
+        }
       }
 
+      if model.lanes.is_empty() { continue }
       us = model.lanes.map(lane => (F64(lane.x) + across) / F64(size.width))
       vs = model.lanes.map(lane => (F64(lane.y) + down) / F64(size.height))
       var call = new_call([[us], [vs]], is_helper: false)
@@ -78,6 +83,16 @@ fn run_model(sample: Sample, settings: Settings) -> Model {
   }
 
   model
+}
+
+fn in_view(settings: Settings) -> List<(Int, Int)> {
+  crop = settings.crop else Crop { corner: Position { x: 0, y: 0 }, size: settings.size }
+  var pixels = List<(Int, Int)>()
+  for y in 0..crop.size.height {
+    for x in 0..crop.size.width { pixels.push((crop.corner.x + x, crop.corner.y + y)) }
+  }
+
+  pixels
 }
 
 fn new_call(given: [Value], is_helper: Bool) -> Call {
@@ -427,14 +442,20 @@ fn draw(sample: Sample, settings: Settings) -> Picture {
   picture.render(compiler.compile(sample.source), settings)
 }
 
-fn Model.shown(self, size: Extent) -> List<Lane> {
-  @ended.filter(lane => lane.x < size.width and lane.y < size.height)
+fn Model.shown(self, settings: Settings) -> List<Lane> {
+  pixels = in_view(settings)
+  @ended.filter(lane => pixels.has((lane.x, lane.y)))
+}
+
+fn Lane.among<T: Copy>(self, rows: [List<T>], corner: Position) -> T {
+  rows[@y - corner.y][@x - corner.x]
 }
 
 fn expect_endings(drawn: Picture, lanes: [Lane]) {
   expect lanes.size == drawn.rows.sum(row => row.size)
   for lane in lanes {
-    expect lane.ending is not none and ending_of(drawn.rows[lane.y][lane.x].state) == lane.ending
+    expect lane.ending is not none
+      and ending_of(lane.among(drawn.rows, drawn.corner).state) == lane.ending
   }
 }
 
@@ -471,15 +492,15 @@ test "with comparisons, any even block ends as its quads do alone" (
   sample = samples.make_up(seed, compares: true)
   settings = settings_for(seed, Extent { width: 2 * across, height: 2 * down })
   in_quads = run_model(sample, Settings { ..settings, block: quad })
-  expect_endings(draw(sample, settings), in_quads.shown(settings.size))
+  expect_endings(draw(sample, settings), in_quads.shown(settings))
 }
 
 fn expect_as_model(sample: Sample, settings: Settings) {
   (drawn, model) = (draw(sample, settings), run_model(sample, settings))
-  shown = model.shown(settings.size)
+  shown = model.shown(settings)
   expect_endings(drawn, shown)
   for lane in shown {
-    expect drawn.rows[lane.y][lane.x].idle_steps == lane.idle_steps
+    expect lane.among(drawn.rows, drawn.corner).idle_steps == lane.idle_steps
   }
 
   for line in 0..=sample.source.lines().size {
@@ -507,6 +528,29 @@ test "each line's steps and each pixel's idle steps are those of the model's mas
     alone = draw(sample, Settings { ..settings, block: single }).work.total()
     expect alone.idle == 0 and alone.working == draw(sample, settings).work.total().working
   }
+}
+
+// Crops a picture to any of its rectangles.
+fn cropped(settings: Settings, seed: u32) -> Settings {
+  var rng = random.new(seed ^ 0x5555_5555)
+  (x, y) = (rng.below(settings.size.width), rng.below(settings.size.height))
+  width = rng.between(1, settings.size.width - x)
+  height = rng.between(1, settings.size.height - y)
+  Settings { ..settings, crop: Crop { corner: Position { x, y }, size: Extent { width, height } } }
+}
+
+test "a crop's pixels end as in the whole picture, and its steps are the model's" (
+  seed: u32,
+  compares: Bool,
+  wavy: Bool,
+  width: Side,
+  height: Side,
+) {
+  sample = samples.make_up(seed, compares, wavy)
+  whole = settings_for(seed, Extent { width, height })
+  settings = cropped(whole, seed)
+  expect_endings(draw(sample, settings), run_model(sample, whole).shown(settings))
+  expect_as_model(sample, settings)
 }
 
 type Unreached = helper_above | helper_below | after_return
@@ -602,7 +646,7 @@ test "the made-up textures use each part of the language" {
 // Returns, for each pixel in view, its lane in each of the 17 runs.
 fn run_all(sample: Sample, settings: Settings) -> List<List<Lane>> {
   pictures =
-    List.filled_by(17, run => run_model(sample, Settings { ..settings, run }).shown(settings.size))
+    List.filled_by(17, run => run_model(sample, Settings { ..settings, run }).shown(settings))
   List.filled_by(pictures[0].size, index => pictures.map(lanes => lanes[index]))
 }
 

@@ -16,13 +16,14 @@ spec fn path_at(code: Program, settings: Settings, x: Int, y: Int) -> [Address] 
   path(block.steps(code), index)
 }
 
-// This includes any pixels that run just outside the picture.
+// This includes any pixels that run just outside the view.
 pub spec fn has_one_path(code: Program, settings: Settings) -> Bool {
   opaque
 
-  every x in 0..tiling.side(code, settings.size.width) {
-    every y in 0..tiling.side(code, settings.size.height) {
-      path_at(code, settings, x, y) == path_at(code, settings, 0, 0)
+  whole = tiling.covered(code, settings)
+  every x in whole.left..whole.right() {
+    every y in whole.top..whole.bottom() {
+      path_at(code, settings, x, y) == path_at(code, settings, whole.left, whole.top)
     }
   }
 }
@@ -34,9 +35,9 @@ spec fn are_all_on(steps: [Step]) -> Bool {
 pub proof fn no_line_is_idle(code: Program, settings: Settings) {
   require has_one_path(code, settings)
 
-  claim every entry in together.entries(tiling.steps_below(code, settings, 0)) { entry.idle == 0 }
+  claim every entry in together.entries(tiling.steps(code, settings)) { entry.idle == 0 }
 
-  all_on_below(code, settings, 0)
+  all_on_below(code, settings, tiling.covered(code, settings).top)
 }
 
 pub proof fn no_pixel_is_idle(code: Program, settings: Settings, x: Int, y: Int) {
@@ -51,10 +52,11 @@ proof fn all_on_below(code: Program, settings: Settings, top: Int) {
   require has_one_path(code, settings)
 
   claim are_all_on(tiling.steps_below(code, settings, top))
-  decreases tiling.side(code, settings.size.height) - top
+  decreases tiling.covered(code, settings).bottom() - top
 
-  first = tiling.area_of(code, settings, 0, top) else return
-  all_on_beside(code, settings, 0, top)
+  left = tiling.covered(code, settings).left
+  first = tiling.area_of(code, settings, left, top) else return
+  all_on_beside(code, settings, left, top)
   all_on_below(code, settings, first.top + first.height)
 }
 
@@ -62,7 +64,7 @@ proof fn all_on_beside(code: Program, settings: Settings, left: Int, top: Int) {
   require has_one_path(code, settings)
 
   claim are_all_on(tiling.steps_beside(code, settings, left, top))
-  decreases tiling.side(code, settings.size.width) - left
+  decreases tiling.covered(code, settings).right() - left
 
   first = tiling.area_of(code, settings, left, top) else return
   all_on_in_block(code, settings, left, top)
@@ -76,7 +78,8 @@ proof fn all_on_in_block(code: Program, settings: Settings, x: Int, y: Int) {
 
   within = tiling.area_of(code, settings, x, y) else return
   block = tiling.at_start(code, settings, within)
-  shared_path = path_at(code, settings, 0, 0)
+  whole = tiling.covered(code, settings)
+  shared_path = path_at(code, settings, whole.left, whole.top)
   prove every index in 0..block.pixels.size { path(block.steps(code), index) == shared_path } by {
     area.index_of_position(within, index)
     tiling.shares_block(code, settings, within, within.x_of(index), within.y_of(index))

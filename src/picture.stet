@@ -51,11 +51,35 @@ pub fn Extent.has(self, position: Position) -> Bool { position.x < @width and po
 fn read_size(text: Str) -> Size? { Size.of(try text.parse_digits(10)) }
 fn read_side(text: Str) -> Side? { Side.of(try text.parse_digits(10)) }
 
-pub data Settings { size: Extent, block: Extent, max_steps: StepLimit, run: Run = runs.ordinary }
+// A part of a picture. `corner` is its top left pixel.
+pub data Crop { corner: Position, size: Extent }
+
+pub fn Crop.has(self, position: Position) -> Bool {
+  0 <= position.x - @corner.x < @size.width and 0 <= position.y - @corner.y < @size.height
+}
+
+pub fn Crop.fits(self, whole: Extent) -> Bool {
+  @corner.x + @size.width <= whole.width and @corner.y + @size.height <= whole.height
+}
+
+pub data Settings {
+  size: Extent,
+  block: Extent,
+  max_steps: StepLimit,
+  run: Run = runs.ordinary,
+  crop: Crop? = none,
+} where if crop is some(part) { part.fits(size) } else { true }
+
+// The pixels to draw.
+pub fn Settings.view(self) -> Crop {
+  @crop else Crop { corner: Position { x: 0, y: 0 }, size: @size }
+}
 
 // `idle_steps` counts the steps that the pixel's block took without it.
 pub data Cell { state: State, idle_steps: Int }
-pub data Picture { rows: List<List<Cell>>, work: Tally }
+
+// The rows hold just the pixels in view, and the first cell is the one at `corner`.
+pub data Picture { corner: Position, rows: List<List<Cell>>, work: Tally }
 
 pub spec fn Picture.has_stopped_pixel(self) -> Bool {
   opaque
@@ -66,9 +90,11 @@ pub spec fn Picture.has_stopped_pixel(self) -> Bool {
 }
 
 pub spec fn Picture.is_of(self, code: Program, settings: Settings) -> Bool {
-  @rows.size == settings.size.height and every y, row in @rows {
-    row.size == settings.size.width and every x, cell in row {
-      cell.state is not :running and identical(cell.state, gathering.state_at(code, settings, x, y))
+  view = settings.view()
+  @corner == view.corner and @rows.size == view.size.height and every y, row in @rows {
+    row.size == view.size.width and every x, cell in row {
+      cell.state is not :running
+        and identical(cell.state, gathering.state_at(code, settings, @corner.x + x, @corner.y + y))
     }
   }
 }
@@ -89,77 +115,90 @@ fn point(coordinate: Size, offset: Offset, side: Side) -> Number {
   (F64(coordinate) + offset) / F64(side)
 }
 
-// The blocks at the right and bottom edges are cut to fit, so only branching makes a pixel idle.
+// The blocks at the edges of the view are cut to fit, so only branching makes a pixel idle.
 pub fn render(code: Program, settings: Settings) -> Picture {
+  spec view = settings.view()
   claim never panics except [tally.count_is_full]
   claim terminates
-  claim result.rows.size == settings.size.height
-  claim every row in result.rows { row.size == settings.size.width }
+  claim result.rows.size == view.size.height
+  claim every row in result.rows { row.size == view.size.width }
   claim every row in result.rows {
     every cell in row { cell.state is not :running }
   }
 
   claim every y, row in result.rows {
-    every x, cell in row { is_as_alone(cell, code, settings, x, y) }
+    every x, cell in row {
+      is_as_alone(cell, code, settings, view.corner.x + x, view.corner.y + y)
+    }
   }
 
   claim every y, row in result.rows {
-    every x, cell in row { is_as_in_block(cell, code, settings, x, y) }
+    every x, cell in row {
+      is_as_in_block(cell, code, settings, view.corner.x + x, view.corner.y + y)
+    }
   }
 
   claim if quads.has_even_blocks(settings) {
     every y, row in result.rows {
       every x, cell in row {
-        identical(tiling.state_at(code, quads.in_quads(settings), x, y), cell.state)
+        identical(
+          tiling.state_at(code, quads.in_quads(settings), view.corner.x + x, view.corner.y + y),
+          cell.state,
+        )
       }
     }
   }
 
   claim result.is_of(code, settings)
-  claim result.work.entries == together.entries(tiling.steps_below(code, settings, 0))
+  claim result.work.entries == together.entries(tiling.steps(code, settings))
   claim if paths.has_one_path(code, settings) {
     every entry in result.work.entries { entry.idle == 0 } and every row in result.rows {
       every cell in row { cell.idle_steps == 0 }
     }
   }
 
-  size = settings.size
-  (width, height) = (covered(code, size.width), covered(code, size.height))
+  whole = covered(code, settings)
   var rows = List<List<Cell>>(), work = Tally()
-  while rows.size < height {
-    invariant rows.size <= height and every row in rows { row.size == width }
-    invariant rows.size == height or rows.size % settings.block.height == 0
-    invariant work.entries + together.entries(tiling.steps_below(code, settings, rows.size))
-      == together.entries(tiling.steps_below(code, settings, 0))
+  while rows.size < whole.height {
+    invariant rows.size <= whole.height and every row in rows { row.size == whole.width }
+    invariant rows.size == 0
+      or rows.size == whole.height
+      or (whole.top + rows.size) % settings.block.height == 0
+    invariant work.entries
+        + together.entries(tiling.steps_below(code, settings, whole.top + rows.size))
+      == together.entries(tiling.steps(code, settings))
     invariant every y, row in rows {
-      every x, cell in row { is_as_in_block(cell, code, settings, x, y) }
+      every x, cell in row {
+        is_as_in_block(cell, code, settings, whole.left + x, whole.top + y)
+      }
     }
 
     // The prover can find this one itself, but only by its longer search.
     invariant every y, row in rows {
-      every x, cell in row { is_as_alone(cell, code, settings, x, y) }
+      every x, cell in row {
+        is_as_alone(cell, code, settings, whole.left + x, whole.top + y)
+      }
     }
 
-    band = Area {
-      left: 0,
-      top: rows.size,
-      width,
-      height: min(settings.block.height, height - rows.size),
-    }
-
+    top = whole.top + rows.size
+    band = Area { ..whole, top, height: block_span(top, whole.bottom(), settings.block.height) }
     rows.append(render_band(code, settings, band, edit work))
   }
 
-  rows.truncate(size.height)
-  for edit row in rows { row.truncate(size.width) }
+  Crop { corner, size } = settings.view()
+  keep(edit rows, corner.y - whole.top, size.height)
+  for edit row in rows { keep(edit row, corner.x - whole.left, size.width) }
   prove every y, row in rows {
     every x, cell in row {
       if quads.has_even_blocks(settings) {
-        identical(tiling.state_at(code, quads.in_quads(settings), x, y), cell.state)
+        identical(
+          tiling.state_at(code, quads.in_quads(settings), corner.x + x, corner.y + y),
+          cell.state,
+        )
       }
     }
   } by {
-    quads.block_size_is_ignored(code, settings, x, y)
+    quads.block_size_is_ignored(code, settings, corner.x + x, corner.y + y)
   }
 
   prove every y, row in rows {
@@ -167,7 +206,7 @@ pub fn render(code: Program, settings: Settings) -> Picture {
       if paths.has_one_path(code, settings) { cell.idle_steps == 0 }
     }
   } by {
-    paths.no_pixel_is_idle(code, settings, x, y)
+    paths.no_pixel_is_idle(code, settings, corner.x + x, corner.y + y)
   }
 
   prove if paths.has_one_path(code, settings) {
@@ -176,7 +215,12 @@ pub fn render(code: Program, settings: Settings) -> Picture {
     paths.no_line_is_idle(code, settings)
   }
 
-  Picture { rows, work }
+  Picture { corner, rows, work }
+}
+
+fn keep<T>(edit items: List<T>, first: Size, count: Size) {
+  items.truncate(first + count)
+  items.remove_range(0, first)
 }
 
 // Unless the texture compares neighbors, the cell has what the pixel at x, y gets by running alone.
@@ -198,12 +242,25 @@ spec fn is_as_in_block(cell: Cell, code: Program, settings: Settings, x: Int, y:
     and tiling.idle_steps_at(code, settings, x, y) == cell.idle_steps
 }
 
-// The last column or row of an odd-sized picture has its neighbors just outside. If they're needed,
-// they run like any other pixel, and are then left out.
-fn covered(code: Program, side: Side) -> area.Side {
-  claim result == tiling.side(code, side)
+// Where the edge of a crop or of an odd-sized picture cuts quads, the pixels along it have
+// neighbors just outside. If they're needed, they run like any other pixel, and are then left out.
+fn covered(code: Program, settings: Settings) -> Area {
+  claim result == tiling.covered(code, settings)
 
-  if code.compares_neighbors() { side + side % 2 } else { side }
+  Crop { corner, size } = settings.view()
+  unit = if code.compares_neighbors() { 2 } else { 1 }
+  (left, top) = (corner.x - corner.x % unit, corner.y - corner.y % unit)
+  Area {
+    left,
+    top,
+    width: (corner.x + size.width).round_up(unit) - left,
+    height: (corner.y + size.height).round_up(unit) - top,
+  }
+}
+
+// How many of a block's columns or rows there are from `start` on, if it's cut off at `end`.
+fn block_span(start: Int, end: Int, block_side: Side) -> Int {
+  min(block_side - start % block_side, end - start)
 }
 
 // Runs one row of blocks.
@@ -213,33 +270,41 @@ fn render_band(
   band: Area,
   edit work: Tally,
 ) -> List<List<Cell>> {
-  proved require band.left == 0 and band.width == tiling.side(code, settings.size.width)
-  proved require band.top % settings.block.height == 0
-  proved require band.height
-    == min(settings.block.height, tiling.side(code, settings.size.height) - band.top)
+  spec whole = tiling.covered(code, settings)
+  proved require band.left == whole.left and band.width == whole.width
+  proved require band.top == whole.top
+    or (band.top > whole.top and band.top % settings.block.height == 0)
+  proved require band.height == block_span(band.top, whole.bottom(), settings.block.height)
 
   claim work.entries
-    == old work.entries + together.entries(tiling.steps_beside(code, settings, 0, band.top))
+    == old work.entries + together.entries(tiling.steps_beside(code, settings, band.left, band.top))
   claim result.size == band.height and every row in result { row.size == band.width }
   claim every y, row in result {
-    every x, cell in row { is_as_alone(cell, code, settings, x, band.top + y) }
+    every x, cell in row {
+      is_as_alone(cell, code, settings, band.left + x, band.top + y)
+    }
   }
 
   claim every y, row in result {
-    every x, cell in row { is_as_in_block(cell, code, settings, x, band.top + y) }
+    every x, cell in row {
+      is_as_in_block(cell, code, settings, band.left + x, band.top + y)
+    }
   }
 
-  var rows = List.filled(band.height, List<Cell>()), left = 0
-  while left < band.width {
-    invariant left == band.width or left % settings.block.width == 0
+  var rows = List.filled(band.height, List<Cell>()), left = band.left
+  while left < band.right() {
+    invariant left == band.left or left == band.right() or left % settings.block.width == 0
     invariant work.entries + together.entries(tiling.steps_beside(code, settings, left, band.top))
-      == old work.entries + together.entries(tiling.steps_beside(code, settings, 0, band.top))
-    invariant rows.size == band.height and every row in rows { row.size == left }
+      == old work.entries
+        + together.entries(tiling.steps_beside(code, settings, band.left, band.top))
+    invariant rows.size == band.height and every row in rows { row.size == left - band.left }
     invariant every y, row in rows {
-      every x, cell in row { is_as_in_block(cell, code, settings, x, band.top + y) }
+      every x, cell in row {
+        is_as_in_block(cell, code, settings, band.left + x, band.top + y)
+      }
     }
 
-    width = min(settings.block.width, band.width - left)
+    width = block_span(left, band.right(), settings.block.width)
     cells = render_block(code, settings, Area { ..band, left, width }, edit work)
     for y in 0..band.height { rows[y].extend(cells[y * width..(y + 1) * width]) }
     left += width

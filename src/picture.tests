@@ -92,3 +92,20 @@ test "a run moves every pixel's point alike, even just outside the picture" {
     expect (color.blue - 2.0).abs() < 1e-12
   }
 }
+
+test "a crop runs no other pixel, apart from the rest of its quads if they're compared" {
+  (x, y, width, height) = (each(4, 5), each(2, 3), each(1..=2), each(1..=2))
+  crop = Crop { corner: Position { x, y }, size: Extent { width, height } }
+  size = Extent { width: 2_000_000_000, height: 2_000_000_000 }
+  settings = Settings { size, block: each(quad, size), max_steps: 100, crop }
+
+  // These take each pixel one step and two.
+  plain = render(compiler.compile(`fn texture(u, v) { return u }`), settings)
+  expect plain.work.total().working == width * height
+
+  compared = render(compiler.compile(`fn texture(u, v) { return dx(u) }`), settings)
+  quads_across = if x == 5 and width == 2 { 2 } else { 1 }
+  quads_down = if y == 3 and height == 2 { 2 } else { 1 }
+  expect compared.work.total().working == 2 * 4 * quads_across * quads_down
+  expect compared.rows.all(row => row.all(cell => cell.state is :finished(_)))
+}

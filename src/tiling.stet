@@ -1,6 +1,6 @@
 // What it means to draw a picture in blocks. Only claims use this.
 import ./area { Area }
-import ./picture { Settings }
+import ./picture { Crop, Settings }
 import ./pixel { Pixel, State }
 import ./program { Number, Program }
 import ./runs { Offset }
@@ -19,17 +19,23 @@ pub spec fn idle_steps_at(code: Program, settings: Settings, x: Int, y: Int) -> 
   block.steps(code).count(step => not step.has(index))
 }
 
+// The steps of all the blocks.
+pub spec fn steps(code: Program, settings: Settings) -> [Step] {
+  steps_below(code, settings, covered(code, settings).top)
+}
+
 // The steps of all the blocks from this row of the picture down.
 pub spec fn steps_below(code: Program, settings: Settings, top: Int) -> [Step] {
-  decreases side(code, settings.size.height) - top
+  decreases covered(code, settings).bottom() - top
 
-  first = area_of(code, settings, 0, top) else return []
-  steps_beside(code, settings, 0, top) + steps_below(code, settings, first.top + first.height)
+  left = covered(code, settings).left
+  first = area_of(code, settings, left, top) else return []
+  steps_beside(code, settings, left, top) + steps_below(code, settings, first.top + first.height)
 }
 
 // The steps of the block that has this pixel, and of those to its right.
 pub spec fn steps_beside(code: Program, settings: Settings, left: Int, top: Int) -> [Step] {
-  decreases side(code, settings.size.width) - left
+  decreases covered(code, settings).right() - left
 
   first = area_of(code, settings, left, top) else return []
   at_start(code, settings, first).steps(code)
@@ -37,7 +43,7 @@ pub spec fn steps_beside(code: Program, settings: Settings, left: Int, top: Int)
 }
 
 // The block that a pixel is in, before it has run. Blocks tile the picture from its top left, and
-// those at its edges are cut to fit.
+// those at the edges of the pixels that run are cut to fit.
 pub spec fn block_of(code: Program, settings: Settings, x: Int, y: Int) -> Group? {
   at_start(code, settings, try area_of(code, settings, x, y))
 }
@@ -45,20 +51,32 @@ pub spec fn block_of(code: Program, settings: Settings, x: Int, y: Int) -> Group
 pub spec fn area_of(code: Program, settings: Settings, x: Int, y: Int) -> Area? {
   claim if result is some(area) { area.has(x, y) }
 
-  (width, height) = (side(code, settings.size.width), side(code, settings.size.height))
-  if not (0 <= x < width and 0 <= y < height) { return none }
-  (left, top) = (x - x % settings.block.width, y - y % settings.block.height)
+  whole = covered(code, settings)
+  if not whole.has(x, y) { return none }
+  (uncut_left, uncut_top) = (x - x % settings.block.width, y - y % settings.block.height)
+  (left, top) = (max(uncut_left, whole.left), max(uncut_top, whole.top))
   Area {
     left,
     top,
-    width: min(settings.block.width, width - left),
-    height: min(settings.block.height, height - top),
+    width: min(uncut_left + settings.block.width, whole.right()) - left,
+    height: min(uncut_top + settings.block.height, whole.bottom()) - top,
   }
 }
 
-// A texture that compares neighbors runs on whole quads.
-pub spec fn side(code: Program, shown: Int) -> Int {
-  if code.compares_neighbors() { (shown + 1) / 2 * 2 } else { shown }
+// The pixels that run. A texture that compares neighbors runs on whole quads.
+pub spec fn covered(code: Program, settings: Settings) -> Area {
+  Crop { corner, size } = settings.view()
+  if not code.compares_neighbors() {
+    return Area { left: corner.x, top: corner.y, width: size.width, height: size.height }
+  }
+
+  (left, top) = (corner.x / 2 * 2, corner.y / 2 * 2)
+  Area {
+    left,
+    top,
+    width: (corner.x + size.width + 1) / 2 * 2 - left,
+    height: (corner.y + size.height + 1) / 2 * 2 - top,
+  }
 }
 
 pub spec fn at_start(code: Program, settings: Settings, within: Area) -> Group {
