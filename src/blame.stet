@@ -78,7 +78,7 @@ fn pair_in_block(coordinate: Size, block_side: picture.Side) -> (Size, area.Side
 
 // So a pixel that's run again ends as it did in its whole block.
 pub proof fn surroundings_are_enough(code: Program, settings: Settings, position: Position) {
-  require code.compares_neighbors(), settings.size.has(position)
+  require code.compares_neighbors(), settings.view().has(position)
 
   spec part = tiling.at_start(code, settings, surroundings(code, settings, position))
   claim identical(

@@ -20,7 +20,7 @@ pub fn summarize(drawn: Picture) -> List<Text> {
       invariant seen.is_empty()
         == (has_no_fault(row[..x]) and every earlier in drawn.rows[..y] { has_no_fault(earlier) })
 
-      if cell.state is :stopped(fault) { record(edit seen, fault, Position { x, y }) }
+      if cell.state is :stopped(fault) { record(edit seen, fault, drawn.corner.moved(x, y)) }
     }
   }
 
@@ -38,7 +38,9 @@ pub fn summarize_shifted(surveyed: Survey) -> List<Text> {
         == (has_no_shifted_fault(row[..x])
           and every earlier in surveyed.rows[..y] { has_no_shifted_fault(earlier) })
 
-      if ended is :stopped_when_shifted(fault) { record(edit seen, fault, Position { x, y }) }
+      if ended is :stopped_when_shifted(fault) {
+        record(edit seen, fault, surveyed.corner().moved(x, y))
+      }
     }
   }
 

@@ -1,5 +1,6 @@
 import ./compiler
-import ./picture { Extent, Settings }
+import ./picture { Crop, Extent, Settings }
+import ./survey
 
 fn messages(body: Str) -> List<Text> {
   size = Extent { width: 4, height: 2 }
@@ -32,4 +33,15 @@ test "a missing neighbor's message says why it's missing" {
     == "dy needs a neighbor that is switched off on another path"
   expect describe(:no_neighbor(:across, :in_another_block))
     == "dx needs a neighbor that is in another block (give --block even sides)"
+}
+
+test "a crop lists only its own errors, by their places in the whole picture" {
+  code = compiler.compile(`fn texture(u, v) { return sqrt(0.72 - u) }`)
+  size = Extent { width: 4, height: 4 }
+  crop = Crop { corner: Position { x: 2, y: 1 }, size: Extent { width: 2, height: 2 } }
+  settings = Settings { size, block: size, max_steps: 100, crop }
+  drawn = picture.render(code, settings)
+  expect summarize(drawn) == ["line 1: square root of a negative number, at pixel 3,1 and 1 more"]
+  expect summarize_shifted(survey.of(code, settings, drawn))
+    == ["line 1: square root of a negative number, at pixel 2,1 and 1 more (shifted)"]
 }

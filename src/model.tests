@@ -9,9 +9,9 @@ import ./blame
 import ./compiler
 import ./picture { Crop, Extent, Picture, Position, Settings }
 import ./pixel { Absence, State }
-import ./program { Axis }
+import ./program { Axis, Program }
 import ./samples { Body, Builtin, Line, Operator, Sample, Term, Test }
-import ./survey
+import ./survey { Survey }
 import ./tally { Work }
 
 type Ending =
@@ -668,14 +668,18 @@ fn first_jump(ordinary: Lane, shifted: Lane) -> Int? {
   none
 }
 
+fn survey_of(code: Program, settings: Settings) -> Survey {
+  survey.of(code, settings, picture.render(code, settings))
+}
+
 // Returns the source of the line that's blamed for each shimmering pixel, or "-".
 fn expect_survey_as_model(sample: Sample, settings: Settings) -> List<Text> {
   code = compiler.compile(sample.source)
-  surveyed = survey.of(code, settings, picture.render(code, settings))
+  surveyed = survey_of(code, settings)
   var blamed = List<Text>()
   for lanes in run_all(sample, settings) {
     position = Position { x: lanes[8].x, y: lanes[8].y }
-    found = surveyed.rows[position.y][position.x]
+    found = lanes[8].among(surveyed.rows, surveyed.corner())
     if lanes.find_where(lane => lane.clamped() is none) is some(lowest) {
       is_shifted = lanes[8].clamped() is not none
       expect ending_of(found.smooth_state()) == lanes[if is_shifted { lowest } else { 8 }].ending
@@ -711,7 +715,23 @@ test "each pixel's smooth color, shimmer, error and blame are the model's" (
   _ = expect_survey_as_model(sample, settings_for(seed, Extent { width, height }))
 }
 
-// Without this, the test above could pass on textures that never shimmer.
+test "a crop's smooth colors, shimmer, errors and blame are the model's, and the whole picture's" (
+  seed: u32,
+  compares: Bool,
+  width: Side,
+  height: Side,
+) {
+  sample = samples.make_up(seed, compares, wavy: true)
+  whole = settings_for(seed, Extent { width, height })
+  settings = cropped(whole, seed)
+  _ = expect_survey_as_model(sample, settings)
+
+  code = compiler.compile(sample.source)
+  (full, part) = (survey_of(code, whole), survey_of(code, settings))
+  expect part.rows.flat_map(row => copy row) == in_view(settings).map(((x, y)) => full.rows[y][x])
+}
+
+// Without this, the tests above could pass on textures that never shimmer.
 test "the wavy textures are blamed on each kind of line, in blocks that cut quads too" {
   var blamed = List<Text>()
   block = Extent { width: 3, height: 2 }

@@ -46,6 +46,9 @@ pub Position is FromText {
   }
 }
 
+// Where a pixel is in the picture, if it's `x` columns and `y` rows on from this one.
+pub fn Position.moved(self, x: Size, y: Size) -> Position { Position { x: @x + x, y: @y + y } }
+
 pub fn Extent.has(self, position: Position) -> Bool { position.x < @width and position.y < @height }
 
 fn read_size(text: Str) -> Size? { Size.of(try text.parse_digits(10)) }

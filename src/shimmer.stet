@@ -2,7 +2,6 @@
 import unicode
 import ./blame
 import ./outcome { Outcome, Spread }
-import ./picture { Position }
 import ./preview
 import ./survey { Survey }
 
@@ -41,7 +40,8 @@ pub fn by_line(surveyed: Survey, source: Str) -> Text {
     for x, pixel in row {
       :measured(spread) = pixel else continue
       if not shimmers(spread) { continue }
-      match blame.line(surveyed.code, surveyed.settings, Position { x, y }, spread.furthest) {
+      position = surveyed.corner().moved(x, y)
+      match blame.line(surveyed.code, surveyed.settings, position, spread.furthest) {
         some(line) => counts.increment(line)
         none => unexplained += 1
       }

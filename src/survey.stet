@@ -1,12 +1,15 @@
 // Draws the shifted runs of a picture, and gathers each pixel's outcome.
 import ./gathering
 import ./outcome { Outcome }
-import ./picture { Cell, Picture, Settings }
+import ./picture { Cell, Picture, Position, Settings }
 import ./program { Program }
 import ./runs { Run }
 
 // The code and the settings are kept so that a pixel can be run again, to find the line to blame.
 pub data Survey { code: Program, settings: Settings, rows: List<List<Outcome>> }
+
+// As in a picture, the first outcome is that of the pixel here.
+pub fn Survey.corner(self) -> Position { @settings.view().corner }
 
 pub spec fn Survey.has_shifted_error(self) -> Bool {
   opaque
@@ -24,9 +27,11 @@ pub spec fn Survey.is_of(self, code: Program, settings: Settings) -> Bool {
 spec fn Survey.has_runs(self, count: Int) -> Bool {
   require 0 <= count <= 17
 
-  @rows.size == @settings.size.height and every y, row in @rows {
-    row.size == @settings.size.width and every x, pixel in row {
-      identical(gathering.gathered(gathering.states_at(@code, @settings, x, y), count), pixel)
+  view = @settings.view()
+  @rows.size == view.size.height and every y, row in @rows {
+    row.size == view.size.width and every x, pixel in row {
+      states = gathering.states_at(@code, @settings, view.corner.x + x, view.corner.y + y)
+      identical(gathering.gathered(states, count), pixel)
     }
   }
 }
@@ -43,6 +48,7 @@ pub fn of(code: Program, settings: Settings, ordinary: Picture) -> Survey {
 
   claim if have_all_stopped { picture.render never called }
 
+  spec corner = ordinary.corner
   rows = ordinary.rows.map(row => row.map(cell => Outcome(cell.state)))
   var surveyed = Survey { code, settings, rows }
   for run in 0..runs.count {
@@ -53,10 +59,16 @@ pub fn of(code: Program, settings: Settings, ordinary: Picture) -> Survey {
     if not surveyed.has_measured_pixel() {
       prove every y, row in surveyed.rows {
         every x, pixel in row {
-          identical(gathering.gathered(gathering.states_at(code, settings, x, y), 17), pixel)
+          identical(
+            gathering.gathered(gathering.states_at(code, settings, corner.x + x, corner.y + y), 17),
+            pixel,
+          )
         }
       } by {
-        gathering.stays_stopped(gathering.states_at(code, settings, x, y), run)
+        gathering.stays_stopped(
+          gathering.states_at(code, settings, corner.x + x, corner.y + y),
+          run,
+        )
       }
 
       break
