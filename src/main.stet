@@ -5,7 +5,7 @@ import system
 import ./compiler
 import ./decoding
 import ./faults
-import ./picture { Extent, Picture, Position, Settings, StepLimit }
+import ./picture { Crop, Extent, Picture, Position, Settings, StepLimit }
 import ./preview
 import ./runs
 import ./shimmer
@@ -24,16 +24,22 @@ const default_block = Extent { width: 8, height: 4 }
 data Options {
   file: cli.FileOrDash,            // the texture, or - for standard input
   size: Extent = default_size,     // the picture's size in pixels
+  crop: Crop?,                     // draw only this part of the picture, whose top left is X,Y
   block: Extent = default_block,   // the pixels that run together
   show: List<Section>,             // print only these parts, in place of the first four
   pixels: List<Position>,          // list these pixels' colors, in place of the corners and center
   color: Bool,                     // draw the previews in 24-bit color
   max_steps: StepLimit = 100_000,  // how many steps each pixel may take
-} where pixels.all(position => size.has(position)), "--pixel is outside the picture"
+}
+  where if crop is some(part) { part.fits(size) }, "--crop isn't inside the picture",
+    if crop is some(part) { pixels.all(position => part.has(position)) },
+    "--pixel is outside the crop",
+    pixels.all(position => size.has(position)), "--pixel is outside the picture"
 
 Options is cli.Cli {
   file as "FILE",
   size as "-s --size WxH",
+  crop as "--crop X,Y,WxH",
   block as "-b --block WxH",
   show as "--show",
   pixels as "-p --pixel X,Y"
@@ -53,6 +59,7 @@ fn main() -> u8 {
           and identical(run, code)
           and identical(rendered, drawn)
           and settings.size == options.size
+          and settings.crop == options.crop
           and settings.block == options.block
           and settings.max_steps == options.max_steps
           and settings.run == runs.ordinary
@@ -81,7 +88,7 @@ fn main() -> u8 {
 
   source = decoding.decode(bytes) catch e { return refuse(e) }
   code = compiler.compile(source) catch e { return refuse(e) }
-  settings = Settings { size: options.size, block: options.block, max_steps: options.max_steps }
+  settings = options.settings()
   drawn = picture.render(code, settings)
   surveyed = if options.needs_survey() { survey.of(code, settings, drawn) } else { none }
   io.with_stdout(add => write_report(options, source, drawn, surveyed, add)) catch e {
@@ -115,7 +122,7 @@ fn write_report(
       :waste => add(waste.map(drawn))
       :lines => add(waste.by_line(drawn.work, source))
       :colors => add(values.sample(drawn, options.sampled_pixels()))
-      :values => for y in 0..drawn.rows.size { add(values.of_row(drawn, y)) }
+      :values => for row in 0..drawn.rows.size { add(values.of_row(drawn, row)) }
       :shimmer => {
         found = surveyed else panic("this section needs a survey")
         add(shimmer.map(found))
@@ -131,7 +138,10 @@ fn write_report(
 
 fn heading(section: Section, options: Options) -> Text {
   match section {
-    :preview => "Preview, {options.size} pixels"
+    :preview => match options.crop {
+      some(crop) => "Preview, {crop.size} pixels at {crop.corner} of {options.size}"
+      none => "Preview, {options.size} pixels"
+    }
     :waste => "Work wasted by branching, in {options.block} blocks"
     :colors => "Colors"
     :lines => "Idle share of each line"
@@ -141,10 +151,14 @@ fn heading(section: Section, options: Options) -> Text {
   }
 }
 
+fn Options.settings(self) -> Settings {
+  Settings { size: @size, block: @block, max_steps: @max_steps, crop: @crop }
+}
+
 fn Options.needs_survey(self) -> Bool { @show.has(:shimmer) or @show.has(:smooth) }
 
 fn Options.sampled_pixels(self) -> List<Position> {
-  if @pixels.is_empty() { values.landmarks(@size) } else { @pixels }
+  if @pixels.is_empty() { values.landmarks(@settings().view()) } else { @pixels }
 }
 
 fn refuse(mistake: Mistake) -> u8 {

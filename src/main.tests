@@ -534,3 +534,189 @@ test "without comparisons, shimmer and smooth are the same for any block size" (
     for block in ["2x2", "3x1", "8x4"] { expect run_command("{command} -b {block}") == alone }
   })
 }
+
+test "a crop's preview says where it is, and its colors are of its corners and center"
+    with scenarios {
+  with_texture(texture_of(["return rgb(u, v, 0.25)"]), () => {
+    stdout = """
+      Preview, 4x3 pixels at 3,1 of 8x4
+      +----+
+      |-===|
+      |++**|
+      |###%|
+      +----+
+
+      Colors
+      pixel     red   green    blue
+        3,1  0.4375  0.3750  0.2500
+        6,1  0.8125  0.3750  0.2500
+        5,2  0.6875  0.6250  0.2500
+        3,3  0.4375  0.8750  0.2500
+        6,3  0.8125  0.8750  0.2500
+
+      """
+    expect run_command("in -s 8x4 --crop 3,1,4x3 --show preview --show colors")
+      == CommandResult { stdout }
+  })
+}
+
+test "blocks stay where they are, and are cut to fit a crop" with scenarios {
+  with_texture(texture_of(["if u < 0.25 \{", "  return 0", "}", "return u"]), () => {
+    stdout = """
+      Work wasted by branching, in 6x2 blocks
+      +-----+
+      |@@@  |
+      |@@@  |
+      +-----+
+      Blank is never idle, and .:-=+*#%@ rises to 1 idle step.
+
+      Idle share of each line
+      line  steps   idle  waste                 source
+         1                                      fn texture(u, v) \{
+         2      8   0.0%                          if u < 0.25 \{
+         3      2  66.7%  66.7%  #############      return 0
+         4                                        }
+         5      4  20.0%  33.3%  #######          return u
+         6                                      }
+      In all, 16.7% idle: 6 of 36 pixel steps.
+
+      """
+    expect run_command("in -s 16x4 --crop 3,1,5x2 -b 6x2 --show waste --show lines")
+      == CommandResult { stdout }
+  })
+}
+
+test "an error in a crop is listed by its place in the whole picture" with scenarios {
+  with_texture(texture_of(["return sqrt(u - 0.25)"]), () => {
+    stdout = """
+      Preview, 3x1 pixels at 1,1 of 8x2
+      +---+
+      |!:=|
+      +---+
+
+      Colors
+      pixel     red   green    blue
+        3,1  0.4330  0.4330  0.4330
+
+      """
+    stderr = "lockstep: line 2: square root of a negative number, at pixel 1,1\n"
+    expect run_command("in -s 8x2 --crop 1,1,3x1 --show preview --show colors -p 3,1")
+      == CommandResult { exit_code: 1, stdout, stderr }
+  })
+}
+
+test "an error outside a crop doesn't count" with scenarios {
+  with_texture(texture_of(["let a = sqrt(u - 0.25)", "return rgb(u, v, 1)"]), () => {
+    stdout = """
+      5 1 0.6875 0.75 1
+      6 1 0.8125 0.75 1
+
+      """
+    expect run_command("in -s 8x2 --crop 5,1,2x1 --show values") == CommandResult { stdout }
+  })
+}
+
+test "a crop of a huge picture shimmers as the picture does there" with scenarios {
+  with_texture(texture_of(["return floor(u * 70000 + v * 9000) % 2"]), () => {
+    stdout = """
+      Smooth preview
+      +------+
+      |.=@ +#|
+      | *# #+|
+      +------+
+
+      Shimmer
+      +------+
+      |14  42|
+      | 32 24|
+      +------+
+      8 of 12 pixels shimmer. Mean 0.2157.
+      line  pixels  source
+         2       8  return floor(u * 70000 + v * 9000) % 2
+
+      """
+    expect run_command("in -s 100000x60000 --crop 50001,301,6x2 --show smooth --show shimmer")
+      == CommandResult { stdout }
+  })
+}
+
+test "a crop's pixels keep their neighbors" with scenarios {
+  with_texture(texture_of(["return dx(u * u) * 4 + dy(v)"]), () => {
+    stdout = """
+      4 2 0.875 0.875 0.875
+      5 2 0.875 0.875 0.875
+      6 2 1.125 1.125 1.125
+      7 2 1.125 1.125 1.125
+      4 3 0.875 0.875 0.875
+      5 3 0.875 0.875 0.875
+      6 3 1.125 1.125 1.125
+      7 3 1.125 1.125 1.125
+
+      """
+    expect run_command("in -s 8x4 --crop 4,2,4x2 --show values") == CommandResult { stdout }
+  })
+}
+
+test "a neighbor just outside a crop answers, and its own error isn't listed" with scenarios {
+  with_texture(texture_of(["let d = dx(u * u) * 4 + dy(v)", "return d + 0 / (u - 0.5625)"]), () => {
+    expect run_command("in -s 8x4 --crop 5,1,2x2 --show values") == CommandResult {
+      stdout: "5 1 0.875 0.875 0.875\n6 1 1.125 1.125 1.125\n"
+        + "5 2 0.875 0.875 0.875\n6 2 1.125 1.125 1.125\n",
+    }
+  })
+}
+
+test "a switched-off neighbor just outside a crop is reported, and its waste is told"
+    with scenarios {
+  with_texture(texture_of(["let a = sqrt(u - 0.25)", "return dx(u)"]), () => {
+    expect run_command("in -s 4x2 --crop 1,0,1x2 --show waste") == CommandResult {
+      exit_code: 1,
+      stdout: "+-+\n| |\n| |\n+-+\nNeighbors that run just outside the picture add 4 idle steps.\n",
+      stderr: "lockstep: line 3: dx needs a neighbor that is switched off because it stopped at "
+        + "line 2, at pixel 1,0 and 1 more\n",
+    }
+  })
+}
+
+test "a crop of the whole picture changes only the preview's heading" (seed: u32, compares: Bool)
+    with scenarios {
+  command = "in -s 5x3 -b 3x2 {Section.all.map(section => "--show {section.name}").join(" ")}"
+  with_texture(samples.make_up(seed, compares, wavy: true).source, () => {
+    whole = run_command(command)
+    stdout = "Preview, 5x3 pixels at 0,0 of 5x3" + whole.stdout.trim_prefix("Preview, 5x3 pixels")
+    expect run_command("{command} --crop 0,0,5x3") == CommandResult { ..whole, stdout }
+  })
+}
+
+test "a crop that's malformed, empty or not inside the picture is refused" with scenarios {
+  with_texture(ramp, () => {
+    for crop in [
+      "4x3", "3,4x3", "3,1", "3,1,4", "3,1,4,3", "3,1,1,4x3", "3,1,4x3,", ",1,4x3", "-1,1,4x3",
+      "3,1.0,4x3", "3,1,0x3", "3,1,4x0", "5,0,4x4", "0,1,8x4", "8,0,1x1", "0,4,1x1",
+      "72057594037927936,0,2147483647x1", "0,99999999999999999999,1x1", "5,0,4x4 -p 0,0",
+    ] {
+      refused = run_command("in -s 8x4 --crop {crop}")
+      expect refused.exit_code == 2 and refused.stdout == ""
+      expect refused.stderr.lines()[0].contains("--crop")
+    }
+  })
+}
+
+test "a --pixel is refused just if it's outside the crop" with scenarios {
+  with_texture(ramp, () => {
+    for y in 0..=4 {
+      for x in 0..=8 {
+        ran = run_command("in -s 8x4 --crop 3,1,4x2 -p {x},{y}")
+        if 3 <= x <= 6 and 1 <= y <= 2 {
+          expect ran.exit_code == 0 and ran.stdout.contains("{x},{y}  {(F64(x) + 0.5) / 8.0}")
+        } else {
+          expect ran.exit_code == 2 and ran.stdout == ""
+          expect ran.stderr == "lockstep: --pixel is outside the crop (see --help)\n"
+        }
+      }
+    }
+
+    refused = run_command("in -s 8x4 --crop 3,1,4x3 -p 2,1")
+    expect refused.exit_code == 2 and refused.stdout == "" and refused.stderr.contains("--pixel")
+  })
+}

@@ -57,6 +57,19 @@ fn read_side(text: Str) -> Side? { Side.of(try text.parse_digits(10)) }
 // A part of a picture. `corner` is its top left pixel.
 pub data Crop { corner: Position, size: Extent }
 
+pub Crop is Shown {
+  fn text(self) -> Text { "{@corner},{@size}" }
+}
+
+pub Crop is FromText {
+  misfit = "must be a column, a row and a size, as in 3,1,4x3"
+
+  fn read(text: Str) -> Crop? {
+    (corner, size) = text.cut_last(',')
+    Crop { corner: try Position.read(corner), size: try Extent.read(try size) }
+  }
+}
+
 pub fn Crop.has(self, position: Position) -> Bool {
   0 <= position.x - @corner.x < @size.width and 0 <= position.y - @corner.y < @size.height
 }
@@ -71,7 +84,7 @@ pub data Settings {
   max_steps: StepLimit,
   run: Run = runs.ordinary,
   crop: Crop? = none,
-} where if crop is some(part) { part.fits(size) } else { true }
+} where if crop is some(part) { part.fits(size) }
 
 // The pixels to draw.
 pub fn Settings.view(self) -> Crop {

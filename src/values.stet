@@ -1,11 +1,12 @@
 // Prints pixels' colors as numbers. Unlike in the preview, they aren't clamped.
 import unicode
 import ./faults
-import ./picture { Extent, Picture, Position }
+import ./picture { Crop, Picture, Position }
 import ./pixel { Fault }
 
 // The corners and the center.
-pub fn landmarks(size: Extent) -> List<Position> {
+pub fn landmarks(view: Crop) -> List<Position> {
+  Crop { corner, size } = view
   (right, bottom) = (size.width - 1, size.height - 1)
   var positions = List<Position>()
   for (x, y) in [
@@ -15,17 +16,17 @@ pub fn landmarks(size: Extent) -> List<Position> {
     (0, bottom),
     (right, bottom),
   ] {
-    _ = positions.push_unique(Position { x, y })
+    _ = positions.push_unique(corner.moved(x, y))
   }
 
   positions
 }
 
-// A table for a person to read. The positions have to be in the picture.
+// A table for a person to read. The positions have to be in view.
 pub fn sample(drawn: Picture, positions: [Position]) -> Text {
   var rows: List<List<Text>> = [["pixel", "red", "green", "blue"]]
   for position in positions {
-    rows.push(match drawn.rows[position.y][position.x].state {
+    rows.push(match drawn.rows[position.y - drawn.corner.y][position.x - drawn.corner.x].state {
       :finished(color) => [
         "{position}",
         rounded(color.red),
@@ -40,10 +41,11 @@ pub fn sample(drawn: Picture, positions: [Position]) -> Text {
   unicode.format_table(rows, [:right, :right, :right, :right])
 }
 
-// One line for each pixel in row `y`, with every digit, for another program to read.
-pub fn of_row(drawn: Picture, y: Size) -> Text {
+// One line for each pixel in one of the rows drawn, with every digit, for another program to read.
+pub fn of_row(drawn: Picture, row: Size) -> Text {
   var lines = ""
-  for x, cell in drawn.rows[y] {
+  for column, cell in drawn.rows[row] {
+    Position { x, y } = drawn.corner.moved(column, row)
     match cell.state {
       :finished(color) => lines.add("{x} {y} {color.red} {color.green} {color.blue}\n")
       :stopped(fault) => lines.add("{x} {y} {reason(fault)}\n")
