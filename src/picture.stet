@@ -204,6 +204,14 @@ pub fn render(code: Program, settings: Settings) -> Picture {
   Crop { corner, size } = settings.view()
   keep(edit rows, corner.y - whole.top, size.height)
   for edit row in rows { keep(edit row, corner.x - whole.left, size.width) }
+
+  // Saying again what the cells that are left hold spares the prover a long search.
+  prove every y, row in rows {
+    every x, cell in row {
+      is_as_in_block(cell, code, settings, corner.x + x, corner.y + y)
+    }
+  }
+
   prove every y, row in rows {
     every x, cell in row {
       if quads.has_even_blocks(settings) {
@@ -234,6 +242,7 @@ pub fn render(code: Program, settings: Settings) -> Picture {
   Picture { corner, rows, work }
 }
 
+// Leaves just `count` items, from the one at `first`.
 fn keep<T>(edit items: List<T>, first: Size, count: Size) {
   items.truncate(first + count)
   items.remove_range(0, first)
