@@ -1,7 +1,7 @@
 // Checks that the textures in examples/ show what their comments say.
 import ./compiler
 import ./faults
-import ./picture { Extent, Picture, Settings }
+import ./picture { Crop, Extent, Picture, Position, Settings }
 import ./shimmer
 import ./survey
 
@@ -43,16 +43,25 @@ test "the floor changes too fast at the horizon, and filtering makes it gray the
   expect reds("floor_filtered", 13).any(red => red > 0.9)  // This row is clear of any edge.
 }
 
-fn shimmer_total(source: Str) -> Text {
+const small = Extent { width: 32, height: 8 }
+
+fn shimmer_total(source: Str, size: Extent = small, crop: Crop? = none) -> Text {
   code = compiler.compile(source)
-  size = Extent { width: 32, height: 8 }
-  settings = Settings { size, block: size, max_steps: 100_000 }
-  shimmer.map(survey.of(code, settings, picture.render(code, settings))).lines()[size.height + 2]
+  settings = Settings { size, block: small, max_steps: 100_000, crop }
+  shimmer.map(survey.of(code, settings, picture.render(code, settings))).lines()[small.height + 2]
 }
 
 test "the floor shimmers as README.md shows, and much less once it's filtered" {
   expect shimmer_total(source_of("floor")) == "228 of 256 pixels shimmer. Mean 0.4148."
   expect shimmer_total(source_of("floor_filtered")) == "12 of 256 pixels shimmer. Mean 0.0220."
+}
+
+test "a patch of the floor at 1920x1080 shimmers as README.md shows" {
+  size = Extent { width: 1920, height: 1080 }
+  crop = Crop { corner: Position { x: 400, y: 40 }, size: small }
+  expect shimmer_total(source_of("floor"), size, crop) == "116 of 256 pixels shimmer. Mean 0.1112."
+  expect shimmer_total(source_of("floor_filtered"), size, crop)
+    == "14 of 256 pixels shimmer. Mean 0.0354."
 }
 
 test "the broken rings are mended by comparing before the branch" {

@@ -35,6 +35,22 @@ for block in 1x1 37x11 5000x5000; do
 done
 grep -q 'line 4: square root of a negative number, .* (shifted)$' 1x1.err
 
+# A large crop has the whole picture's values, though its edges cut blocks and quads.
+echo 'fn texture(u, v) { return fwidth(noise(u * 9, v * 9)) }' > ridges
+"$PROGRAM" ridges --size 640x480 --show values |
+  awk '$1 >= 101 && $1 < 501 && $2 >= 51 && $2 < 351' > whole.out
+"$PROGRAM" ridges --size 640x480 --crop 101,51,400x300 --show values > crop.out
+[ "$(wc -l < crop.out)" -eq 120000 ]
+cmp whole.out crop.out
+
+# A small crop is quick in the far corner of the largest picture, even in the largest even block.
+for block in 8x4 2147483646x2147483646; do
+  timeout 20 "$PROGRAM" ridges --size 2147483647x2147483647 --crop 2147483583,2147483615,64x32 \
+    --block $block --show preview --show waste --show colors --show lines --show shimmer > out
+  grep -q '^2147483646,2147483646 ' out
+  grep -q ' of 2,048 pixels shimmer' out
+done
+
 echo 'fn texture(u, v) { return random(u, v) + dx(u) }' > static
 "$PROGRAM" static --size 1001x1001 --show shimmer > out
 grep -q ' of 1,002,001 pixels shimmer' out
