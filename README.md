@@ -145,6 +145,65 @@ the mean. Both sections mark it `?` or `!`, by its ordinary run's error or else 
 k, and the exit code is 1. Pixels that stop only when shifted are listed after the other errors,
 with `(shifted)`. Neighbors answer only within a run, and each run has its own `--max-steps`.
 
+## One patch of a large picture
+
+Shimmer depends on the size that you render at. `--crop X,Y,WxH` draws only the W by H pixels whose
+top left is column X, row Y of the picture that `--size` gives. Its time and memory go by the size
+of the crop. Here's a patch of the floor near the horizon, at 1920x1080:
+
+    tmp/lockstep examples/floor.texture -s 1920x1080 --crop 400,40,32x8 --show shimmer
+
+```text
++--------------------------------+
+|           123321               |
+|22222446  1222222222222222222222|
+|13431                           |
+|                                |
+|11111111111111111111111111111111|
+|                           13331|
+|                     113311     |
+|22222222222222223551122222222222|
++--------------------------------+
+116 of 256 pixels shimmer. Mean 0.1112.
+line  pixels  source
+   7     116  return (floor(x) + floor(z)) % 2
+```
+
+And here it is after the cure:
+
+    tmp/lockstep examples/floor_filtered.texture -s 1920x1080 --crop 400,40,32x8 --show shimmer
+
+```text
++--------------------------------+
+|                 1              |
+|     11111                      |
+|                                |
+|1                               |
+|                               1|
+|                                |
+|                           1    |
+|               11111            |
++--------------------------------+
+14 of 256 pixels shimmer. Mean 0.0354.
+line  pixels  source
+   5       9  return 1 - abs(t % 2 - 1)
+   -       5
+```
+
+Not every patch gains as much. Over the whole picture at this size, the mean falls from 0.0136 to
+0.0078, but about as many pixels shimmer: 91,528 before, and 90,149 after.
+
+- A pixel keeps its u and v, and its column and row, in `--pixel` and in errors too.
+- Every section covers just the crop, and the default colors are its corners and center. An error
+  outside it isn't listed, and doesn't make the exit code 1.
+- Blocks stay where they are in the whole picture, and are cut to fit the crop. So a cut block may
+  waste less. To see the whole picture's waste, crop along the edges of blocks.
+- Pixels outside the crop don't run, with one exception. If the texture compares neighbors and the
+  crop cuts a 2x2 quad, the rest of that quad runs too, so that `dx` and `dy` get their usual
+  answers. Those pixels aren't shown, but their steps count in the lines' numbers.
+- A crop that's malformed, empty or not wholly inside the picture is refused with exit code 2, and
+  so is a `--pixel` outside the crop.
+
 ## The language
 
 The file defines `fn texture(u, v)`, which returns `rgb(r, g, b)`, or one number for a gray. u goes
@@ -175,9 +234,10 @@ preview). It also stops if a result isn't a finite number, as with `1 / 0`, or i
 ## What's proved, and what's tested
 
 The proofs start at the compiled instructions, and end at the picture and the counts that are handed
-to the code that prints them. They hold for any texture that compiles, and any picture size, block
-size and step limit. src/alone.stet, src/together.stet and src/tiling.stet say what running a pixel,
-a block and a picture means, and the real code is proved to do just that.
+to the code that prints them. They hold for any texture that compiles, and any picture size, crop,
+block size and step limit. src/alone.stet, src/together.stet and src/tiling.stet say what running a
+pixel, a block and a picture means, and the real code is proved to do just that. With a crop, "the
+picture" below is the part that's drawn.
 
 **Colors**
 - An instruction leaves each switched-off pixel exactly as it was. It changes no variable there and
@@ -202,7 +262,7 @@ a block and a picture means, and the real code is proved to do just that.
   each. The totals are those of all the steps, and a pixel's idle steps are those that its block
   took without it.
 - If all the pixels run the same instructions in the same order, no line and no pixel is ever idle.
-  That includes the pixels that run just outside an odd-sized picture.
+  That includes the pixels that run just outside a crop or an odd-sized picture.
 
 **Shimmer**
 - A pixel's smooth color and shimmer are gathered from its own 17 runs, each drawn as above. It has
@@ -215,6 +275,13 @@ a block and a picture means, and the real code is proved to do just that.
   pixel to end as it did.
 - The other sections are handed the ordinary run's picture and counts, whichever sections are shown.
 - If every pixel stops in the ordinary run, no shifted run is drawn.
+
+**Crops**
+- In each of the 17 runs, a pixel of a crop starts with the same u and v as in the whole picture,
+  and ends with the same color or error. That's so for any block size, and with comparisons too.
+- Following a pixel through two of its runs blames the same line as in the whole picture.
+- The blocks hold the crop's pixels, and the rest of their quads if the texture compares neighbors.
+  They hold no others, and only their steps are counted.
 
 **Errors**
 - Drawing a picture ends, with a color or an error for every pixel. It doesn't crash, unless memory
@@ -233,7 +300,7 @@ compiler broke any of that, the command would crash there, and not draw a wrong 
 
 **Only tested.** The first six are compared with a separate, slow model on made-up textures. Those
 have vecs, branches, loops, nested calls and comparisons, and run at odd and even sizes, with and
-without a low step limit.
+without a crop or a low step limit.
 
 - The compiler: that variables, vecs, branches, loops, returns and calls mean what the source says.
 - That each step and each error is put down to the right line.
@@ -242,6 +309,8 @@ without a low step limit.
 - Where the 17 points lie, the mean and the shimmer of colors that differ, and which run is
   furthest.
 - That the right line is blamed, and that measuring and blaming end and don't crash.
+- Reading and refusing `--crop`, the columns and rows that are printed, and that a small crop is
+  quick. Its memory was measured by hand.
 - That the source which is compiled is the file's text, whatever its line endings.
 - That reading and compiling a source ends and doesn't crash, and that the code passes the check.
 - What each operator and built-in function works out. The proofs use the code's own arithmetic.
