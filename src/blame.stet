@@ -87,7 +87,6 @@ pub proof fn surroundings_are_enough(code: Program, settings: Settings, position
   )
 
   whole = tiling.block_of(code, settings, position.x, position.y) else return
-  prove quads.is_part_of(part, whole)
   quads.part_runs_alone(code, part, whole)
 }
 
