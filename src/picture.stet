@@ -88,6 +88,13 @@ pub data Settings {
 
 // The pixels to draw.
 pub fn Settings.view(self) -> Crop {
+  // The claims about a picture are of these pixels, so this mustn't leave any out.
+  claim if @crop is some(part) {
+    result == part
+  } else {
+    result.corner.x == 0 and result.corner.y == 0 and result.size == @size
+  }
+
   @crop else Crop { corner: Position { x: 0, y: 0 }, size: @size }
 }
 
