@@ -21,6 +21,8 @@ pub proof fn same_step_is_same_call(code: Program, settings: Settings, block: Ar
     }
   }
 
+  // What follows rests on the block starting with every pixel in bounds.
+  bounds.holds_at_start(code, settings, block)
   prove every index, member in pixels {
     if is_on(member, address) {
       way_back(code, member.return_to, address)
