@@ -236,16 +236,19 @@ preview). It also stops if a result isn't a finite number, as with `1 / 0`, or i
 The proofs start at the compiled instructions, and end at the picture and the counts that are handed
 to the code that prints them. They hold for any texture that compiles, and any picture size, crop,
 block size and step limit. src/alone.stet, src/together.stet and src/tiling.stet say what running a
-pixel, a block and a picture means, and the real code is proved to do just that. With a crop, "the
-picture" below is the part that's drawn.
+pixel, a block and a picture means, and the real code is proved to do just that. For every rule
+below, compiling your source, the arithmetic and the printing are only tested.
+
+With a crop, "the picture" is the part that's drawn. A texture "compares neighbors" if it uses `dx`,
+`dy` or `fwidth`.
 
 **Colors**
 - An instruction leaves each switched-off pixel exactly as it was. It changes no variable there and
   raises no error.
-- Without neighbor comparisons, every pixel of the picture ends with the color or the error that it
-  gets by running alone.
-- With them, and any block with even sides, every pixel ends as it does when its 2x2 quad runs
-  alone. With an odd side, it ends as it does in its own block.
+- If the texture doesn't compare neighbors, every pixel of the picture ends with the color or the
+  error that it gets by running alone.
+- If it does, and the block's sides are even, every pixel ends as it does when its 2x2 quad runs
+  alone. A block with an odd side cuts some quads, so there the block size can change the result.
 
 **Neighbors**
 - A pixel that asks for a difference gets one only if its quad neighbor is in its block and switched
@@ -253,44 +256,48 @@ picture" below is the part that's drawn.
   that overflows, and no other variable changes. Otherwise it stops with an error that has the right
   line, axis and reason, and no variable changes.
 - Pixels that are switched on together are in the same pass of each loop, and came through the same
-  calls. A pixel's passes are its jumps back to the loop's top since it last left that loop.
+  calls.
 - Two pixels of a block that come to the same instruction, in the same passes and calls, run it in
-  the same step. So a neighbor on the same path is always there to answer.
+  the same step. So a neighbor on the same path is there to answer, if it's in the same block.
 
 **Waste**
 - A line's counts are the steps that the blocks ran on it, and the pixels that were on and off at
   each. The totals are those of all the steps, and a pixel's idle steps are those that its block
   took without it.
-- If all the pixels run the same instructions in the same order, no line and no pixel is ever idle.
-  That includes the pixels that run just outside a crop or an odd-sized picture.
+- If all the pixels that run take the same path, no line and no pixel is ever idle.
+
+Both rules count the neighbors that run just outside a crop or an odd-sized picture. So there can be
+waste even though all the pixels that you see take one path.
 
 **Shimmer**
-- A pixel's smooth color and shimmer are gathered from its own 17 runs, each drawn as above. It has
-  them just if it got a color in all 17. Otherwise it has its ordinary run's error, or else that of
-  its lowest k.
+- A pixel that gets a color in all 17 runs has a smooth color and a shimmer, which come from those
+  17 colors. Any other pixel has its ordinary run's error, or else that of the first run it stopped
+  in.
 - Seventeen colors that are equal once clamped give exactly that color, and a shimmer of 0.
-- Without neighbor comparisons, a pixel's smooth color, shimmer, error and line to blame are the
-  same for any block size.
-- With them, blame reruns only the part of a pixel's quad that's in its block. That's enough for the
-  pixel to end as it did.
-- The other sections are handed the ordinary run's picture and counts, whichever sections are shown.
+- If the texture doesn't compare neighbors, a pixel's smooth color, shimmer, error and line to blame
+  are the same for any block size.
+- If it does, a pixel's result depends only on the part of its quad that's in its block. Blame
+  reruns just that part, and the rerun itself is only tested.
+- Asking for `shimmer` or `smooth` doesn't change the picture or the counts that the other sections
+  are printed from.
 - If every pixel stops in the ordinary run, no shifted run is drawn.
 
 **Crops**
 - In each of the 17 runs, a pixel of a crop starts with the same u and v as in the whole picture,
-  and ends with the same color or error. That's so for any block size, and with comparisons too.
-- Following a pixel through two of its runs blames the same line as in the whole picture.
+  and ends with the same color or error. That's so even if the texture compares neighbors.
+- Its smooth color, shimmer and line to blame are the same as in the whole picture too. Adding up
+  the crop's pixels for the total and the table is only tested.
 - The blocks hold the crop's pixels, and the rest of their quads if the texture compares neighbors.
   They hold no others, and only their steps are counted.
 
 **Errors**
-- Drawing a picture ends, with a color or an error for every pixel. It doesn't crash, unless memory
-  runs out or a count of steps passes 2^63.
-- If a pixel of the picture stopped, the list of errors isn't empty and the exit code isn't 0. Once
-  the report is written, the exit code is 1 if one stopped, and 0 if none did. With `shimmer` or
-  `smooth`, that includes the shifted runs.
-- A pixel's symbol for either preview, with or without `--color`, and for the shimmer map, is `?` or
-  `!` if it stopped, and never otherwise.
+- Running a picture's pixels ends, with a color or an error for each. It doesn't crash, unless
+  memory runs out or a count of steps passes 2^63.
+- Once the report is written, the exit code is 1 if a pixel of the picture stopped, and 0 if none
+  did. With `shimmer` or `smooth`, that includes the shifted runs. That each error is then printed
+  is only tested.
+- A pixel's symbol is `?` or `!` if it stopped, and never otherwise. That goes for `preview`,
+  `smooth` and `shimmer`, with or without `--color`.
 
 **Checked on every run.** The compiler isn't proved, so src/layout.stet checks its output before any
 pixel runs, and the proofs above rely on that check. In all the code that a pixel can reach, every
@@ -299,13 +306,14 @@ only by a call. Loops have to nest, and jump back only from their last instructi
 compiler broke any of that, the command would crash there, and not draw a wrong picture.
 
 **Only tested.** The first six are compared with a separate, slow model on made-up textures. Those
-have vecs, branches, loops, nested calls and comparisons, and run at odd and even sizes, with and
+have vecs, branches, loops, nested calls, `dx` and `dy`, and run at odd and even sizes, with and
 without a crop or a low step limit.
 
 - The compiler: that variables, vecs, branches, loops, returns and calls mean what the source says.
 - That each step and each error is put down to the right line.
 - That a loop or a call in the source becomes one loop or call in the instructions.
-- That a `dx` which no pixel can reach, as in an unused helper, doesn't count as a comparison.
+- That a `dx` which no pixel can reach, as in an unused helper, doesn't count as comparing
+  neighbors.
 - Where the 17 points lie, the mean and the shimmer of colors that differ, and which run is
   furthest.
 - That the right line is blamed, and that measuring and blaming end and don't crash.
