@@ -66,3 +66,48 @@ Each source is the body of `texture`.
 - Sources that are empty, cut short or doubled, comments with code or control characters, 3 million
   operators, 100,000 variables, and 50,000 helpers, parameters or `else if`s.
 - A link, a folder, a pipe, the program's own output as its input, and a full disk.
+
+## 2027-01-07, of 2d20760 (a second look)
+
+No new bug was found. This review looked where the one above didn't: at idle counts, the grammar,
+the printed tables and the options. The code hasn't changed, so the bug above is still open.
+
+### For the owner to decide
+
+1. **A third dot in a range gives a wrong picture, with no warning.** Change `1..5` to `1...5` in
+   examples/disc.texture, as Swift or Ruby would write it. The picture is all black, and the exit
+   code is 0. It's read as `1 .. .5`, so the loop never runs. `0...8` runs once. That's a legal
+   reading, but rule 6 says that a mistake never turns into a color. Should `...` be refused?
+2. **`%` and `floor` can be a whole period apart on positive numbers too.** At `-s 65x2 -p 32,0`,
+   the ramp `return floor(u / 0.1) * 0.1 + u % 0.1` gives 0.6000 where u is 0.5. With GLSL's formula
+   for `mod` in place of the `%`, it gives 0.5000. Python's `%` does as the program does, and
+   README.md doesn't say which is meant. This is best settled along with the bug above.
+3. **Leaving `--crop` off a huge picture fills memory in silence.** examples/floor.texture at
+   `-s 100000x60000`, a size from the ticket's cases, had taken 4.4 GB and printed nothing when it
+   was stopped after 12 s. NOTES.md says that no size is refused. Should there be a limit?
+4. **One huge block is slow out of proportion.** At `-s 1000x1000`, examples/mandelbrot.texture
+   takes 2 to 3.5 s. With `-b 1000x1000` it takes over 40 s, for about four times the pixel steps.
+5. **A block that covers the whole picture can still lack neighbors.** With `-s 5x3 -b 5x3`,
+   `return fwidth(u)` stops in 7 of the 15 pixels, because a neighbor "is in another block". That
+   block is outside the picture. The message's advice, to give the block even sides, is sound.
+
+### Tried, with no bug found
+
+- A separate model that walks the source under a stack of masks, on 12,000 made-up textures, a third
+  of which had idle steps. They had random line breaks, comments, semicolons and line endings, and
+  only the parentheses that were needed. Sizes, blocks, crops and step limits varied. Each line's
+  steps and shares, the bars, the totals, the waste map and its legend, the preview with and without
+  `--color`, the colors, and the errors' lines and counts all agreed. The model took from the
+  compiler how many steps each construct costs, and on which line.
+- 40,000 sources with tokens changed, or with endless loops, dead code and stray exits put in. None
+  crashed or hung, and each refusal named a line of the file and printed no report.
+- `sin`, `cos`, `tan`, `exp`, `log`, `pow`, `atan2`, `%` and `smoothstep` against Python, on about
+  33,000 ordinary inputs each. All were within one unit in the last place, and stopped on the same
+  inputs. `random` gave no repeats, and no likeness between neighbors, on four 256x256 grids.
+- Seven kinds of nesting and chain, at the limit and 300,000 deep. Refusals start at 999 or 1,000
+  levels, just short of NOTES.md's "more than 1,000". Helpers that double their calls 40 times stop
+  at the step limit.
+- Options that are repeated, joined, misspelled or at their limits. Odd file names, a byte order
+  mark, UTF-16 and Latin-1. Closed input and output, and a slow reader on a non-blocking pipe.
+- README.md's five printed outputs and its totals at 1920x1080, which match exactly, and its time
+  and memory for a square megapixel.
