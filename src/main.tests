@@ -720,3 +720,40 @@ test "a --pixel is refused just if it's outside the crop" with scenarios {
     expect refused.exit_code == 2 and refused.stdout == "" and refused.stderr.contains("--pixel")
   })
 }
+
+test "a ramp made of floor and fract has no seam" with scenarios {
+  source = texture_of([
+    "let x = u * sin(pi / 4) - v * cos(pi / 4)",
+    "return 0.55 + (floor(x) + smoothstep(0, 1, fract(x))) / 2",
+  ])
+  with_texture(source, () => {
+    stdout = "Shimmer\n+--------+\n{"|        |\n".repeat(8)}+--------+\n" + """
+      0 of 64 pixels shimmer. Mean 0.0008.
+
+      Colors
+      pixel     red   green    blue
+        1,1  0.5500  0.5500  0.5500
+
+      """
+    expect run_command("in -s 8x8 --show shimmer --show colors -p 1,1") == CommandResult { stdout }
+  })
+}
+
+test "fract and % are in floor's period, on either side of its edge" with scenarios {
+  source = texture_of([
+    "let x = 0.3 - 0.1 - 0.2",
+    `if u < 0.2 { return rgb(fract(x), x % 2, floor(fract(x) * 4)) }`,
+    `if u < 0.6 { return rgb(floor(u / 0.1) * 0.1 + u % 0.1, 1 + -u % -0.1, sqrt(1.7 % 0.1)) }`,
+    "return rgb(-x % -2, 7 % 3, -1 % 4)",
+  ])
+  with_texture(source, () => {
+    stdout = """
+      pixel      red   green    blue
+        0,0   1.0000  2.0000  3.0000
+        1,0   0.5000  1.0000  0.0000
+        2,0  -2.0000  1.0000  3.0000
+
+      """
+    expect run_command("in -s 3x1 --show colors -p 0,0 -p 1,0 -p 2,0") == CommandResult { stdout }
+  })
+}
