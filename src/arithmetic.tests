@@ -1,3 +1,5 @@
+import random
+
 fn answer(operation: Operation, a: F64, b: F64, c: F64) -> F64? {
   number = operation.apply(a, b, c)
   if number.is_finite() { number } else { none }
@@ -79,4 +81,43 @@ test "an operation that has no answer gives no finite number" {
   expect answer(:log, 0.0, 0.0, 0.0) is none
   expect answer(:pow, -2.0, 0.5, 0.0) is none
   expect answer(:exp, 1000.0, 0.0, 0.0) is none
+}
+
+// `rest` is what's given for `a % b`, or for `fract(a)` if b is 1.
+fn expect_in_period(a: F64, b: F64, rest: F64) {
+  expect if b > 0.0 { 0.0 <= rest < b } else { b < rest <= 0.0 }
+
+  // Where a texture's own formula would overflow, it can't disagree.
+  start = Operation.floor.apply(Operation.divide.apply(a, b, 0.0), 0.0, 0.0) * b
+  if not (start + rest).is_finite() { return }
+  expect (start + rest - a).abs() <= 4.0 * F64.epsilon() * max(a.abs(), b.abs())
+
+  // If the exact remainder will do, it's kept to the last digit.
+  exact = a.floor_mod(b)
+  if (start + exact - a).abs() * 4.0 < b.abs() { expect rest.bits() == exact.bits() }
+}
+
+fn expect_in_periods(a: F64, b: F64) {
+  expect_in_period(a, 1.0, Operation.fract.apply(a, 0.0, 0.0))
+  expect_in_period(a, b, Operation.remainder.apply(a, b, 0.0))
+}
+
+test "fract and % stay in their range, and with floor they add up to the number" (a: F64, b: F64) {
+  if a.is_finite() and b.is_finite() and b != 0.0 { expect_in_periods(a, b) }
+}
+
+// Generated numbers are seldom within rounding of a period's edge, so this aims for them.
+test "fract and % agree with floor at the edges of periods of any size" (seed: u32) {
+  var rng = random.new(seed)
+  for _ in 0..200 {
+    power = if rng.chance(0.5) { 0 } else { rng.between(-1070, 950) }
+    size = if rng.chance(0.2) { 1.0 } else { F64(rng.between(1, 99)) / 10.0 }
+    b = size.ldexp(power) * if rng.chance(0.5) { 1.0 } else { -1.0 }
+    edge = F64(rng.below(1 << rng.between(0, 60))) * b
+    nudge = b.ldexp(-rng.between(1, 80))
+    for a in [edge, edge.nextafter(0.0), edge.nextafter(F64.infinity()), edge + nudge] {
+      expect_in_periods(a, b)
+      expect_in_periods(-a, b)
+    }
+  }
 }
