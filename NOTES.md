@@ -28,6 +28,8 @@
 9. If my texture doesn't compare neighbors, `shimmer` and `smooth` are the same for any block size.
 10. Cropping never moves a pixel. In every run it samples the same point as in the whole picture.
 11. A small crop is quick and takes little memory, however large the picture is.
+12. `fract` and `%` never disagree with `floor` about which period I'm in, and never leave their
+    range.
 
 ## Other rules that a user would notice
 
@@ -55,7 +57,8 @@
 - The steps of a closing brace are the jump past an `else`, back to a loop's top, or out of a
   helper.
 - `and` and `or` are branches: a pixel that doesn't need the right side is switched off for it.
-- `%` has the sign of its right side, so patterns repeat evenly across 0.
+- Once `a / b` reaches 2^52 in size, a period is within the rounding of a's last digit, and `a % b`
+  is the exact remainder. So `2e16 % 3` is 2, though `2e16 / 3` rounds up to a whole number.
 - `smoothstep` with equal edges is a hard step, and not an error.
 - Colors aren't gamma-corrected. The preview clamps them to 0 to 1, and the printed values don't.
 - A variable keeps its first type, lasts to the end of its braces, and can't hide another. A `for`

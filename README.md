@@ -220,6 +220,10 @@ from 0 at the left to 1 at the right, and v from the top down. `#` starts a comm
   a vec or up to three numbers. `length` and `normalize` square a vec's parts, as GLSL's formula
   does, so they're good for lengths from about 1e-154 to 1e154. Above that the pixel stops, blaming
   `*`. Below it they lose digits, and under about 1e-162 the length is 0.
+- **Periods:** `fract(x)` runs from 0 up to, but not including, 1. `a % b` does so up to b, and has
+  b's sign, so patterns repeat evenly across 0. Both agree with `floor`: `floor(x) + fract(x)` is x,
+  and `floor(a / b) * b + a % b` is a, apart from rounding in the last digits. So `0.5 % 0.1` is 0,
+  and `fract(0.3 - 0.1 - 0.2)` is just under 1.
 - **Your own functions** go above their callers, as in `fn glow(p: vec, power) { … }`. A parameter
   is a number unless it says `vec` or `bool`.
 - **Neighbors:** pixels are paired in 2x2 quads. `dx(e)` is e in the right pixel of the pair minus e
@@ -321,6 +325,7 @@ without a crop or a low step limit.
   quick. Its memory was measured by hand.
 - That the source which is compiled is the file's text, whatever its line endings.
 - That reading and compiling a source ends and doesn't crash, and that the code passes the check.
-- What each operator and built-in function works out. The proofs use the code's own arithmetic.
+- What each operator and built-in function works out, and that `fract` and `%` stay in range and
+  agree with `floor`. The proofs use the code's own arithmetic.
 - The rest of the printing: where each symbol goes, the percentages, the waste map's marks and
   legend, the shimmer's digits, total and table, the colors, and the wording and counts of errors.

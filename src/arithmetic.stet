@@ -47,7 +47,7 @@ pub fn Operation.apply(self, a: F64, b: F64, c: F64) -> F64 {
     :subtract => a - b
     :multiply => a * b
     :divide => a / b
-    :remainder => a.floor_mod(b)
+    :remainder => remainder(a, b)
     :less => truth(a < b)
     :at_most => truth(a <= b)
     :greater => truth(a > b)
@@ -56,7 +56,7 @@ pub fn Operation.apply(self, a: F64, b: F64, c: F64) -> F64 {
     :unequal => truth(a != b)
     :abs => a.abs()
     :floor => a.floor()
-    :fract => a.floor_mod(1.0)
+    :fract => fract(a)
     :sqrt => a.sqrt()
     :exp => a.exp()
     :log => a.ln()
@@ -78,6 +78,27 @@ pub fn Operation.apply(self, a: F64, b: F64, c: F64) -> F64 {
 
 pub fn truth(condition: Bool) -> F64 {
   if condition { 1.0 } else { 0.0 }
+}
+
+const just_under_one = 1.0 - F64.epsilon() / 2.0
+
+// Just below zero, the difference rounds up to 1.
+fn fract(x: F64) -> F64 { min(x - x.floor(), just_under_one) }
+
+// From here up, a quotient has no fraction, and a whole period is lost in the dividend's rounding.
+const whole_quotients = 4503599627370496.0  // 2^52
+
+// What's left of `a` in the period that `floor(a / b)` names. `floor_mod` goes by the exact
+// quotient, so within rounding of an edge it can be in the period on the other side.
+fn remainder(a: F64, b: F64) -> F64 {
+  (rest, quotient) = (a.floor_mod(b), a / b)
+  if quotient != quotient.floor() {
+    // This isn't an edge, so a 0 stands for a remainder that rounded up to b.
+    return if rest == 0.0 { b.nextafter(0.0) } else { rest }
+  }
+
+  has_rounded_up = rest.abs() * 2.0 > b.abs() and quotient.abs() < whole_quotients
+  if has_rounded_up { 0.0 } else { rest }
 }
 
 // Equal edges give a hard step and not an error. An edge that's softened by a neighbor difference

@@ -83,6 +83,22 @@ test "an operation that has no answer gives no finite number" {
   expect answer(:exp, 1000.0, 0.0, 0.0) is none
 }
 
+test "at a period's edge, the answer is 0 or just under the period" {
+  expect answer(:fract, 0.3 - 0.1 - 0.2, 0.0, 0.0) == 0.9999999999999999
+  expect answer(:remainder, -9.023788557068937e-17, 3.0, 0.0) == 2.9999999999999996
+  expect answer(:remainder, 0.5, 0.1, 0.0) == 0.0
+  expect answer(:remainder, 1e14, 0.1, 0.0) == 0.0
+
+  // The quotient is too small to hold, so its floor is 0.
+  expect answer(:remainder, -1e-300, 1e100, 0.0) == 0.0
+}
+
+test "a remainder is exact where the quotient is too large to have a fraction" {
+  expect answer(:remainder, 2e16, 3.0, 0.0) == 2.0
+  expect answer(:remainder, 1e22, 7.0, 0.0) == 4.0
+  expect answer(:remainder, 1e308, 1e-300, 0.0) == F64(1e308).floor_mod(1e-300)
+}
+
 // `rest` is what's given for `a % b`, or for `fract(a)` if b is 1.
 fn expect_in_period(a: F64, b: F64, rest: F64) {
   expect if b > 0.0 { 0.0 <= rest < b } else { b < rest <= 0.0 }

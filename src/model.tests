@@ -356,15 +356,23 @@ fn calculate(operator: Operator, a: F64, b: F64) -> F64 {
   }
 }
 
+// Takes floor(a / b) periods off a, and keeps what's left from 0 up to, but not including, b.
+fn left_over(a: F64, b: F64) -> F64 {
+  periods = (a / b).floor()
+  if not ((a / b).abs() < F64(1 << 52)) { return a.floor_mod(b) }
+  left = periods.mul_add(-b, a)
+  if left.sign() != b.sign() { 0.0 } else if left == b { b.nextafter(0.0) } else { left }
+}
+
 fn Model.builtin(edit self, builtin: Builtin, given: [Value], mask: Mask, line: Int) -> Value {
   a = given[0]
   match builtin {
     :sqrt => @compute(a, a, mask, line, (x, _) => x.sqrt())
     :floor => @compute(a, a, mask, line, (x, _) => x.floor())
-    :fract => @compute(a, a, mask, line, (x, _) => x.floor_mod(1.0))
+    :fract => @compute(a, a, mask, line, (x, _) => left_over(x, 1.0))
     :sin => @compute(a, a, mask, line, (x, _) => x.sin_full_range())
     :step => @compute(a, given[1], mask, line, (edge, x) => if x < edge { 0.0 } else { 1.0 })
-    :remainder => @compute(a, given[1], mask, line, (x, y) => x.floor_mod(y))
+    :remainder => @compute(a, given[1], mask, line, (x, y) => left_over(x, y))
     :min => @compute(a, given[1], mask, line, (x, y) => min(x, y))
     :dx => a.map(numbers => @differences(numbers, :across, mask, line))
     :dy => a.map(numbers => @differences(numbers, :down, mask, line))
