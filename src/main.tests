@@ -757,3 +757,25 @@ test "fract and % are in floor's period, on either side of its edge" with scenar
     expect run_command("in -s 3x1 --show colors -p 0,0 -p 1,0 -p 2,0") == CommandResult { stdout }
   })
 }
+
+test "a range with a third dot is refused" with scenarios {
+  source = texture_of(["let sum = 0", "for i in 1...5 \{", "  sum += 0.1", "}", "return sum"])
+  with_texture(source, () => {
+    expect run_command("in -s 2x1")
+      == refusal("line 3: too many dots: a range is written with `..`, as in `0..8`")
+  })
+}
+
+test "a range's ends may have points, and a comment any dots" with scenarios {
+  source = texture_of([
+    "# Wait for it...",
+    "let a = 0",
+    "let b = 0",
+    `for i in 0.. .5 { a += 1 }`,
+    `for i in 0.5..2.5 { b += i }`,
+    "return rgb(a, b, .5)",
+  ])
+  with_texture(source, () => {
+    expect run_command("in -s 1x1 --show values") == CommandResult { stdout: "0 0 1 2 0.5\n" }
+  })
+}
