@@ -19,3 +19,29 @@ expect split("a\n$") fails Mistake { line: 2, message: "unexpected character `$`
 expect split("\u{a0}") fails Mistake { line: 1, message: "unexpected character U+00A0" }
 expect split("2x") fails Mistake { line: 1, message: "`2x` isn't a number, or is too large" }
 expect split("1e999") fails Mistake { line: 1, message: "`1e999` isn't a number, or is too large" }
+
+// No run of these has any other mistake that `split` looks for.
+table Piece | text: Str {
+  dot       | "."
+  dots      | ".."
+  digit     | "5"
+  name      | " p"
+  blank     | " "
+  comment   | "#"
+  line_end  | "\n"
+}
+
+fn refused_line(source: Str) -> Int? {
+  _ = split(source) catch e { return e.line }
+  none
+}
+
+test "a source is refused at the first line with three dots in a row, outside a comment" (
+  pieces: List<Piece>,
+) {
+  for start in 0..pieces.size {
+    source = pieces[start..].map(piece => piece.text).join("")
+    expect refused_line(source)
+      == source.lines().find_where(line => line.cut('#').0.contains("...")).map(index => index + 1)
+  }
+}
