@@ -211,6 +211,7 @@ from 0 at the left to 1 at the right, and v from the top down. `#` starts a comm
 
 - **Statements:** `let x = …`, `x = …`, `+=`, `-=`, `*=`, `/=`, `if … { } else if … { } else { }`,
   `while … { }`, `for i in 0..8 { }` (which stops before 8), `break`, `continue` and `return …`.
+  Three dots in a row are refused outside a comment, so a range up to .5 is `0.. .5` or `0..0.5`.
 - **Values** are numbers, bools and vecs. `vec(x, y, z)` and `rgb(r, g, b)` are the same, and have
   `.x .y .z` or `.r .g .b`. Arithmetic works on each part of a vec, and mixes vecs with numbers.
 - **Operators:** `+ - * / %`, `< <= > >= == !=`, and `and`, `or` and `not`. `true`, `false` and `pi`

@@ -37,6 +37,11 @@ pub fn split(source: Str) -> List<Token> {
 }
 
 fn read_token(edit input: scan.Scanner, line: Int) -> Kind {
+  // Otherwise `1...5` would be read as `1 .. .5`.
+  if input.rest.starts_with("...") {
+    fail Mistake { line, message: "too many dots: a range is written with `..`, as in `0..8`" }
+  }
+
   if starts_with_digit(input.rest.trim_prefix(".")) {
     return :number(read_number(edit input, line))
   }

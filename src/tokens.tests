@@ -4,7 +4,7 @@ test spaced {
   "a<=b"           => "a <= b"
   "x+=-1"          => "x += - 1"
   "0..8"           => "0 .. 8"
-  "0.5...5"        => "0.5 .. .5"
+  "0.5.. .5"       => "0.5 .. .5"
   "p.x*1e-3"       => "p . x * 1e-3"
   "a # é and b\nc" => "a c"
 }
