@@ -779,3 +779,41 @@ test "a range's ends may have points, and a comment any dots" with scenarios {
     expect run_command("in -s 1x1 --show values") == CommandResult { stdout: "0 0 1 2 0.5\n" }
   })
 }
+
+test "the map says that a crop may be waiting for neighbors outside it" with scenarios {
+  with_texture(texture_of([`if u < 0.1 { for i in 0..100 { } }`, "return dy(v)"]), () => {
+    stdout = """
+      +---+
+      |@@@|
+      |@@@|
+      +---+
+      Blank is never idle, and .:-=+*#%@ rises to 404 idle steps.
+      Some of the waiting may be for neighbors just outside the crop.
+
+      """
+    expect run_command("in -s 8x2 --crop 1,0,3x2 --show waste") == CommandResult { stdout }
+  })
+}
+
+test "both of the legend's lines about neighbors name the crop" with scenarios {
+  with_texture(texture_of(["return dx(sqrt(u - 0.1))"]), () => {
+    stdout = """
+      Preview, 3x2 pixels at 1,0 of 8x2
+      +---+
+      |?..|
+      |?..|
+      +---+
+
+      Work wasted by branching, in 8x4 blocks
+      +---+
+      |@  |
+      |@  |
+      +---+
+      Blank is never idle, and .:-=+*#%@ rises to 1 idle step.
+      Neighbors that run just outside the crop add 4 idle steps.
+      Some of the waiting may be for neighbors just outside the crop.
+
+      """
+    expect run_command("in -s 8x2 --crop 1,0,3x2 --show preview --show waste").stdout == stdout
+  })
+}
