@@ -13,6 +13,7 @@ import ./program { Axis, Program }
 import ./samples { Body, Builtin, Line, Operator, Sample, Term, Test }
 import ./survey { Survey }
 import ./tally { Work }
+import ./waste
 
 type Ending =
   | color(List<F64>)
@@ -560,6 +561,50 @@ test "a crop's pixels end as in the whole picture, and its steps are the model's
   expect_endings(draw(sample, settings), run_model(sample, whole).shown(settings))
   expect_as_model(sample, settings)
 }
+
+// A picture, or half the time a crop of it.
+fn any_view(seed: u32, block: Extent) -> Settings {
+  whole = settings_for(seed, block)
+  if seed % 2 == 0 { whole } else { cropped(whole, seed) }
+}
+
+fn beyond(settings: Settings) -> Str {
+  if settings.crop is none { "outside the picture" } else { "outside the crop" }
+}
+
+test "the map's legend tells of just the neighbors that ran out of view" (
+  seed: u32,
+  compares: Bool,
+  width: Side,
+  height: Side,
+) {
+  sample = samples.make_up(seed, compares)
+  settings = any_view(seed, Extent { width, height })
+  model = run_model(sample, settings)
+  shown = model.shown(settings)
+  most = shown.map(lane => lane.idle_steps).max() else panic("a view has pixels")
+  unseen = model.ended.sum(lane => lane.idle_steps) - shown.sum(lane => lane.idle_steps)
+  (longest, added) = (spell_steps(most), spell_steps(unseen))
+
+  var legend = List<Text>()
+  if most == 0 and unseen == 0 { legend.push("No pixel was ever idle.") }
+  if most > 0 {
+    legend.push("Blank is never idle, and .:-=+*#%@ rises to {longest}.")
+  }
+
+  if unseen > 0 {
+    legend.push("Neighbors that run just {beyond(settings)} add {added}.")
+  }
+
+  if most > 0 and model.ended.size > shown.size {
+    legend.push("Some of the waiting may be for neighbors just {beyond(settings)}.")
+  }
+
+  printed = waste.map(draw(sample, settings)).lines()
+  expect printed.filter(line => line[0] is not '+' | '|').join("\n") == legend.join("\n")
+}
+
+fn spell_steps(count: Int) -> Text { count.with_noun("idle step", "idle steps") }
 
 type Unreached = helper_above | helper_below | after_return
 
