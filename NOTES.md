@@ -2,13 +2,7 @@
 
 ## Open questions about the spec
 
-- **May a pixel outside a crop run, if it's the neighbor of one inside?** The ticket says not to run
-  pixels outside the crop, but rule 4 promises the true difference, and a crop's edge can cut a
-  quad. Here rule 4 wins. If the texture compares neighbors, the rest of each cut quad runs too, as
-  at the edge of an odd-sized picture. Otherwise a crop would put a `?` on pixels that have a color.
-- **Should those neighbors count in the lines' numbers?** Here they do, as at the picture's edge,
-  since rule 5 counts each pixel of a block. The map's legend keeps its words, so with a crop its
-  "just outside the picture" means just outside the part that's drawn.
+None.
 
 ## Rules that must always hold
 
@@ -49,6 +43,8 @@
   though all the pixels in view take one path.
 - Likewise, if a texture compares neighbors, one more column or row runs at each edge of a crop that
   cuts quads, even if it's in another block. No other pixel outside a crop runs.
+- The legend says that some waiting may be for neighbors outside whenever any ran and a drawn pixel
+  idled. It doesn't work out whom that pixel waited for.
 - If both `--crop` and `--pixel` are out of place, the refusal names `--crop`.
 - A `dx`, `dy` or `fwidth` doesn't count as comparing neighbors if it's in a helper that's never
   called, or follows a `return`, `break` or `continue`. One in a branch that no pixel takes does.

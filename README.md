@@ -200,7 +200,9 @@ Not every patch gains as much. Over the whole picture at this size, the mean fal
   waste less. To see the whole picture's waste, crop along the edges of blocks.
 - Pixels outside the crop don't run, with one exception. If the texture compares neighbors and the
   crop cuts a 2x2 quad, the rest of that quad runs too, so that `dx` and `dy` get their usual
-  answers. Those pixels aren't shown, but their steps count in the lines' numbers.
+  answers. Those pixels aren't shown, but their steps count in the lines' numbers. The map's legend
+  gives their idle steps, and warns that the crop's pixels may be waiting for them. Without
+  `--crop`, it does the same for the neighbors just outside an odd-sized picture.
 - A crop that's malformed, empty or not wholly inside the picture is refused with exit code 2, and
   so is a `--pixel` outside the crop.
 

@@ -20,7 +20,7 @@ pub fn summarize(drawn: Picture) -> List<Text> {
       invariant seen.is_empty()
         == (has_no_fault(row[..x]) and every earlier in drawn.rows[..y] { has_no_fault(earlier) })
 
-      if cell.state is :stopped(fault) { record(edit seen, fault, drawn.corner.moved(x, y)) }
+      if cell.state is :stopped(fault) { record(edit seen, fault, drawn.corner().moved(x, y)) }
     }
   }
 

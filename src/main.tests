@@ -671,19 +671,22 @@ test "a switched-off neighbor just outside a crop is reported, and its waste is 
   with_texture(texture_of(["let a = sqrt(u - 0.25)", "return dx(u)"]), () => {
     expect run_command("in -s 4x2 --crop 1,0,1x2 --show waste") == CommandResult {
       exit_code: 1,
-      stdout: "+-+\n| |\n| |\n+-+\nNeighbors that run just outside the picture add 4 idle steps.\n",
+      stdout: "+-+\n| |\n| |\n+-+\nNeighbors that run just outside the crop add 4 idle steps.\n",
       stderr: "lockstep: line 3: dx needs a neighbor that is switched off because it stopped at "
         + "line 2, at pixel 1,0 and 1 more\n",
     }
   })
 }
 
-test "a crop of the whole picture changes only the preview's heading" (seed: u32, compares: Bool)
-    with scenarios {
+test "a crop of the whole picture changes only the preview's heading, and what it's called" (
+  seed: u32,
+  compares: Bool,
+) with scenarios {
   command = "in -s 5x3 -b 3x2 {Section.all.map(section => "--show {section.name}").join(" ")}"
   with_texture(samples.make_up(seed, compares, wavy: true).source, () => {
     whole = run_command(command)
-    stdout = "Preview, 5x3 pixels at 0,0 of 5x3" + whole.stdout.trim_prefix("Preview, 5x3 pixels")
+    stdout = "Preview, 5x3 pixels at 0,0 of 5x3"
+      + whole.stdout.trim_prefix("Preview, 5x3 pixels").replace("the picture", "the crop")
     expect run_command("{command} --crop 0,0,5x3") == CommandResult { ..whole, stdout }
   })
 }

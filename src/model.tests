@@ -464,7 +464,7 @@ fn expect_endings(drawn: Picture, lanes: [Lane]) {
   expect lanes.size == drawn.rows.sum(row => row.size)
   for lane in lanes {
     expect lane.ending is not none
-      and ending_of(lane.among(drawn.rows, drawn.corner).state) == lane.ending
+      and ending_of(lane.among(drawn.rows, drawn.corner()).state) == lane.ending
   }
 }
 
@@ -509,7 +509,7 @@ fn expect_as_model(sample: Sample, settings: Settings) {
   shown = model.shown(settings)
   expect_endings(drawn, shown)
   for lane in shown {
-    expect lane.among(drawn.rows, drawn.corner).idle_steps == lane.idle_steps
+    expect lane.among(drawn.rows, drawn.corner()).idle_steps == lane.idle_steps
   }
 
   for line in 0..=sample.source.lines().size {

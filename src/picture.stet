@@ -98,11 +98,19 @@ pub fn Settings.view(self) -> Crop {
   @crop else Crop { corner: Position { x: 0, y: 0 }, size: @size }
 }
 
+// What the report calls those pixels.
+pub fn Settings.view_name(self) -> Str {
+  if @crop is none { "picture" } else { "crop" }
+}
+
 // `idle_steps` counts the steps that the pixel's block took without it.
 pub data Cell { state: State, idle_steps: Int }
 
-// The rows hold just the pixels in view, and the first cell is the one at `corner`.
-pub data Picture { corner: Position, rows: List<List<Cell>>, work: Tally }
+// The rows hold just the pixels in view. `has_unseen` says whether any others ran, as neighbors.
+pub data Picture { settings: Settings, rows: List<List<Cell>>, work: Tally, has_unseen: Bool }
+
+// The first cell is the pixel here.
+pub fn Picture.corner(self) -> Position { @settings.view().corner }
 
 pub spec fn Picture.has_stopped_pixel(self) -> Bool {
   opaque
@@ -113,11 +121,11 @@ pub spec fn Picture.has_stopped_pixel(self) -> Bool {
 }
 
 pub spec fn Picture.is_of(self, code: Program, settings: Settings) -> Bool {
-  view = settings.view()
-  @corner == view.corner and @rows.size == view.size.height and every y, row in @rows {
-    row.size == view.size.width and every x, cell in row {
+  Crop { corner, size } = settings.view()
+  @settings == settings and @rows.size == size.height and every y, row in @rows {
+    row.size == size.width and every x, cell in row {
       cell.state is not :running
-        and identical(cell.state, gathering.state_at(code, settings, @corner.x + x, @corner.y + y))
+        and identical(cell.state, gathering.state_at(code, settings, corner.x + x, corner.y + y))
     }
   }
 }
@@ -246,7 +254,8 @@ pub fn render(code: Program, settings: Settings) -> Picture {
     paths.no_line_is_idle(code, settings)
   }
 
-  Picture { corner, rows, work }
+  has_unseen = whole.width > size.width or whole.height > size.height
+  Picture { settings, rows, work, has_unseen }
 }
 
 // Leaves just `count` items, from the one at `first`.

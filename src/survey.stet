@@ -48,7 +48,7 @@ pub fn of(code: Program, settings: Settings, ordinary: Picture) -> Survey {
 
   claim if have_all_stopped { picture.render never called }
 
-  spec corner = ordinary.corner
+  spec corner = ordinary.corner()
   rows = ordinary.rows.map(row => row.map(cell => Outcome(cell.state)))
   var surveyed = Survey { code, settings, rows }
   for run in 0..runs.count {

@@ -26,7 +26,7 @@ pub fn landmarks(view: Crop) -> List<Position> {
 pub fn sample(drawn: Picture, positions: [Position]) -> Text {
   var rows: List<List<Text>> = [["pixel", "red", "green", "blue"]]
   for position in positions {
-    rows.push(match drawn.rows[position.y - drawn.corner.y][position.x - drawn.corner.x].state {
+    rows.push(match drawn.rows[position.y - drawn.corner().y][position.x - drawn.corner().x].state {
       :finished(color) => [
         "{position}",
         rounded(color.red),
@@ -45,7 +45,7 @@ pub fn sample(drawn: Picture, positions: [Position]) -> Text {
 pub fn of_row(drawn: Picture, row: Size) -> Text {
   var lines = ""
   for column, cell in drawn.rows[row] {
-    Position { x, y } = drawn.corner.moved(column, row)
+    Position { x, y } = drawn.corner().moved(column, row)
     match cell.state {
       :finished(color) => lines.add("{x} {y} {color.red} {color.green} {color.blue}\n")
       :stopped(fault) => lines.add("{x} {y} {reason(fault)}\n")

@@ -29,8 +29,13 @@ fn legend(drawn: Picture, most: Int) -> Text {
 
   // The lines' numbers include these pixels, but the map has no place for them.
   outside = in_all - drawn.rows.sum(row => row.sum(cell => cell.idle_steps))
+  view = drawn.settings.view_name()
   if outside > 0 {
-    text.add("Neighbors that run just outside the picture add {spell_idle(outside)}.\n")
+    text.add("Neighbors that run just outside the {view} add {spell_idle(outside)}.\n")
+  }
+
+  if most > 0 and drawn.has_unseen {
+    text.add("Some of the waiting may be for neighbors just outside the {view}.\n")
   }
 
   text
