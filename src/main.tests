@@ -820,3 +820,51 @@ test "both of the legend's lines about neighbors name the crop" with scenarios {
     expect run_command("in -s 8x2 --crop 1,0,3x2 --show preview --show waste").stdout == stdout
   })
 }
+
+test "an error says that the missing neighbor is outside the picture" with scenarios {
+  with_texture(texture_of(["return dx(sqrt(min(u - 0.2, 1 - u)))"]), () => {
+    stdout = """
+      Every pixel's x, y, red, green and blue
+      0 0 stopped at line 2: square root of a negative number
+      1 0 stopped at line 2: dx needs a neighbor that is switched off because it stopped at line 2
+      2 0 stopped at line 2: dx needs a neighbor outside the picture that is switched off because it stopped at line 2
+
+      Work wasted by branching, in 8x4 blocks
+      +---+
+      |@  |
+      +---+
+      Blank is never idle, and .:-=+*#%@ rises to 1 idle step.
+      Neighbors that run just outside the picture add 3 idle steps.
+      Some of the waiting may be for neighbors just outside the picture.
+
+      """
+    stderr = "lockstep: line 2: square root of a negative number, at pixel 0,0\n"
+      + "lockstep: line 2: dx needs a neighbor that is switched off because it stopped at line 2, "
+      + "at pixel 1,0\n"
+      + "lockstep: line 2: dx needs a neighbor outside the picture that is switched off because it "
+      + "stopped at line 2, at pixel 2,0\n"
+    expect run_command("in -s 3x1 --show values --show waste")
+      == CommandResult { exit_code: 1, stdout, stderr }
+  })
+}
+
+test "an error says that the other block is outside the picture" with scenarios {
+  with_texture(texture_of(["return fwidth(u)"]), () => {
+    reason = "a neighbor outside the picture that is in another block (give --block even sides)"
+    expect run_command("in -s 5x3 -b 5x3").stderr == """
+      lockstep: line 2: dx needs {reason}, at pixel 4,0 and 2 more
+      lockstep: line 2: dy needs {reason}, at pixel 0,2 and 3 more
+
+      """
+  })
+}
+
+test "a neighbor outside a crop can stop a pixel, and the error says where it is" with scenarios {
+  with_texture(texture_of(["return dx(sqrt(u - 0.1))"]), () => {
+    ran = run_command("in -s 8x2 --crop 1,0,3x2 --show preview --show waste")
+    expect ran.exit_code == 1
+    expect ran.stderr
+      == "lockstep: line 2: dx needs a neighbor outside the crop that is switched "
+        + "off because it stopped at line 2, at pixel 1,0 and 1 more\n"
+  })
+}
