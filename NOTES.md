@@ -24,6 +24,7 @@ None.
 11. A small crop is quick and takes little memory, however large the picture is.
 12. `fract` and `%` never disagree with `floor` about which period I'm in, and never leave their
     range.
+13. I'm told that a neighbor is outside only when it is.
 
 ## Other rules that a user would notice
 

@@ -195,7 +195,9 @@ Not every patch gains as much. Over the whole picture at this size, the mean fal
 
 - A pixel keeps its u and v, and its column and row, in `--pixel` and in errors too.
 - Every section covers just the crop, and the default colors are its corners and center. An error
-  outside it isn't listed, and doesn't make the exit code 1.
+  outside it isn't listed, and doesn't by itself make the exit code 1. But a neighbor just outside
+  that's switched off, by an error or otherwise, can stop a pixel of the crop that asks it, and so
+  make the exit code 1.
 - Blocks stay where they are in the whole picture, and are cut to fit the crop. So a cut block may
   waste less. To see the whole picture's waste, crop along the edges of blocks.
 - Pixels outside the crop don't run, with one exception. If the texture compares neighbors and the
@@ -237,6 +239,10 @@ from 0 at the left to 1 at the right, and v from the top down. `#` starts a comm
 A pixel stops, and is reported with its line, if it asks a neighbor that's switched off (`?` in the
 preview). It also stops if a result isn't a finite number, as with `1 / 0`, or if it uses up
 `--max-steps` (`!`). The other pixels go on.
+
+A neighbor that isn't drawn, at the edge of a crop or of an odd-sized picture, can be missing too.
+The error then says `needs a neighbor outside the picture`, or with `--crop`, `outside the crop`.
+Those errors are listed and counted apart from the ones about drawn neighbors.
 
 ## What's proved, and what's tested
 

@@ -1,8 +1,10 @@
 // Words the reasons why pixels stopped.
+import ./area
 import ./arithmetic { Operation }
 import ./outcome { Outcome }
-import ./picture { Cell, Picture, Position }
+import ./picture { Cell, Picture, Position, Settings }
 import ./pixel { Absence, Cause, Fault }
+import ./program { Axis }
 import ./survey { Survey }
 
 type Sightings { first: Position, count: Int }
@@ -20,7 +22,9 @@ pub fn summarize(drawn: Picture) -> List<Text> {
       invariant seen.is_empty()
         == (has_no_fault(row[..x]) and every earlier in drawn.rows[..y] { has_no_fault(earlier) })
 
-      if cell.state is :stopped(fault) { record(edit seen, fault, drawn.corner().moved(x, y)) }
+      if cell.state is :stopped(fault) {
+        record(edit seen, fault, drawn.corner().moved(x, y), drawn.settings)
+      }
     }
   }
 
@@ -39,7 +43,7 @@ pub fn summarize_shifted(surveyed: Survey) -> List<Text> {
           and every earlier in surveyed.rows[..y] { has_no_shifted_fault(earlier) })
 
       if ended is :stopped_when_shifted(fault) {
-        record(edit seen, fault, surveyed.corner().moved(x, y))
+        record(edit seen, fault, surveyed.corner().moved(x, y), surveyed.settings)
       }
     }
   }
@@ -47,8 +51,8 @@ pub fn summarize_shifted(surveyed: Survey) -> List<Text> {
   in_words(seen).map(message => "{message} (shifted)")
 }
 
-fn record(edit seen: Seen, fault: Fault, position: Position) {
-  key = (fault.line, describe(fault.cause))
+fn record(edit seen: Seen, fault: Fault, position: Position, settings: Settings) {
+  key = (fault.line, describe(fault.cause, position, settings))
   seen.get_or_insert(key, Sightings { first: position, count: 0 }).count += 1
 }
 
@@ -68,13 +72,34 @@ spec fn has_no_shifted_fault(outcomes: [Outcome]) -> Bool {
   every ended in outcomes { ended is not :stopped_when_shifted(_) }
 }
 
-pub fn describe(cause: Cause) -> Text {
+// `position` is that of the pixel that stopped.
+pub fn describe(cause: Cause, position: Position, settings: Settings) -> Text {
   match cause {
     :no_answer(operation, a, b) => describe_no_answer(operation, a, b)
-    :no_neighbor(axis, absence) =>
-      "{axis.function} needs a neighbor that {describe_absence(absence)}"
+    :no_neighbor(axis, absence) => {
+      neighbor = describe_neighbor(position, axis, settings)
+      "{axis.function} needs {neighbor} that {describe_absence(absence)}"
+    }
     :out_of_steps => "still running at the limit of --max-steps"
   }
+}
+
+fn describe_neighbor(asker: Position, axis: Axis, settings: Settings) -> Text {
+  // It's said to be outside just if the pixel that was asked isn't drawn.
+  spec view = settings.view()
+  spec x = if axis is :across { area.partner(asker.x) } else { asker.x }
+  spec y = if axis is :down { area.partner(asker.y) } else { asker.y }
+  claim result
+    == if 0 <= x - view.corner.x < view.size.width and 0 <= y - view.corner.y < view.size.height {
+      "a neighbor"
+    } else if settings.crop is none {
+      "a neighbor outside the picture"
+    } else {
+      "a neighbor outside the crop"
+    }
+
+  if settings.view().has(asker.neighbor(axis)) { return "a neighbor" }
+  "a neighbor outside the {settings.view_name()}"
 }
 
 fn describe_absence(absence: Absence) -> Text {

@@ -31,7 +31,10 @@ test reason {
 test "a missing neighbor's message says why it's missing" {
   expect reason(`if v < 0.5 { u = dy(u) } return u`)
     == "dy needs a neighbor that is switched off on another path"
-  expect describe(:no_neighbor(:across, :in_another_block))
+
+  size = Extent { width: 2, height: 1 }
+  settings = Settings { size, block: Extent { width: 1, height: 1 }, max_steps: 100 }
+  expect describe(:no_neighbor(:across, :in_another_block), Position { x: 0, y: 0 }, settings)
     == "dx needs a neighbor that is in another block (give --block even sides)"
 }
 

@@ -672,8 +672,8 @@ test "a switched-off neighbor just outside a crop is reported, and its waste is 
     expect run_command("in -s 4x2 --crop 1,0,1x2 --show waste") == CommandResult {
       exit_code: 1,
       stdout: "+-+\n| |\n| |\n+-+\nNeighbors that run just outside the crop add 4 idle steps.\n",
-      stderr: "lockstep: line 3: dx needs a neighbor that is switched off because it stopped at "
-        + "line 2, at pixel 1,0 and 1 more\n",
+      stderr: "lockstep: line 3: dx needs a neighbor outside the crop that is switched off "
+        + "because it stopped at line 2, at pixel 1,0 and 1 more\n",
     }
   })
 }
@@ -687,7 +687,8 @@ test "a crop of the whole picture changes only the preview's heading, and what i
     whole = run_command(command)
     stdout = "Preview, 5x3 pixels at 0,0 of 5x3"
       + whole.stdout.trim_prefix("Preview, 5x3 pixels").replace("the picture", "the crop")
-    expect run_command("{command} --crop 0,0,5x3") == CommandResult { ..whole, stdout }
+    stderr = whole.stderr.replace("the picture", "the crop")
+    expect run_command("{command} --crop 0,0,5x3") == CommandResult { ..whole, stdout, stderr }
   })
 }
 

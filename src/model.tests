@@ -863,7 +863,7 @@ test "a missing neighbor is said to be outside just if it isn't drawn" (
 // Without this, the test above could pass on textures that never miss a neighbor outside.
 test "neighbors are missed inside and outside, for every reason, in shifted runs too" {
   var listed = List<Text>()
-  for seed in 0..300 {
+  for seed in 0..1000 {
     sample = samples.make_up(u32(seed), compares: true, wavy: true)
     settings = any_view(u32(seed), Extent { width: 3, height: 2 })
     listed.append(expect_complaints_as_model(sample, settings))

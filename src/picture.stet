@@ -6,7 +6,7 @@ import ./gathering
 import ./paths
 import ./bounds
 import ./pixel { Pixel, State, StepCount }
-import ./program { Number, Program }
+import ./program { Axis, Number, Program }
 import ./quads
 import ./runs { Offset, Run }
 import ./tally { Tally }
@@ -48,6 +48,14 @@ pub Position is FromText {
 
 // Where a pixel is in the picture, if it's `x` columns and `y` rows on from this one.
 pub fn Position.moved(self, x: Size, y: Size) -> Position { Position { x: @x + x, y: @y + y } }
+
+// The other pixel in this one's row or column of its quad.
+pub fn Position.neighbor(self, axis: Axis) -> Position {
+  match axis {
+    :across => Position { x: @x ^ 1, y: @y }
+    :down => Position { x: @x, y: @y ^ 1 }
+  }
+}
 
 pub fn Extent.has(self, position: Position) -> Bool { position.x < @width and position.y < @height }
 

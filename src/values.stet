@@ -1,7 +1,7 @@
 // Prints pixels' colors as numbers. Unlike in the preview, they aren't clamped.
 import unicode
 import ./faults
-import ./picture { Crop, Picture, Position }
+import ./picture { Crop, Picture, Position, Settings }
 import ./pixel { Fault }
 
 // The corners and the center.
@@ -25,15 +25,16 @@ pub fn landmarks(view: Crop) -> List<Position> {
 // A table for a person to read. The positions have to be in view.
 pub fn sample(drawn: Picture, positions: [Position]) -> Text {
   var rows: List<List<Text>> = [["pixel", "red", "green", "blue"]]
+  corner = drawn.corner()
   for position in positions {
-    rows.push(match drawn.rows[position.y - drawn.corner().y][position.x - drawn.corner().x].state {
+    rows.push(match drawn.rows[position.y - corner.y][position.x - corner.x].state {
       :finished(color) => [
         "{position}",
         rounded(color.red),
         rounded(color.green),
         rounded(color.blue),
       ]
-      :stopped(fault) => ["{position}", "-", "-", "-", reason(fault)]
+      :stopped(fault) => ["{position}", "-", "-", "-", reason(fault, position, drawn.settings)]
       :running => panic("a picture's pixels have all ended")
     })
   }
@@ -48,7 +49,7 @@ pub fn of_row(drawn: Picture, row: Size) -> Text {
     Position { x, y } = drawn.corner().moved(column, row)
     match cell.state {
       :finished(color) => lines.add("{x} {y} {color.red} {color.green} {color.blue}\n")
-      :stopped(fault) => lines.add("{x} {y} {reason(fault)}\n")
+      :stopped(fault) => lines.add("{x} {y} {reason(fault, Position { x, y }, drawn.settings)}\n")
       :running => panic("a picture's pixels have all ended")
     }
   }
@@ -61,6 +62,6 @@ fn rounded(channel: F64) -> Text {
   if channel.abs() < 1e15 { channel.round_to(4).to_fixed(4) } else { "{channel}" }
 }
 
-fn reason(fault: Fault) -> Text {
-  "stopped at line {fault.line}: {faults.describe(fault.cause)}"
+fn reason(fault: Fault, position: Position, settings: Settings) -> Text {
+  "stopped at line {fault.line}: {faults.describe(fault.cause, position, settings)}"
 }
