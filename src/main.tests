@@ -869,3 +869,13 @@ test "a neighbor outside a crop can stop a pixel, and the error says where it is
         + "off because it stopped at line 2, at pixel 1,0 and 1 more\n"
   })
 }
+
+const too_large = refusal(
+  "won't draw more than 67,108,864 pixels (8192x8192): use --crop to draw fewer (see --help)"
+)
+
+test "a picture that's too large to draw is refused" with scenarios {
+  with_texture(ramp, () => {
+    expect run_command("in -s 8193x8192 --show lines") == too_large
+  })
+}
