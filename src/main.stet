@@ -69,6 +69,11 @@ fn main() -> u8 {
     }
   }
 
+  // No run is too large to hold.
+  claim before picture.render(_, settings) {
+    settings.view().size.width * settings.view().size.height <= 67_108_864
+  }
+
   // Apart from --help, the command succeeds only if it wrote the report and no pixel stopped.
   claim if result == 0 { cli.report called or write_report returned _ }
   claim if result == 0 {

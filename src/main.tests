@@ -879,3 +879,24 @@ test "a picture that's too large to draw is refused" with scenarios {
     expect run_command("in -s 8193x8192 --show lines") == too_large
   })
 }
+
+// There's no file x, so a size that's allowed gets as far as looking for it, and no further.
+test "a picture or a crop is refused at once, just if it has more pixels than the limit" (
+  width: picture.Side,
+) with scenarios {
+  with_texture(ramp, () => {
+    for across in [width, 1 + width % 20_000, 8192] {
+      for down in [67_108_864 / across, 67_108_864 / across + 1, 2_147_483_647] {
+        if down == 0 { continue }
+        expected = if across * down > 67_108_864 {
+          too_large
+        } else {
+          refusal(`"x": no such file or folder`)
+        }
+
+        expect run_command("x -s {across}x{down}") == expected
+        expect run_command("x -s 2147483647x2147483647 --crop 0,0,{down}x{across}") == expected
+      }
+    }
+  })
+}
