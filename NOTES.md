@@ -31,8 +31,9 @@ None.
 - A pixel that stops gets no stand-in color or value, and stops alone.
 - Each pixel may take 100,000 steps of its own in each run, unless `--max-steps` says otherwise. The
   command as a whole has no limit, so an endless loop over a megapixel takes minutes.
-- No picture or block is refused for its size. One that's too large ends with "out of memory", or is
-  killed by the system. A block takes up to 8 bytes for each pixel and instruction.
+- The limit on pixels counts those drawn, and not their neighbors just outside. It's the same for
+  `shimmer` and `smooth`, and no block is refused for its size. So a run can still end with "out of
+  memory", or be killed by the system. A block takes up to 8 bytes for each pixel and instruction.
 - A block may have any size. One with an odd side cuts some quads in two, and a pixel that asks
   across the cut stops, as if its neighbor were switched off.
 - Blocks at the edge of the picture or the crop are cut to fit, and the missing pixels don't count
@@ -46,7 +47,8 @@ None.
   cuts quads, even if it's in another block. No other pixel outside a crop runs.
 - The legend says that some waiting may be for neighbors outside whenever any ran and a drawn pixel
   idled. It doesn't work out whom that pixel waited for.
-- If both `--crop` and `--pixel` are out of place, the refusal names `--crop`.
+- If both `--crop` and `--pixel` are out of place, the refusal names `--crop`. Either is reported
+  ahead of too many pixels.
 - A `dx`, `dy` or `fwidth` doesn't count as comparing neighbors if it's in a helper that's never
   called, or follows a `return`, `break` or `continue`. One in a branch that no pixel takes does.
 - A pixel that has returned or stopped is idle for the rest of its block's run.

@@ -74,6 +74,9 @@ a bad texture or option, and 3 if the report couldn't be written. It's 141 if th
 as with `| head`, and 102 if memory ran out. A megapixel of an example takes up to four seconds, and
 about 64 MB.
 
+At most 67,108,864 pixels (8192x8192) are drawn, which takes over 4 GB. More are refused at once,
+with exit code 2. With `--crop` only the crop's pixels count, so use it to look at a larger picture.
+
 ## Shimmer
 
 `--show shimmer` and `--show smooth` draw the picture 17 times. Run k, from 0 to 16, samples each

@@ -19,6 +19,7 @@ type Section = preview | waste | colors | lines | values | shimmer | smooth
 const default_sections: List<Section> = [:preview, :waste, :colors, :lines]
 const default_size = Extent { width: 64, height: 32 }
 const default_block = Extent { width: 8, height: 4 }
+const max_pixels = 8192 * 8192
 
 // Runs a texture on blocks of pixels in lockstep, and shows the work that its branches waste.
 data Options {
@@ -34,7 +35,9 @@ data Options {
   where if crop is some(part) { part.fits(size) }, "--crop isn't inside the picture",
     if crop is some(part) { pixels.all(position => part.has(position)) },
     "--pixel is outside the crop",
-    pixels.all(position => size.has(position)), "--pixel is outside the picture"
+    pixels.all(position => size.has(position)), "--pixel is outside the picture",
+    (crop?.size else size).pixel_count() <= max_pixels,
+    "won't draw more than 67,108,864 pixels (8192x8192): use --crop to draw fewer"
 
 Options is cli.Cli {
   file as "FILE",
@@ -69,7 +72,7 @@ fn main() -> u8 {
     }
   }
 
-  // No run is too large to hold.
+  // No run, shifted or not, draws more pixels than the limit.
   claim before picture.render(_, settings) {
     settings.view().size.width * settings.view().size.height <= 67_108_864
   }

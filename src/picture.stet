@@ -57,6 +57,8 @@ pub fn Position.neighbor(self, axis: Axis) -> Position {
   }
 }
 
+pub fn Extent.pixel_count(self) -> Int { @width * @height }
+
 pub fn Extent.has(self, position: Position) -> Bool { position.x < @width and position.y < @height }
 
 fn read_size(text: Str) -> Size? { Size.of(try text.parse_digits(10)) }

@@ -59,6 +59,16 @@ echo 'fn texture(u, v) { return fwidth(u * v) }' > slope
 "$PROGRAM" slope --size 1921x1081 > out
 grep -q 'In all, 0.0% idle' out
 
+# The most pixels that are allowed are drawn, and a picture far past that is refused at once.
+"$PROGRAM" slope --size 8192x8192 --show colors > out
+grep -q '^8191,8191 ' out
+
+code=0
+timeout 20 "$PROGRAM" slope --size 100000x60000 > out 2> err || code=$?
+[ $code = 2 ]
+[ ! -s out ]
+grep -q '67,108,864 pixels .* --crop' err
+
 echo 'fn texture(u, v) { while true { u += 1 } }' > endless
 code=0
 "$PROGRAM" endless > out 2> err || code=$?
