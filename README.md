@@ -275,6 +275,8 @@ With a crop, "the picture" is the part that's drawn. A texture "compares neighbo
   calls.
 - Two pixels of a block that come to the same instruction, in the same passes and calls, run it in
   the same step. So a neighbor on the same path is there to answer, if it's in the same block.
+- Given a pixel and an axis, its neighbor is called outside the picture, or the crop, just if it
+  isn't drawn. That each error is worded for its own pixel is only tested.
 
 **Waste**
 - A line's counts are the steps that the blocks ran on it, and the pixels that were on and off at
@@ -309,6 +311,8 @@ waste even though all the pixels that you see take one path.
 **Errors**
 - Running a picture's pixels ends, with a color or an error for each. It doesn't crash, unless
   memory runs out or a count of steps passes 2^63.
+- No run draws more than 67,108,864 pixels. The refusal itself, and that any size up to the limit is
+  allowed, are only tested.
 - Once the report is written, the exit code is 1 if a pixel of the picture stopped, and 0 if none
   did. With `shimmer` or `smooth`, that includes the shifted runs. That each error is then printed
   is only tested.
@@ -340,4 +344,4 @@ without a crop or a low step limit.
 - What each operator and built-in function works out, and that `fract` and `%` stay in range and
   agree with `floor`. The proofs use the code's own arithmetic.
 - The rest of the printing: where each symbol goes, the percentages, the waste map's marks and
-  legend, the shimmer's digits, total and table, the colors, and the wording and counts of errors.
+  legend, the shimmer's digits, total and table, the colors, and the errors' counts and other words.
