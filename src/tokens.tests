@@ -19,12 +19,14 @@ expect split("a\n$") fails Mistake { line: 2, message: "unexpected character `$`
 expect split("\u{a0}") fails Mistake { line: 1, message: "unexpected character U+00A0" }
 expect split("2x") fails Mistake { line: 1, message: "`2x` isn't a number, or is too large" }
 expect split("1e999") fails Mistake { line: 1, message: "`1e999` isn't a number, or is too large" }
+expect split("5".repeat(309)) fails Mistake { line: 1, .. }
 
-// No run of these has any other mistake that `split` looks for.
+// No run of these has any other mistake that `split` looks for. Enough of any digit but 0 would
+// make a number too large.
 table Piece | text: Str {
   dot       | "."
   dots      | ".."
-  digit     | "5"
+  digit     | "0"
   name      | " p"
   blank     | " "
   comment   | "#"
