@@ -49,6 +49,132 @@ test "by default the report has a preview, a map, colors and idle shares" with s
   })
 }
 
+test "helpers, loops and early exits are each counted on their own lines" with scenarios {
+  source = """
+    fn tint(p: vec, dim: bool) \{
+      if dim \{ return p / 2 }
+      return p
+    }
+    fn texture(u, v) \{
+      let n = 0
+      for i in 0..4 \{
+        if i == 1 \{ continue }
+        if i > u * 4 \{ break }
+        n += 0.25
+      }
+      return tint(rgb(n, v, 1), v > 0.5)
+    }
+    """
+  with_texture(source, () => {
+    stdout = """
+      Preview, 4x2 pixels
+      +----+
+      |---=|
+      |----|
+      +----+
+
+      Work wasted by branching, in 4x2 blocks
+      +----+
+      |@@*=|
+      |%%=-|
+      +----+
+      Blank is never idle, and .:-=+*#%@ rises to 25 idle steps.
+
+      Colors
+      pixel     red   green    blue
+        0,0  0.2500  0.2500  1.0000
+        3,0  0.7500  0.2500  1.0000
+        2,1  0.2500  0.3750  0.5000
+        0,1  0.1250  0.3750  0.5000
+        3,1  0.3750  0.3750  0.5000
+
+      Idle share of each line
+      line  steps   idle  waste        source
+         1                             fn tint(p: vec, dim: bool) \{
+         2      8  43.8%  20.9%  ####    if dim \{ return p / 2 }
+         3      4  50.0%  11.9%  ##      return p
+         4      1   0.0%               }
+         5                             fn texture(u, v) \{
+         6      1   0.0%                 let n = 0
+         7     12  20.8%  14.9%  ###     for i in 0..4 \{
+         8      9  11.1%   6.0%  #         if i == 1 \{ continue }
+         9     11  25.0%  16.4%  ###       if i > u * 4 \{ break }
+        10      6  41.7%  14.9%  ###       n += 0.25
+        11      8  31.3%  14.9%  ###     }
+        12     10   0.0%                 return tint(rgb(n, v, 1), v > 0.5)
+        13                             }
+      In all, 23.9% idle: 134 of 560 pixel steps.
+
+      """
+    expect run_command("in -s 4x2 -b 4x2") == CommandResult { stdout }
+  })
+}
+
+test "`and` and `or` switch off the pixels that don't need their right side" with scenarios {
+  source = """
+    fn texture(u, v) \{
+      let d = u - 0.375
+      if d != 0 and 1 / d > 3 \{ return 1 }
+      if d == 0 or 1 / d < 0 \{ return 0.5 }
+      return 0
+    }
+    """
+  with_texture("", () => {
+    stdout = """
+      Every pixel's x, y, red, green and blue
+      0 0 0.5 0.5 0.5
+      1 0 0.5 0.5 0.5
+      2 0 1 1 1
+      3 0 0 0 0
+
+      Idle share of each line
+      line  steps   idle  waste                source
+         1                                     fn texture(u, v) \{
+         2      2   0.0%                         let d = u - 0.375
+         3      8  18.8%  27.3%  #####           if d != 0 and 1 / d > 3 \{ return 1 }
+         4      9  36.1%  59.1%  ############    if d == 0 or 1 / d < 0 \{ return 0.5 }
+         5      1  75.0%  13.6%  ###             return 0
+         6                                     }
+      In all, 27.5% idle: 22 of 80 pixel steps.
+
+      """
+    expect run_command("- -s 4x1 -b 4x1 --show values --show lines", input: source)
+      == CommandResult { stdout }
+  })
+}
+
+test "an odd-sized picture's edges get their differences, and the waste outside is told"
+    with scenarios {
+  source = texture_of([
+    "let n = 0",
+    `while n < u * 8 { n += 1 }`,
+    "return rgb(dx(n), dy(n * v), fwidth(v))",
+  ])
+  with_texture(source, () => {
+    stdout = """
+      Colors
+      pixel     red   green    blue
+        0,0  2.0000  0.6667  0.3333
+        2,0  3.0000  2.3333  0.3333
+        1,1  2.0000  1.3333  0.3333
+        0,2  2.0000  0.6667  0.3333
+        2,2  3.0000  2.3333  0.3333
+
+      Work wasted by branching, in 2x2 blocks
+      +---+
+      |* @|
+      |* @|
+      |* @|
+      +---+
+      Blank is never idle, and .:-=+*#%@ rises to 18 idle steps.
+      Neighbors that run just outside the picture add 30 idle steps.
+      Some of the waiting may be for neighbors just outside the picture.
+
+      """
+    expect run_command("in -s 3x3 -b 2x2 --show colors --show waste") == CommandResult { stdout }
+  })
+}
+
 test "the preview can be in color" with scenarios {
   with_texture(`fn texture(u, v) { return rgb(2, u, -1) }`, () => {
     expect run_command("in -s 1x1 --show preview --color").stdout
@@ -147,6 +273,58 @@ test "a request to a switched-off neighbor is marked and reported" with scenario
   })
 }
 
+test "a neighbor in another pass of a loop is reported, and the other pixels go on" with scenarios {
+  source = """
+    fn texture(u, v) \{
+      for i in 0..2 \{
+        if i != floor(u * 4) \{ continue }
+        v = dx(u)
+      }
+      return dx(u * u)
+    }
+    """
+  with_texture(source, () => {
+    stdout = """
+      0 0 stopped at line 4: dx needs a neighbor that is switched off on another path
+      1 0 stopped at line 4: dx needs a neighbor that is switched off because it stopped at line 4
+      2 0 0.375 0.375 0.375
+      3 0 0.375 0.375 0.375
+
+      """
+    stderr = "lockstep: line 4: dx needs a neighbor that is switched off on another path, "
+      + "at pixel 0,0\n"
+      + "lockstep: line 4: dx needs a neighbor that is switched off because it stopped at line 4, "
+      + "at pixel 1,0\n"
+    expect run_command("in -s 4x1 --show values") == CommandResult { exit_code: 1, stdout, stderr }
+  })
+}
+
+test "a neighbor in another block is reported, with advice" with scenarios {
+  with_texture(texture_of(["return rgb(dx(u) * 4, v, 0)"]), () => {
+    (upper, lower) = ("\u{1b}[48;2;255;64;0m \u{1b}[0m", "\u{1b}[48;2;255;191;0m \u{1b}[0m")
+    expect run_command("in -s 4x2 -b 3x2 --color --show preview") == CommandResult {
+      exit_code: 1,
+      stdout: "+----+\n|{upper}{upper}??|\n|{lower}{lower}??|\n+----+\n",
+      stderr: "lockstep: line 2: dx needs a neighbor that is in another block (give --block even "
+        + "sides), at pixel 2,0 and 3 more\n",
+    }
+  })
+}
+
+test "a pixel that runs out of steps has no color in the table" with scenarios {
+  with_texture(texture_of([`while u > 0.5 { v += 1 }`, "return rgb(u, -v, 2)"]), () => {
+    stdout = """
+      pixel     red    green    blue
+        0,0  0.2500  -0.5000  2.0000
+        1,0       -        -       -  stopped at line 2: still running at the limit of --max-steps
+
+      """
+    stderr = "lockstep: line 2: still running at the limit of --max-steps, at pixel 1,0\n"
+    expect run_command("in -s 2x1 --max-steps 20 --show colors")
+      == CommandResult { exit_code: 1, stdout, stderr }
+  })
+}
+
 test "each kind of error is marked and reported, in a color preview too" with scenarios {
   with_texture("fn texture(u, v) \{\nv = sqrt(u - 0.5)\nreturn dx(u) }", () => {
     expect run_command("in -s 2x2 --show preview --color") == CommandResult {
@@ -173,6 +351,13 @@ test "a texture that can't be read or compiled is refused" with scenarios {
 test "a comment ends at a carriage return" with scenarios {
   with_texture("fn texture(u, v) \{\n  u = 1 # white\r  u = 0.5\n  return u\n}", () => {
     expect run_command("in -s 1x1 --show values").stdout == "0 0 0.5 0.5 0.5\n"
+  })
+}
+
+test "a mistake in types has its line, where lines end with CR LF" with scenarios {
+  source = texture_of(["let p = vec(u, v, 0)", `if p { return 1 }`, "return 0"])
+  with_texture(source.replace("\n", "\r\n"), () => {
+    expect run_command("in") == refusal("line 3: expected a bool, but this is a vec")
   })
 }
 
@@ -867,6 +1052,30 @@ test "a neighbor outside a crop can stop a pixel, and the error says where it is
     expect ran.stderr
       == "lockstep: line 2: dx needs a neighbor outside the crop that is switched "
         + "off because it stopped at line 2, at pixel 1,0 and 1 more\n"
+  })
+}
+
+test "a shifted run's error says that the neighbor is outside the crop" with scenarios {
+  with_texture(texture_of([`if u < 0.1 { return 0 }`, "return 0.35 + dx(u)"]), () => {
+    stdout = """
+      Smooth preview
+      +---+
+      |?**|
+      |?**|
+      +---+
+
+      Shimmer
+      +---+
+      |?  |
+      |?  |
+      +---+
+      0 of 4 pixels shimmer. Mean 0.0000.
+
+      """
+    stderr = "lockstep: line 3: dx needs a neighbor outside the crop that is switched off because "
+      + "it has returned, at pixel 1,0 and 1 more (shifted)\n"
+    expect run_command("in -s 4x2 --crop 1,0,3x2 --show smooth --show shimmer")
+      == CommandResult { exit_code: 1, stdout, stderr }
   })
 }
 
