@@ -1,13 +1,51 @@
-// The rectangle that a block or a whole run covers, and who is whose neighbor in it.
+// Sizes, places and rectangles in a picture, and who is whose neighbor there.
 //
 // As on a GPU, the picture is tiled with 2x2 quads from its top left. A pixel's neighbors are the
 // others in its quad's row and column, so they don't depend on the block size.
 import ./program { Axis }
 
-pub type Side = Int where 1 <= it <= 1 << 31
+part notation
+
+// A width or a height that the user can ask for.
+pub type Side = Int where 1 <= it < 1 << 31
+
+// A width or a height that runs. It can be one more than the longest Side, which is odd, and so
+// grows by a pixel to fill its last quads.
+pub type Span = Int where 1 <= it <= 1 << 31
+
+pub data Extent { width: Side, height: Side }
+
+pub fn Extent.pixel_count(self) -> Int { @width * @height }
+
+pub fn Extent.has(self, position: Position) -> Bool { position.x < @width and position.y < @height }
+
+// A pixel's column and row, counted from 0 at the top left.
+pub data Position { x: Size, y: Size }
+
+// Where a pixel is in the picture, if it's `x` columns and `y` rows on from this one.
+pub fn Position.moved(self, x: Size, y: Size) -> Position { Position { x: @x + x, y: @y + y } }
+
+// The other pixel in this one's row or column of its quad.
+pub fn Position.neighbor(self, axis: Axis) -> Position {
+  match axis {
+    :across => Position { x: @x ^ 1, y: @y }
+    :down => Position { x: @x, y: @y ^ 1 }
+  }
+}
+
+// A part of a picture. `corner` is its top left pixel.
+pub data Crop { corner: Position, size: Extent }
+
+pub fn Crop.has(self, position: Position) -> Bool {
+  0 <= position.x - @corner.x < @size.width and 0 <= position.y - @corner.y < @size.height
+}
+
+pub fn Crop.fits(self, whole: Extent) -> Bool {
+  @corner.x + @size.width <= whole.width and @corner.y + @size.height <= whole.height
+}
 
 // A pixel's index counts from the area's top left, row by row.
-pub data Area { left: Size, top: Size, width: Side, height: Side }
+pub data Area { left: Size, top: Size, width: Span, height: Span }
 
 // These are the first column and the first row past the area.
 pub fn Area.right(self) -> Int { @left + @width }

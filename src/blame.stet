@@ -2,14 +2,15 @@
 //
 // It runs both again, side by side. So drawing a picture records nothing, and a long loop takes no
 // memory here.
-import ./area { Area }
+import ./area { Area, Extent, Position, Side, Span }
 import ./arithmetic { Operation }
 import ./block { Block }
 import ./bounds
-import ./picture { Extent, Position, Settings }
+import ./picture
 import ./program { Program }
 import ./quads
 import ./runs { Run }
+import ./settings { Settings }
 import ./tiling
 
 // `settings` are those of the ordinary run. The pixel has to get a color in both runs.
@@ -63,7 +64,7 @@ fn surroundings(code: Program, settings: Settings, position: Position) -> Area {
 }
 
 // Returns the first column or row, and how many there are.
-fn pair_in_block(coordinate: Size, block_side: picture.Side) -> (Size, area.Side) {
+fn pair_in_block(coordinate: Size, block_side: Side) -> (Size, Span) {
   spec start = coordinate - coordinate % block_side
   spec other = area.partner(coordinate)
   claim if start <= other < start + block_side {

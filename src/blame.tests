@@ -1,5 +1,4 @@
 import ./compiler
-import ./picture { Extent }
 
 // Follows the only pixel of a picture. Its u goes from 0.5 in the ordinary run to 1/34 in run 0.
 fn blamed_in(source: Str) -> Int? {

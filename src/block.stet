@@ -11,7 +11,7 @@ import ./area { Area }
 import ./bounds
 import ./layout
 import ./pixel { Pixel, Reply }
-import ./program { Address, Axis, Operand, Program, Register }
+import ./program { Address, Axis, Operand, Program }
 import ./tally { Tally }
 import ./together { Group }
 

@@ -1,5 +1,5 @@
 import ./pixel { Color, State }
-import ./program { Action, Instruction, Operand }
+import ./program { Action, Instruction }
 
 const u: Operand = :register(program.u_register)
 const zero: Operand = :constant(0.0)

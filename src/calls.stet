@@ -1,8 +1,8 @@
 // Proves that the pixels of a step in a helper all got there through the same calls.
 import ./area { Area }
 import ./bounds
-import ./picture { Settings }
 import ./program { Address, HelperId, Program }
+import ./settings { Settings }
 import ./tiling
 import ./together { Group, is_on }
 

@@ -1,11 +1,11 @@
 // Proves that a crop shows what the whole picture has there, even where it cuts blocks and quads.
-import ./area
+import ./area { Position }
 import ./blame
 import ./gathering
-import ./picture { Position, Settings }
 import ./program { Program }
 import ./quads
 import ./runs { Run }
+import ./settings { Settings }
 import ./tiling
 
 spec fn uncropped(settings: Settings) -> Settings { Settings { ..settings, crop: none } }

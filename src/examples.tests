@@ -1,7 +1,9 @@
 // Checks that the textures in examples/ show what their comments say.
+import ./area { Crop, Extent, Position }
 import ./compiler
 import ./faults
-import ./picture { Crop, Extent, Picture, Position, Settings }
+import ./picture { Picture }
+import ./settings { Settings }
 import ./shimmer
 import ./survey
 

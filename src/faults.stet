@@ -1,10 +1,11 @@
 // Words the reasons why pixels stopped.
-import ./area
+import ./area { Position }
 import ./arithmetic { Operation }
 import ./outcome { Outcome }
-import ./picture { Cell, Picture, Position, Settings }
+import ./picture { Cell, Picture }
 import ./pixel { Absence, Cause, Fault }
 import ./program { Axis }
+import ./settings { Settings }
 import ./survey { Survey }
 
 type Sightings { first: Position, count: Int }

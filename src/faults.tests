@@ -1,6 +1,5 @@
+import ./area { Crop, Extent }
 import ./compiler
-import ./picture { Crop, Extent, Settings }
-import ./survey
 
 fn messages(body: Str) -> List<Text> {
   size = Extent { width: 4, height: 2 }

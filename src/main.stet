@@ -2,12 +2,14 @@
 import cli
 import io
 import system
+import ./area { Crop, Extent, Position }
 import ./compiler
 import ./decoding
 import ./faults
-import ./picture { Crop, Extent, Picture, Position, Settings, StepLimit }
+import ./picture { Picture }
 import ./preview
 import ./runs
+import ./settings { Settings, StepLimit }
 import ./shimmer
 import ./survey { Survey }
 import ./tokens { Mistake }

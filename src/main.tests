@@ -1,5 +1,6 @@
 // These tests run the real main on a simulated machine.
 import server/scenarios { CommandResult, run_command, start_command }
+import ./area { Side }
 import ./samples
 
 const ramp = `fn texture(u, v) { return u }`
@@ -1091,7 +1092,7 @@ test "a picture that's too large to draw is refused" with scenarios {
 
 // There's no file x, so a size that's allowed gets as far as looking for it, and no further.
 test "a picture or a crop is refused at once, just if it has more pixels than the limit" (
-  width: picture.Side,
+  width: Side,
 ) with scenarios {
   with_texture(ramp, () => {
     for across in [width, 1 + width % 20_000, 8192] {

@@ -5,13 +5,15 @@
 // compiler that emits more or fewer has to change the model too, as it changes what a user sees.
 import math
 import random
+import ./area { Crop, Extent, Position }
 import ./blame
 import ./compiler
 import ./faults
-import ./picture { Crop, Extent, Picture, Position, Settings }
+import ./picture { Picture }
 import ./pixel { Absence, State }
 import ./program { Axis, Program }
 import ./samples { Body, Builtin, Line, Operator, Sample, Term, Test }
+import ./settings { Settings }
 import ./survey { Survey }
 import ./tally { Work }
 import ./values

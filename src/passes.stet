@@ -4,8 +4,8 @@
 import ./area { Area }
 import ./bounds
 import ./paths { path }
-import ./picture { Settings }
 import ./program { Address, Program }
+import ./settings { Settings }
 import ./tiling
 import ./together { Group, Step }
 

@@ -1,117 +1,18 @@
 // Cuts a picture into blocks, and runs each of them.
 import ./alone
-import ./area { Area }
+import ./area { Area, Crop, Position, Side }
 import ./block { Block }
+import ./bounds
 import ./gathering
 import ./paths
-import ./bounds
 import ./pixel { Pixel, State, StepCount }
-import ./program { Axis, Number, Program }
+import ./program { Number, Program }
 import ./quads
-import ./runs { Offset, Run }
+import ./runs { Offset }
+import ./settings { Settings }
 import ./tally { Tally }
 import ./tiling
 import ./together
-
-pub type Side = Int where 1 <= it < 1 << 31
-pub type StepLimit = Int where it >= 1
-pub data Extent { width: Side, height: Side }
-
-pub Extent is Shown {
-  fn text(self) -> Text { "{@width}x{@height}" }
-}
-
-pub Extent is FromText {
-  misfit = "must be a width and a height, as in 8x4"
-
-  fn read(text: Str) -> Extent? {
-    (width, height) = text.cut('x')
-    Extent { width: try read_side(width), height: try read_side(try height) }
-  }
-}
-
-// A pixel's column and row, counted from 0 at the top left.
-pub data Position { x: Size, y: Size }
-
-pub Position is Shown {
-  fn text(self) -> Text { "{@x},{@y}" }
-}
-
-pub Position is FromText {
-  misfit = "must be a column and a row, as in 3,5"
-
-  fn read(text: Str) -> Position? {
-    (x, y) = text.cut(',')
-    Position { x: try read_size(x), y: try read_size(try y) }
-  }
-}
-
-// Where a pixel is in the picture, if it's `x` columns and `y` rows on from this one.
-pub fn Position.moved(self, x: Size, y: Size) -> Position { Position { x: @x + x, y: @y + y } }
-
-// The other pixel in this one's row or column of its quad.
-pub fn Position.neighbor(self, axis: Axis) -> Position {
-  match axis {
-    :across => Position { x: @x ^ 1, y: @y }
-    :down => Position { x: @x, y: @y ^ 1 }
-  }
-}
-
-pub fn Extent.pixel_count(self) -> Int { @width * @height }
-
-pub fn Extent.has(self, position: Position) -> Bool { position.x < @width and position.y < @height }
-
-fn read_size(text: Str) -> Size? { Size.of(try text.parse_digits(10)) }
-fn read_side(text: Str) -> Side? { Side.of(try text.parse_digits(10)) }
-
-// A part of a picture. `corner` is its top left pixel.
-pub data Crop { corner: Position, size: Extent }
-
-pub Crop is Shown {
-  fn text(self) -> Text { "{@corner},{@size}" }
-}
-
-pub Crop is FromText {
-  misfit = "must be a column, a row and a size, as in 3,1,4x3"
-
-  fn read(text: Str) -> Crop? {
-    (corner, size) = text.cut_last(',')
-    Crop { corner: try Position.read(corner), size: try Extent.read(try size) }
-  }
-}
-
-pub fn Crop.has(self, position: Position) -> Bool {
-  0 <= position.x - @corner.x < @size.width and 0 <= position.y - @corner.y < @size.height
-}
-
-pub fn Crop.fits(self, whole: Extent) -> Bool {
-  @corner.x + @size.width <= whole.width and @corner.y + @size.height <= whole.height
-}
-
-pub data Settings {
-  size: Extent,
-  block: Extent,
-  max_steps: StepLimit,
-  run: Run = runs.ordinary,
-  crop: Crop? = none,
-} where if crop is some(part) { part.fits(size) }
-
-// The pixels to draw.
-pub fn Settings.view(self) -> Crop {
-  // The claims about a picture are of these pixels, so this mustn't leave any out.
-  claim if @crop is some(part) {
-    result == part
-  } else {
-    result.corner.x == 0 and result.corner.y == 0 and result.size == @size
-  }
-
-  @crop else Crop { corner: Position { x: 0, y: 0 }, size: @size }
-}
-
-// What the report calls those pixels.
-pub fn Settings.view_name(self) -> Str {
-  if @crop is none { "picture" } else { "crop" }
-}
 
 // `idle_steps` counts the steps that the pixel's block took without it.
 pub data Cell { state: State, idle_steps: Int }

@@ -1,3 +1,4 @@
+import ./area { Extent }
 import ./compiler
 import ./pixel { Color, Fault }
 

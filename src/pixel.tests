@@ -1,5 +1,3 @@
-import ./program { Action }
-
 const u: Operand = :register(program.u_register)
 const v: Operand = :register(program.v_register)
 const zero: Operand = :constant(0.0)

@@ -1,8 +1,8 @@
 // Proves that a pixel's outcome depends only on its own quad, even if the texture compares
 // neighbors.
-import ./area { partner }
-import ./picture { Extent, Settings }
+import ./area { Extent, partner }
 import ./program { Address, Program }
+import ./settings { Settings }
 import ./tiling
 import ./together { Group, is_on }
 

@@ -1,9 +1,11 @@
 // Draws the shifted runs of a picture, and gathers each pixel's outcome.
+import ./area { Position }
 import ./gathering
 import ./outcome { Outcome }
-import ./picture { Cell, Picture, Position, Settings }
+import ./picture { Cell, Picture }
 import ./program { Program }
 import ./runs { Run }
+import ./settings { Settings }
 
 // The code and the settings are kept so that a pixel can be run again, to find the line to blame.
 pub data Survey { code: Program, settings: Settings, rows: List<List<Outcome>> }

@@ -1,9 +1,9 @@
 // What it means to draw a picture in blocks. Only claims use this.
-import ./area { Area }
-import ./picture { Crop, Settings }
+import ./area { Area, Crop, Side }
 import ./pixel { Pixel, State }
 import ./program { Number, Program }
 import ./runs { Offset }
+import ./settings { Settings }
 import ./together { Group, Step }
 
 // How the pixel in this column and row ends.
@@ -110,7 +110,7 @@ pub spec fn first_state(code: Program, settings: Settings, x: Int, y: Int) -> Pi
 }
 
 // The defaults are for a pixel that's in no picture.
-spec fn point(coordinate: Int, offset: Offset, side: picture.Side) -> Number {
+spec fn point(coordinate: Int, offset: Offset, side: Side) -> Number {
   position = Size.of(coordinate) else return 0.0
   Number.of((F64(position) + offset) / F64(side)) else 0.0
 }

@@ -1,8 +1,10 @@
 // Prints pixels' colors as numbers. Unlike in the preview, they aren't clamped.
 import unicode
+import ./area { Crop, Position }
 import ./faults
-import ./picture { Crop, Picture, Position, Settings }
+import ./picture { Picture }
 import ./pixel { Fault }
+import ./settings { Settings }
 
 // The corners and the center.
 pub fn landmarks(view: Crop) -> List<Position> {

@@ -1,6 +1,7 @@
+import ./area { Extent }
 import ./compiler
-import ./picture { Extent, Settings }
 import ./samples
+import ./settings { Settings }
 
 fn draw(source: Str, block_width: Int) -> Picture {
   size = Extent { width: 4, height: 1 }
