@@ -15,9 +15,8 @@ pub type Span = Int where 1 <= it <= 1 << 31
 
 pub data Extent { width: Side, height: Side }
 
-pub fn Extent.pixel_count(self) -> Int { @width * @height }
-
-pub fn Extent.has(self, position: Position) -> Bool { position.x < @width and position.y < @height }
+// All of a picture of this size.
+pub fn Extent.area(self) -> Area { Area { left: 0, top: 0, width: @width, height: @height } }
 
 // A pixel's column and row, counted from 0 at the top left.
 pub data Position { x: Size, y: Size }
@@ -33,23 +32,25 @@ pub fn Position.neighbor(self, axis: Axis) -> Position {
   }
 }
 
-// A part of a picture. `corner` is its top left pixel.
-pub data Crop { corner: Position, size: Extent }
-
-pub fn Crop.has(self, position: Position) -> Bool {
-  0 <= position.x - @corner.x < @size.width and 0 <= position.y - @corner.y < @size.height
-}
-
-pub fn Crop.fits(self, whole: Extent) -> Bool {
-  @corner.x + @size.width <= whole.width and @corner.y + @size.height <= whole.height
-}
-
-// A pixel's index counts from the area's top left, row by row.
+// A rectangle of a picture, such as a crop or a block. A pixel's index counts from the area's top
+// left, row by row.
 pub data Area { left: Size, top: Size, width: Span, height: Span }
+
+pub fn Area.corner(self) -> Position { Position { x: @left, y: @top } }
 
 // These are the first column and the first row past the area.
 pub fn Area.right(self) -> Int { @left + @width }
 pub fn Area.bottom(self) -> Int { @top + @height }
+
+pub fn Area.pixel_count(self) -> Int { @width * @height }
+
+pub fn Area.contains(self, position: Position) -> Bool {
+  0 <= position.x - @left < @width and 0 <= position.y - @top < @height
+}
+
+pub fn Area.fits(self, whole: Extent) -> Bool {
+  @right() <= whole.width and @bottom() <= whole.height
+}
 
 // Returns the pixel's column or row in the picture.
 pub fn Area.coordinate(self, index: Size, axis: Axis) -> Int {

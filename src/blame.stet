@@ -79,7 +79,7 @@ fn pair_in_block(coordinate: Size, block_side: Side) -> (Size, Span) {
 
 // So a pixel that's run again ends as it did in its whole block.
 pub proof fn surroundings_are_enough(code: Program, settings: Settings, position: Position) {
-  require code.compares_neighbors(), settings.view().has(position)
+  require code.compares_neighbors(), settings.view().contains(position)
 
   spec part = tiling.at_start(code, settings, surroundings(code, settings, position))
   claim identical(

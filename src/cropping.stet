@@ -12,8 +12,8 @@ spec fn uncropped(settings: Settings) -> Settings { Settings { ..settings, crop:
 
 spec fn is_in_crop(settings: Settings, x: Int, y: Int) -> Bool {
   settings.crop is some(crop)
-    and crop.corner.x <= x < crop.corner.x + crop.size.width
-    and crop.corner.y <= y < crop.corner.y + crop.size.height
+    and crop.left <= x < crop.left + crop.width
+    and crop.top <= y < crop.top + crop.height
 }
 
 // It starts with the same u and v, and ends with the same color or error, in any run.

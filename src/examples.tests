@@ -1,5 +1,5 @@
 // Checks that the textures in examples/ show what their comments say.
-import ./area { Crop, Extent, Position }
+import ./area { Area, Extent }
 import ./compiler
 import ./faults
 import ./picture { Picture }
@@ -47,7 +47,7 @@ test "the floor changes too fast at the horizon, and filtering makes it gray the
 
 const small = Extent { width: 32, height: 8 }
 
-fn shimmer_total(source: Str, size: Extent = small, crop: Crop? = none) -> Text {
+fn shimmer_total(source: Str, size: Extent = small, crop: Area? = none) -> Text {
   code = compiler.compile(source)
   settings = Settings { size, block: small, max_steps: 100_000, crop }
   shimmer.map(survey.of(code, settings, picture.render(code, settings))).lines()[small.height + 2]
@@ -60,7 +60,7 @@ test "the floor shimmers as README.md shows, and much less once it's filtered" {
 
 test "a patch of the floor at 1920x1080 shimmers as README.md shows" {
   size = Extent { width: 1920, height: 1080 }
-  crop = Crop { corner: Position { x: 400, y: 40 }, size: small }
+  crop = Area { left: 400, top: 40, width: small.width, height: small.height }
   expect shimmer_total(source_of("floor"), size, crop) == "116 of 256 pixels shimmer. Mean 0.1112."
   expect shimmer_total(source_of("floor_filtered"), size, crop)
     == "14 of 256 pixels shimmer. Mean 0.0354."

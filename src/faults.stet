@@ -91,7 +91,7 @@ fn describe_neighbor(asker: Position, axis: Axis, settings: Settings) -> Text {
   spec x = if axis is :across { area.partner(asker.x) } else { asker.x }
   spec y = if axis is :down { area.partner(asker.y) } else { asker.y }
   claim result
-    == if 0 <= x - view.corner.x < view.size.width and 0 <= y - view.corner.y < view.size.height {
+    == if 0 <= x - view.left < view.width and 0 <= y - view.top < view.height {
       "a neighbor"
     } else if settings.crop is none {
       "a neighbor outside the picture"
@@ -99,7 +99,7 @@ fn describe_neighbor(asker: Position, axis: Axis, settings: Settings) -> Text {
       "a neighbor outside the crop"
     }
 
-  if settings.view().has(asker.neighbor(axis)) { return "a neighbor" }
+  if settings.view().contains(asker.neighbor(axis)) { return "a neighbor" }
   "a neighbor outside the {settings.view_name()}"
 }
 

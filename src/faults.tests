@@ -1,4 +1,4 @@
-import ./area { Crop, Extent }
+import ./area { Area, Extent }
 import ./compiler
 
 fn messages(body: Str) -> List<Text> {
@@ -40,7 +40,7 @@ test "a missing neighbor's message says why it's missing" {
 test "a crop lists only its own errors, by their places in the whole picture" {
   code = compiler.compile(`fn texture(u, v) { return sqrt(0.72 - u) }`)
   size = Extent { width: 4, height: 4 }
-  crop = Crop { corner: Position { x: 2, y: 1 }, size: Extent { width: 2, height: 2 } }
+  crop = Area { left: 2, top: 1, width: 2, height: 2 }
   settings = Settings { size, block: size, max_steps: 100, crop }
   drawn = picture.render(code, settings)
   expect summarize(drawn) == ["line 1: square root of a negative number, at pixel 3,1 and 1 more"]

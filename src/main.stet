@@ -2,7 +2,7 @@
 import cli
 import io
 import system
-import ./area { Crop, Extent, Position }
+import ./area { Area, Extent, Position }
 import ./compiler
 import ./decoding
 import ./faults
@@ -27,7 +27,7 @@ const max_pixels = 8192 * 8192
 data Options {
   file: cli.FileOrDash,            // the texture, or - for standard input
   size: Extent = default_size,     // the picture's size in pixels
-  crop: Crop?,                     // draw only this part of the picture, whose top left is X,Y
+  crop: Area?,                     // draw only this part of the picture, whose top left is X,Y
   block: Extent = default_block,   // the pixels that run together
   show: List<Section>,             // print only these parts, in place of the first four
   pixels: List<Position>,          // list these pixels' colors, in place of the corners and center
@@ -35,10 +35,10 @@ data Options {
   max_steps: StepLimit = 100_000,  // how many steps each pixel may take
 }
   where if crop is some(part) { part.fits(size) }, "--crop isn't inside the picture",
-    if crop is some(part) { pixels.all(position => part.has(position)) },
+    if crop is some(part) { pixels.all(position => part.contains(position)) },
     "--pixel is outside the crop",
-    pixels.all(position => size.has(position)), "--pixel is outside the picture",
-    (crop?.size else size).pixel_count() <= max_pixels,
+    pixels.all(position => size.area().contains(position)), "--pixel is outside the picture",
+    (crop else size.area()).pixel_count() <= max_pixels,
     "won't draw more than 67,108,864 pixels (8192x8192): use --crop to draw fewer"
 
 Options is cli.Cli {
@@ -76,7 +76,7 @@ fn main() -> u8 {
 
   // No run, shifted or not, draws more pixels than the limit.
   claim before picture.render(_, settings) {
-    settings.view().size.width * settings.view().size.height <= 67_108_864
+    settings.view().width * settings.view().height <= 67_108_864
   }
 
   // Apart from --help, the command succeeds only if it wrote the report and no pixel stopped.
@@ -149,7 +149,8 @@ fn write_report(
 fn heading(section: Section, options: Options) -> Text {
   match section {
     :preview => match options.crop {
-      some(crop) => "Preview, {crop.size} pixels at {crop.corner} of {options.size}"
+      some(crop) =>
+        "Preview, {crop.width}x{crop.height} pixels at {crop.corner()} of {options.size}"
       none => "Preview, {options.size} pixels"
     }
     :waste => "Work wasted by branching, in {options.block} blocks"

@@ -5,7 +5,7 @@
 // compiler that emits more or fewer has to change the model too, as it changes what a user sees.
 import math
 import random
-import ./area { Crop, Extent, Position }
+import ./area { Area, Extent, Position }
 import ./blame
 import ./compiler
 import ./faults
@@ -91,10 +91,11 @@ fn run_model(sample: Sample, settings: Settings) -> Model {
 }
 
 fn in_view(settings: Settings) -> List<(Int, Int)> {
-  crop = settings.crop else Crop { corner: Position { x: 0, y: 0 }, size: settings.size }
+  crop = settings.crop
+    else Area { left: 0, top: 0, width: settings.size.width, height: settings.size.height }
   var pixels = List<(Int, Int)>()
-  for y in 0..crop.size.height {
-    for x in 0..crop.size.width { pixels.push((crop.corner.x + x, crop.corner.y + y)) }
+  for y in 0..crop.height {
+    for x in 0..crop.width { pixels.push((crop.left + x, crop.top + y)) }
   }
 
   pixels
@@ -549,7 +550,7 @@ fn cropped(settings: Settings, seed: u32) -> Settings {
   (x, y) = (rng.below(settings.size.width), rng.below(settings.size.height))
   width = rng.between(1, settings.size.width - x)
   height = rng.between(1, settings.size.height - y)
-  Settings { ..settings, crop: Crop { corner: Position { x, y }, size: Extent { width, height } } }
+  Settings { ..settings, crop: Area { left: x, top: y, width, height } }
 }
 
 test "a crop's pixels end as in the whole picture, and its steps are the model's" (
@@ -680,7 +681,8 @@ test "a neighbor that's out of steps, or outside the picture, is missed as the m
     settings = settings_for(u32(seed), Extent { width: 4, height: 2 })
     model = run_model(sample, settings)
     is_late = model.has_refusal(lane => lane.ending is some(:out_of_steps(_)))
-    is_outside = model.has_refusal(lane => not settings.size.has(Position { x: lane.x, y: lane.y }))
+    is_outside = model.has_refusal(lane => not settings.size.area()
+      .contains(Position { x: lane.x, y: lane.y }))
     if is_late or is_outside { expect_as_model(sample, settings) }
     out_of_steps += Int(is_late)
     outside += Int(is_outside)

@@ -27,16 +27,18 @@ pub Position is FromText {
   }
 }
 
-pub Crop is Shown {
-  fn text(self) -> Text { "{@corner},{@size}" }
+pub Area is Shown {
+  fn text(self) -> Text { "{@corner()},{@width}x{@height}" }
 }
 
-pub Crop is FromText {
+pub Area is FromText {
   misfit = "must be a column, a row and a size, as in 3,1,4x3"
 
-  fn read(text: Str) -> Crop? {
+  fn read(text: Str) -> Area? {
     (corner, size) = text.cut_last(',')
-    Crop { corner: try Position.read(corner), size: try Extent.read(try size) }
+    Position { x, y } = try Position.read(corner)
+    Extent { width, height } = try Extent.read(try size)
+    Area { left: x, top: y, width, height }
   }
 }
 

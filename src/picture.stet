@@ -1,6 +1,6 @@
 // Cuts a picture into blocks, and runs each of them.
 import ./alone
-import ./area { Area, Crop, Position, Side }
+import ./area { Area, Position, Side }
 import ./block { Block }
 import ./bounds
 import ./gathering
@@ -21,7 +21,7 @@ pub data Cell { state: State, idle_steps: Int }
 pub data Picture { settings: Settings, rows: List<List<Cell>>, work: Tally, has_unseen: Bool }
 
 // The first cell is the pixel here.
-pub fn Picture.corner(self) -> Position { @settings.view().corner }
+pub fn Picture.corner(self) -> Position { @settings.view().corner() }
 
 pub spec fn Picture.has_stopped_pixel(self) -> Bool {
   opaque
@@ -32,11 +32,11 @@ pub spec fn Picture.has_stopped_pixel(self) -> Bool {
 }
 
 pub spec fn Picture.is_of(self, code: Program, settings: Settings) -> Bool {
-  Crop { corner, size } = settings.view()
-  @settings == settings and @rows.size == size.height and every y, row in @rows {
-    row.size == size.width and every x, cell in row {
+  view = settings.view()
+  @settings == settings and @rows.size == view.height and every y, row in @rows {
+    row.size == view.width and every x, cell in row {
       cell.state is not :running
-        and identical(cell.state, gathering.state_at(code, settings, corner.x + x, corner.y + y))
+        and identical(cell.state, gathering.state_at(code, settings, view.left + x, view.top + y))
     }
   }
 }
@@ -62,21 +62,21 @@ pub fn render(code: Program, settings: Settings) -> Picture {
   spec view = settings.view()
   claim never panics except [tally.count_is_full]
   claim terminates
-  claim result.rows.size == view.size.height
-  claim every row in result.rows { row.size == view.size.width }
+  claim result.rows.size == view.height
+  claim every row in result.rows { row.size == view.width }
   claim every row in result.rows {
     every cell in row { cell.state is not :running }
   }
 
   claim every y, row in result.rows {
     every x, cell in row {
-      is_as_alone(cell, code, settings, view.corner.x + x, view.corner.y + y)
+      is_as_alone(cell, code, settings, view.left + x, view.top + y)
     }
   }
 
   claim every y, row in result.rows {
     every x, cell in row {
-      is_as_in_block(cell, code, settings, view.corner.x + x, view.corner.y + y)
+      is_as_in_block(cell, code, settings, view.left + x, view.top + y)
     }
   }
 
@@ -84,7 +84,7 @@ pub fn render(code: Program, settings: Settings) -> Picture {
     every y, row in result.rows {
       every x, cell in row {
         identical(
-          tiling.state_at(code, quads.in_quads(settings), view.corner.x + x, view.corner.y + y),
+          tiling.state_at(code, quads.in_quads(settings), view.left + x, view.top + y),
           cell.state,
         )
       }
@@ -127,14 +127,14 @@ pub fn render(code: Program, settings: Settings) -> Picture {
     rows.append(render_band(code, settings, band, edit work))
   }
 
-  Crop { corner, size } = settings.view()
-  keep(edit rows, corner.y - whole.top, size.height)
-  for edit row in rows { keep(edit row, corner.x - whole.left, size.width) }
+  shown = settings.view()
+  keep(edit rows, shown.top - whole.top, shown.height)
+  for edit row in rows { keep(edit row, shown.left - whole.left, shown.width) }
 
   // Saying again what the cells that are left hold spares the prover a long search.
   prove every y, row in rows {
     every x, cell in row {
-      is_as_in_block(cell, code, settings, corner.x + x, corner.y + y)
+      is_as_in_block(cell, code, settings, view.left + x, view.top + y)
     }
   }
 
@@ -142,13 +142,13 @@ pub fn render(code: Program, settings: Settings) -> Picture {
     every x, cell in row {
       if quads.has_even_blocks(settings) {
         identical(
-          tiling.state_at(code, quads.in_quads(settings), corner.x + x, corner.y + y),
+          tiling.state_at(code, quads.in_quads(settings), view.left + x, view.top + y),
           cell.state,
         )
       }
     }
   } by {
-    quads.block_size_is_ignored(code, settings, corner.x + x, corner.y + y)
+    quads.block_size_is_ignored(code, settings, view.left + x, view.top + y)
   }
 
   prove every y, row in rows {
@@ -156,7 +156,7 @@ pub fn render(code: Program, settings: Settings) -> Picture {
       if paths.has_one_path(code, settings) { cell.idle_steps == 0 }
     }
   } by {
-    paths.no_pixel_is_idle(code, settings, corner.x + x, corner.y + y)
+    paths.no_pixel_is_idle(code, settings, view.left + x, view.top + y)
   }
 
   prove if paths.has_one_path(code, settings) {
@@ -165,7 +165,7 @@ pub fn render(code: Program, settings: Settings) -> Picture {
     paths.no_line_is_idle(code, settings)
   }
 
-  has_unseen = whole.width > size.width or whole.height > size.height
+  has_unseen = whole != shown
   Picture { settings, rows, work, has_unseen }
 }
 
@@ -199,14 +199,14 @@ spec fn is_as_in_block(cell: Cell, code: Program, settings: Settings, x: Int, y:
 fn covered(code: Program, settings: Settings) -> Area {
   claim result == tiling.covered(code, settings)
 
-  Crop { corner, size } = settings.view()
+  view = settings.view()
   unit = if code.compares_neighbors() { 2 } else { 1 }
-  (left, top) = (corner.x - corner.x % unit, corner.y - corner.y % unit)
+  (left, top) = (view.left - view.left % unit, view.top - view.top % unit)
   Area {
     left,
     top,
-    width: (corner.x + size.width).round_up(unit) - left,
-    height: (corner.y + size.height).round_up(unit) - top,
+    width: view.right().round_up(unit) - left,
+    height: view.bottom().round_up(unit) - top,
   }
 }
 

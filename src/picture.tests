@@ -96,7 +96,7 @@ test "a run moves every pixel's point alike, even just outside the picture" {
 
 test "a crop runs no other pixel, apart from the rest of its quads if they're compared" {
   (x, y, width, height) = (each(4, 5), each(2, 3), each(1..=2), each(1..=2))
-  crop = Crop { corner: Position { x, y }, size: Extent { width, height } }
+  crop = Area { left: x, top: y, width, height }
   size = Extent { width: 2_000_000_000, height: 2_000_000_000 }
   settings = Settings { size, block: each(quad, size), max_steps: 100, crop }
 

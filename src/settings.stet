@@ -1,5 +1,5 @@
 // What to draw, and how to run it.
-import ./area { Crop, Extent, Position }
+import ./area { Area, Extent }
 import ./runs { Run }
 
 pub type StepLimit = Int where it >= 1
@@ -9,19 +9,19 @@ pub data Settings {
   block: Extent,
   max_steps: StepLimit,
   run: Run = runs.ordinary,
-  crop: Crop? = none,
+  crop: Area? = none,
 } where if crop is some(part) { part.fits(size) }
 
 // The pixels to draw.
-pub fn Settings.view(self) -> Crop {
+pub fn Settings.view(self) -> Area {
   // The claims about a picture are of these pixels, so this mustn't leave any out.
   claim if @crop is some(part) {
     result == part
   } else {
-    result.corner.x == 0 and result.corner.y == 0 and result.size == @size
+    result == Area { left: 0, top: 0, width: @size.width, height: @size.height }
   }
 
-  @crop else Crop { corner: Position { x: 0, y: 0 }, size: @size }
+  @crop else @size.area()
 }
 
 // What the report calls those pixels.

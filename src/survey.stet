@@ -11,7 +11,7 @@ import ./settings { Settings }
 pub data Survey { code: Program, settings: Settings, rows: List<List<Outcome>> }
 
 // As in a picture, the first outcome is that of the pixel here.
-pub fn Survey.corner(self) -> Position { @settings.view().corner }
+pub fn Survey.corner(self) -> Position { @settings.view().corner() }
 
 pub spec fn Survey.has_shifted_error(self) -> Bool {
   opaque
@@ -30,9 +30,9 @@ spec fn Survey.has_runs(self, count: Int) -> Bool {
   require 0 <= count <= 17
 
   view = @settings.view()
-  @rows.size == view.size.height and every y, row in @rows {
-    row.size == view.size.width and every x, pixel in row {
-      states = gathering.states_at(@code, @settings, view.corner.x + x, view.corner.y + y)
+  @rows.size == view.height and every y, row in @rows {
+    row.size == view.width and every x, pixel in row {
+      states = gathering.states_at(@code, @settings, view.left + x, view.top + y)
       identical(gathering.gathered(states, count), pixel)
     }
   }

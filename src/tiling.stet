@@ -1,5 +1,5 @@
 // What it means to draw a picture in blocks. Only claims use this.
-import ./area { Area, Crop, Side }
+import ./area { Area, Side }
 import ./pixel { Pixel, State }
 import ./program { Number, Program }
 import ./runs { Offset }
@@ -65,17 +65,15 @@ pub spec fn area_of(code: Program, settings: Settings, x: Int, y: Int) -> Area? 
 
 // The pixels that run. A texture that compares neighbors runs on whole quads.
 pub spec fn covered(code: Program, settings: Settings) -> Area {
-  Crop { corner, size } = settings.view()
-  if not code.compares_neighbors() {
-    return Area { left: corner.x, top: corner.y, width: size.width, height: size.height }
-  }
+  view = settings.view()
+  if not code.compares_neighbors() { return view }
 
-  (left, top) = (corner.x / 2 * 2, corner.y / 2 * 2)
+  (left, top) = (view.left / 2 * 2, view.top / 2 * 2)
   Area {
     left,
     top,
-    width: (corner.x + size.width + 1) / 2 * 2 - left,
-    height: (corner.y + size.height + 1) / 2 * 2 - top,
+    width: (view.left + view.width + 1) / 2 * 2 - left,
+    height: (view.top + view.height + 1) / 2 * 2 - top,
   }
 }
 

@@ -1,24 +1,23 @@
 // Prints pixels' colors as numbers. Unlike in the preview, they aren't clamped.
 import unicode
-import ./area { Crop, Position }
+import ./area { Area, Position }
 import ./faults
 import ./picture { Picture }
 import ./pixel { Fault }
 import ./settings { Settings }
 
 // The corners and the center.
-pub fn landmarks(view: Crop) -> List<Position> {
-  Crop { corner, size } = view
-  (right, bottom) = (size.width - 1, size.height - 1)
+pub fn landmarks(view: Area) -> List<Position> {
+  (right, bottom) = (view.width - 1, view.height - 1)
   var positions = List<Position>()
   for (x, y) in [
     (0, 0),
     (right, 0),
-    (size.width / 2, size.height / 2),
+    (view.width / 2, view.height / 2),
     (0, bottom),
     (right, bottom),
   ] {
-    _ = positions.push_unique(corner.moved(x, y))
+    _ = positions.push_unique(view.corner().moved(x, y))
   }
 
   positions
