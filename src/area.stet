@@ -24,14 +24,6 @@ pub data Position { x: Size, y: Size }
 // Where a pixel is in the picture, if it's `x` columns and `y` rows on from this one.
 pub fn Position.moved(self, x: Size, y: Size) -> Position { Position { x: @x + x, y: @y + y } }
 
-// The other pixel in this one's row or column of its quad.
-pub fn Position.neighbor(self, axis: Axis) -> Position {
-  match axis {
-    :across => Position { x: @x ^ 1, y: @y }
-    :down => Position { x: @x, y: @y ^ 1 }
-  }
-}
-
 // A rectangle of a picture, such as a crop or a block. A pixel's index counts from the area's top
 // left, row by row.
 pub data Area { left: Size, top: Size, width: Span, height: Span }
@@ -44,9 +36,9 @@ pub fn Area.bottom(self) -> Int { @top + @height }
 
 pub fn Area.pixel_count(self) -> Int { @width * @height }
 
-pub fn Area.contains(self, position: Position) -> Bool {
-  0 <= position.x - @left < @width and 0 <= position.y - @top < @height
-}
+pub fn Area.contains(self, position: Position) -> Bool { @holds(position.x, position.y) }
+
+fn Area.holds(self, x: Int, y: Int) -> Bool { 0 <= x - @left < @width and 0 <= y - @top < @height }
 
 pub fn Area.fits(self, whole: Extent) -> Bool {
   @right() <= whole.width and @bottom() <= whole.height
@@ -63,7 +55,9 @@ pub fn Area.coordinate(self, index: Size, axis: Axis) -> Int {
 }
 
 // Whether the pixel is to the left of its neighbor, or above it.
-pub fn Area.comes_first(self, index: Size, axis: Axis) -> Bool { @coordinate(index, axis) % 2 == 0 }
+pub fn Area.comes_first(self, index: Size, axis: Axis) -> Bool {
+  starts_pair(@coordinate(index, axis))
+}
 
 // Returns the neighbor's index, or none if it's outside this area.
 pub fn Area.neighbor(self, index: Size, axis: Axis) -> Size? {
@@ -73,14 +67,27 @@ pub fn Area.neighbor(self, index: Size, axis: Axis) -> Size? {
   spec y = @y_of(index)
   claim result == if axis is :across { @index_at(partner(x), y) } else { @index_at(x, partner(y)) }
 
-  toward = if @comes_first(index, axis) { 1 } else { -1 }
-  (column, row) = match axis {
-    :across => (index % @width + toward, index / @width)
-    :down => (index % @width, index / @width + toward)
-  }
-
-  if 0 <= column < @width and 0 <= row < @height { row * @width + column } else { none }
+  (column, row) = neighbor_of(@coordinate(index, :across), @coordinate(index, :down), axis)
+  if @holds(column, row) { (row - @top) * @width + (column - @left) } else { none }
 }
+
+// Whether the neighbor of the pixel at this position is in the area.
+pub fn Area.contains_neighbor(self, position: Position, axis: Axis) -> Bool {
+  (column, row) = neighbor_of(position.x, position.y, axis)
+  @holds(column, row)
+}
+
+// The column and row of the other pixel in this one's row or column of its quad.
+fn neighbor_of(x: Int, y: Int, axis: Axis) -> (Int, Int) {
+  match axis {
+    :across => (if starts_pair(x) { x + 1 } else { x - 1 }, y)
+    :down => (x, if starts_pair(y) { y + 1 } else { y - 1 })
+  }
+}
+
+fn starts_pair(coordinate: Int) -> Bool { coordinate % 2 == 0 }
+
+// Only claims use what follows. It's written apart from the code above, which it checks.
 
 // Pairs 0 with 1, 2 with 3, and so on.
 pub spec fn partner(coordinate: Int) -> Int { coordinate / 2 * 4 + 1 - coordinate }

@@ -99,7 +99,7 @@ fn describe_neighbor(asker: Position, axis: Axis, settings: Settings) -> Text {
       "a neighbor outside the crop"
     }
 
-  if settings.view().contains(asker.neighbor(axis)) { return "a neighbor" }
+  if settings.view().contains_neighbor(asker, axis) { return "a neighbor" }
   "a neighbor outside the {settings.view_name()}"
 }
 
