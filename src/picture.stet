@@ -1,8 +1,8 @@
 // Cuts a picture into blocks, and runs each of them.
-import ./alone
 import ./area { Area, Position, Side }
 import ./block { Block }
 import ./bounds
+import ./drawing
 import ./gathering
 import ./paths
 import ./pixel { Pixel, State, StepCount }
@@ -57,141 +57,34 @@ fn point(coordinate: Size, offset: Offset, side: Side) -> Number {
   (F64(coordinate) + offset) / F64(side)
 }
 
-// The blocks at the edges of the view are cut to fit, so only branching makes a pixel idle.
+// Runs the pixels in view, with any neighbors that they need from just outside it.
 pub fn render(code: Program, settings: Settings) -> Picture {
-  spec view = settings.view()
   claim never panics except [tally.count_is_full]
   claim terminates
-  claim result.rows.size == view.height
-  claim every row in result.rows { row.size == view.width }
-  claim every row in result.rows {
-    every cell in row { cell.state is not :running }
-  }
-
-  claim every y, row in result.rows {
-    every x, cell in row {
-      is_as_alone(cell, code, settings, view.left + x, view.top + y)
-    }
-  }
-
-  claim every y, row in result.rows {
-    every x, cell in row {
-      is_as_in_block(cell, code, settings, view.left + x, view.top + y)
-    }
-  }
-
-  claim if quads.has_even_blocks(settings) {
-    every y, row in result.rows {
-      every x, cell in row {
-        identical(
-          tiling.state_at(code, quads.in_quads(settings), view.left + x, view.top + y),
-          cell.state,
-        )
-      }
-    }
-  }
-
   claim result.is_of(code, settings)
   claim result.work.entries == together.entries(tiling.steps(code, settings))
-  claim if paths.has_one_path(code, settings) {
-    every entry in result.work.entries { entry.idle == 0 } and every row in result.rows {
-      every cell in row { cell.idle_steps == 0 }
-    }
+  claim drawing.are_as_alone(result.rows, code, settings, settings.view())
+  claim drawing.are_as_in_blocks(result.rows, code, settings, settings.view())
+  claim if quads.has_even_blocks(settings) { drawing.is_as_in_quads(result, code) } by {
+    drawing.even_blocks_draw_as_quads(result, code)
   }
 
-  whole = covered(code, settings)
-  var rows = List<List<Cell>>(), work = Tally()
-  while rows.size < whole.height {
-    invariant rows.size <= whole.height and every row in rows { row.size == whole.width }
-    invariant rows.size == 0
-      or rows.size == whole.height
-      or (whole.top + rows.size) % settings.block.height == 0
-    invariant work.entries
-        + together.entries(tiling.steps_below(code, settings, whole.top + rows.size))
-      == together.entries(tiling.steps(code, settings))
-    invariant every y, row in rows {
-      every x, cell in row {
-        is_as_in_block(cell, code, settings, whole.left + x, whole.top + y)
-      }
-    }
-
-    // The prover can find this one itself, but only by its longer search.
-    invariant every y, row in rows {
-      every x, cell in row {
-        is_as_alone(cell, code, settings, whole.left + x, whole.top + y)
-      }
-    }
-
-    top = whole.top + rows.size
-    band = Area { ..whole, top, height: block_span(top, whole.bottom(), settings.block.height) }
-    rows.append(render_band(code, settings, band, edit work))
+  claim if paths.has_one_path(code, settings) { drawing.has_no_waste(result) } by {
+    drawing.one_path_wastes_nothing(result, code)
   }
 
-  shown = settings.view()
-  keep(edit rows, shown.top - whole.top, shown.height)
-  for edit row in rows { keep(edit row, shown.left - whole.left, shown.width) }
-
-  // Saying again what the cells that are left hold spares the prover a long search.
-  prove every y, row in rows {
-    every x, cell in row {
-      is_as_in_block(cell, code, settings, view.left + x, view.top + y)
-    }
-  }
-
-  prove every y, row in rows {
-    every x, cell in row {
-      if quads.has_even_blocks(settings) {
-        identical(
-          tiling.state_at(code, quads.in_quads(settings), view.left + x, view.top + y),
-          cell.state,
-        )
-      }
-    }
-  } by {
-    quads.block_size_is_ignored(code, settings, view.left + x, view.top + y)
-  }
-
-  prove every y, row in rows {
-    every x, cell in row {
-      if paths.has_one_path(code, settings) { cell.idle_steps == 0 }
-    }
-  } by {
-    paths.no_pixel_is_idle(code, settings, view.left + x, view.top + y)
-  }
-
-  prove if paths.has_one_path(code, settings) {
-    every entry in work.entries { entry.idle == 0 }
-  } by {
-    paths.no_line_is_idle(code, settings)
-  }
-
-  has_unseen = whole != shown
-  Picture { settings, rows, work, has_unseen }
+  (whole, view) = (covered(code, settings), settings.view())
+  var work = Tally()
+  var rows = render_bands(code, settings, whole, edit work)
+  keep(edit rows, view.top - whole.top, view.height)
+  for edit row in rows { keep(edit row, view.left - whole.left, view.width) }
+  Picture { settings, rows, work, has_unseen: whole != view }
 }
 
 // Leaves just `count` items, from the one at `first`.
 fn keep<T>(edit items: List<T>, first: Size, count: Size) {
   items.truncate(first + count)
   items.remove_range(0, first)
-}
-
-// Unless the texture compares neighbors, the cell has what the pixel at x, y gets by running alone.
-// Nothing here depends on the block size.
-spec fn is_as_alone(cell: Cell, code: Program, settings: Settings, x: Int, y: Int) -> Bool {
-  code.compares_neighbors()
-    or identical(cell.state, alone.at_end(code, tiling.first_state(code, settings, x, y)).state)
-}
-
-// With or without comparisons, the cell has what the pixel at x, y gets in its block.
-spec fn is_as_in_block(cell: Cell, code: Program, settings: Settings, x: Int, y: Int) -> Bool {
-  opaque
-
-  claim if result { cell.state is not :running }
-
-  cell.state is not :running
-    and tiling.state_at(code, settings, x, y) is some(state)
-    and identical(cell.state, state)
-    and tiling.idle_steps_at(code, settings, x, y) == cell.idle_steps
 }
 
 // Where the edge of a crop or of an odd-sized picture cuts quads, the pixels along it have
@@ -210,9 +103,40 @@ fn covered(code: Program, settings: Settings) -> Area {
   }
 }
 
-// How many of a block's columns or rows there are from `start` on, if it's cut off at `end`.
-fn block_span(start: Int, end: Int, block_side: Side) -> Int {
-  min(block_side - start % block_side, end - start)
+// Runs each row of blocks. Those at the edges are cut to fit, so only branching makes a pixel idle.
+fn render_bands(
+  code: Program,
+  settings: Settings,
+  whole: Area,
+  edit work: Tally,
+) -> List<List<Cell>> {
+  proved require whole == tiling.covered(code, settings) and work.entries.is_empty()
+
+  claim work.entries == together.entries(tiling.steps(code, settings))
+  claim result.size == whole.height and every row in result { row.size == whole.width }
+  claim drawing.are_as_alone(result, code, settings, whole)
+  claim drawing.are_as_in_blocks(result, code, settings, whole)
+
+  var rows = List<List<Cell>>()
+  while rows.size < whole.height {
+    invariant rows.size <= whole.height and every row in rows { row.size == whole.width }
+    invariant rows.size == 0
+      or rows.size == whole.height
+      or (whole.top + rows.size) % settings.block.height == 0
+    invariant work.entries
+        + together.entries(tiling.steps_below(code, settings, whole.top + rows.size))
+      == together.entries(tiling.steps(code, settings))
+    invariant drawing.are_as_in_blocks(rows, code, settings, whole)
+
+    // The prover can find this one itself, but only by its longer search.
+    invariant drawing.are_as_alone(rows, code, settings, whole)
+
+    top = whole.top + rows.size
+    band = Area { ..whole, top, height: block_span(top, whole.bottom(), settings.block.height) }
+    rows.append(render_band(code, settings, band, edit work))
+  }
+
+  rows
 }
 
 // Runs one row of blocks.
@@ -231,17 +155,8 @@ fn render_band(
   claim work.entries
     == old work.entries + together.entries(tiling.steps_beside(code, settings, band.left, band.top))
   claim result.size == band.height and every row in result { row.size == band.width }
-  claim every y, row in result {
-    every x, cell in row {
-      is_as_alone(cell, code, settings, band.left + x, band.top + y)
-    }
-  }
-
-  claim every y, row in result {
-    every x, cell in row {
-      is_as_in_block(cell, code, settings, band.left + x, band.top + y)
-    }
-  }
+  claim drawing.are_as_alone(result, code, settings, band)
+  claim drawing.are_as_in_blocks(result, code, settings, band)
 
   var rows = List.filled(band.height, List<Cell>()), left = band.left
   while left < band.right() {
@@ -250,11 +165,7 @@ fn render_band(
       == old work.entries
         + together.entries(tiling.steps_beside(code, settings, band.left, band.top))
     invariant rows.size == band.height and every row in rows { row.size == left - band.left }
-    invariant every y, row in rows {
-      every x, cell in row {
-        is_as_in_block(cell, code, settings, band.left + x, band.top + y)
-      }
-    }
+    invariant drawing.are_as_in_blocks(rows, code, settings, band)
 
     width = block_span(left, band.right(), settings.block.width)
     cells = render_block(code, settings, Area { ..band, left, width }, edit work)
@@ -265,6 +176,11 @@ fn render_band(
   rows
 }
 
+// How many of a block's columns or rows there are from `start` on, if it's cut off at `end`.
+fn block_span(start: Int, end: Int, block_side: Side) -> Int {
+  min(block_side - start % block_side, end - start)
+}
+
 fn render_block(code: Program, settings: Settings, within: Area, edit work: Tally) -> List<Cell> {
   proved require tiling.area_of(code, settings, within.left, within.top) == within
 
@@ -273,11 +189,11 @@ fn render_block(code: Program, settings: Settings, within: Area, edit work: Tall
     == old work.entries + together.entries(tiling.at_start(code, settings, within).steps(code))
   claim result.size == within.width * within.height
   claim every index, cell in result {
-    is_as_in_block(cell, code, settings, within.x_of(index), within.y_of(index))
+    drawing.is_as_in_block(cell, code, settings, within.x_of(index), within.y_of(index))
   }
 
   claim every index, cell in result {
-    is_as_alone(
+    drawing.is_as_alone(
       cell,
       code,
       settings,
