@@ -2,6 +2,7 @@
 import ./area { Position }
 import ./arithmetic { Operation }
 import ./outcome { Outcome }
+import ./outside
 import ./picture { Cell, Picture }
 import ./pixel { Absence, Cause, Fault }
 import ./program { Axis }
@@ -100,7 +101,7 @@ fn describe_neighbor(asker: Position, axis: Axis, settings: Settings) -> Text {
     }
 
   if settings.view().contains_neighbor(asker, axis) { return "a neighbor" }
-  "a neighbor outside the {settings.view_name()}"
+  "a neighbor {outside.place(settings)}"
 }
 
 fn describe_absence(absence: Absence) -> Text {

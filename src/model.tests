@@ -588,16 +588,16 @@ test "the map's legend tells of just the neighbors that ran out of view" (
   model = run_model(sample, settings)
   shown = model.shown(settings)
   most = shown.map(lane => lane.idle_steps).max() else panic("a view has pixels")
-  unseen = model.ended.sum(lane => lane.idle_steps) - shown.sum(lane => lane.idle_steps)
-  (longest, added) = (spell_steps(most), spell_steps(unseen))
+  idle_outside = model.ended.sum(lane => lane.idle_steps) - shown.sum(lane => lane.idle_steps)
+  (longest, added) = (spell_steps(most), spell_steps(idle_outside))
 
   var legend = List<Text>()
-  if most == 0 and unseen == 0 { legend.push("No pixel was ever idle.") }
+  if most == 0 and idle_outside == 0 { legend.push("No pixel was ever idle.") }
   if most > 0 {
     legend.push("Blank is never idle, and .:-=+*#%@ rises to {longest}.")
   }
 
-  if unseen > 0 {
+  if idle_outside > 0 {
     legend.push("Neighbors that run just {beyond(settings)} add {added}.")
   }
 

@@ -17,8 +17,14 @@ import ./together
 // `idle_steps` counts the steps that the pixel's block took without it.
 pub data Cell { state: State, idle_steps: Int }
 
-// The rows hold just the pixels in view. `has_unseen` says whether any others ran, as neighbors.
-pub data Picture { settings: Settings, rows: List<List<Cell>>, work: Tally, has_unseen: Bool }
+// The rows hold just the pixels in view. If others ran just outside it, as neighbors,
+// `idle_steps_outside` adds up their idle steps. It's none if none ran.
+pub data Picture {
+  settings: Settings,
+  rows: List<List<Cell>>,
+  work: Tally,
+  idle_steps_outside: Int?,
+}
 
 // The first cell is the pixel here.
 pub fn Picture.corner(self) -> Position { @settings.view().corner() }
@@ -76,9 +82,25 @@ pub fn render(code: Program, settings: Settings) -> Picture {
   (whole, view) = (covered(code, settings), settings.view())
   var work = Tally()
   var rows = render_bands(code, settings, whole, edit work)
+  idle_steps_outside = if whole == view { none } else { count_idle_outside(rows, whole, view) }
   keep(edit rows, view.top - whole.top, view.height)
   for edit row in rows { keep(edit row, view.left - whole.left, view.width) }
-  Picture { settings, rows, work, has_unseen: whole != view }
+  Picture { settings, rows, work, idle_steps_outside }
+}
+
+// `rows` are the cells of `whole`, which reaches at most one pixel past each edge of the view.
+fn count_idle_outside(rows: [List<Cell>], whole: Area, view: Area) -> Int {
+  var total = 0
+  for y, row in rows {
+    if view.top <= whole.top + y < view.bottom() {
+      if whole.left < view.left { total = tally.add(total, row[0].idle_steps) }
+      if whole.right() > view.right() { total = tally.add(total, row[row.size - 1].idle_steps) }
+    } else {
+      for cell in row { total = tally.add(total, cell.idle_steps) }
+    }
+  }
+
+  total
 }
 
 // Leaves just `count` items, from the one at `first`.

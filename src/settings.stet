@@ -23,8 +23,3 @@ pub fn Settings.view(self) -> Area {
 
   @crop else @size.area()
 }
-
-// What the report calls those pixels.
-pub fn Settings.view_name(self) -> Str {
-  if @crop is none { "picture" } else { "crop" }
-}

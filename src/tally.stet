@@ -42,7 +42,7 @@ pub fn Tally.record(edit self, line: Int, working: Size, idle: Size) {
   @entries = proof_only(@entries + [Entry { line, working, idle }])
 }
 
-pub fn add(count: Int, more: Size) -> Int { count.checked_add(more) else count_is_full() }
+pub fn add(count: Int, more: Int) -> Int { count.checked_add(more) else count_is_full() }
 
 // This is the only panic that's left in running a texture, and would take centuries to reach.
 pub fn count_is_full() -> never { panic("a count of steps has passed 2^63") }

@@ -1,5 +1,6 @@
 // Shows where branching left pixels idle: in the picture, and in the source.
 import unicode
+import ./outside
 import ./picture { Picture }
 import ./preview
 import ./tally { Tally, Work }
@@ -19,8 +20,7 @@ pub fn map(drawn: Picture) -> Text {
 }
 
 fn legend(drawn: Picture, most: Int) -> Text {
-  in_all = drawn.work.total().idle
-  if in_all == 0 { return "No pixel was ever idle.\n" }
+  if drawn.work.total().idle == 0 { return "No pixel was ever idle.\n" }
 
   var text = ""
   if most > 0 {
@@ -28,14 +28,15 @@ fn legend(drawn: Picture, most: Int) -> Text {
   }
 
   // The lines' numbers include these pixels, but the map has no place for them.
-  outside = in_all - drawn.rows.sum(row => row.sum(cell => cell.idle_steps))
-  view = drawn.settings.view_name()
-  if outside > 0 {
-    text.add("Neighbors that run just outside the {view} add {spell_idle(outside)}.\n")
-  }
+  if drawn.idle_steps_outside is some(steps) {
+    place = outside.place(drawn.settings)
+    if steps > 0 {
+      text.add("Neighbors that run just {place} add {spell_idle(steps)}.\n")
+    }
 
-  if most > 0 and drawn.has_unseen {
-    text.add("Some of the waiting may be for neighbors just outside the {view}.\n")
+    if most > 0 {
+      text.add("Some of the waiting may be for neighbors just {place}.\n")
+    }
   }
 
   text
