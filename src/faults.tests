@@ -33,7 +33,8 @@ test "a missing neighbor's message says why it's missing" {
 
   size = Extent { width: 2, height: 1 }
   settings = Settings { size, block: Extent { width: 1, height: 1 }, max_steps: 100 }
-  expect describe(:no_neighbor(:across, :in_another_block), Position { x: 0, y: 0 }, settings)
+  fault = Fault { line: 1, cause: :no_neighbor(:across, :in_another_block) }
+  expect Complaint(fault, Position { x: 0, y: 0 }, settings).describe()
     == "dx needs a neighbor that is in another block (give --block even sides)"
 }
 

@@ -1,10 +1,8 @@
 // Prints pixels' colors as numbers. Unlike in the preview, they aren't clamped.
 import unicode
 import ./area { Area, Position }
-import ./faults
+import ./complaint { Complaint }
 import ./picture { Picture }
-import ./pixel { Fault }
-import ./settings { Settings }
 
 // The corners and the center.
 pub fn landmarks(view: Area) -> List<Position> {
@@ -35,7 +33,13 @@ pub fn sample(drawn: Picture, positions: [Position]) -> Text {
         rounded(color.green),
         rounded(color.blue),
       ]
-      :stopped(fault) => ["{position}", "-", "-", "-", reason(fault, position, drawn.settings)]
+      :stopped(fault) => [
+        "{position}",
+        "-",
+        "-",
+        "-",
+        reason(Complaint(fault, position, drawn.settings)),
+      ]
       :running => panic("a picture's pixels have all ended")
     })
   }
@@ -50,7 +54,10 @@ pub fn of_row(drawn: Picture, row: Size) -> Text {
     Position { x, y } = drawn.corner().moved(column, row)
     match cell.state {
       :finished(color) => lines.add("{x} {y} {color.red} {color.green} {color.blue}\n")
-      :stopped(fault) => lines.add("{x} {y} {reason(fault, Position { x, y }, drawn.settings)}\n")
+      :stopped(fault) => {
+        complaint = Complaint(fault, Position { x, y }, drawn.settings)
+        lines.add("{x} {y} {reason(complaint)}\n")
+      }
       :running => panic("a picture's pixels have all ended")
     }
   }
@@ -63,6 +70,6 @@ fn rounded(channel: F64) -> Text {
   if channel.abs() < 1e15 { channel.round_to(4).to_fixed(4) } else { "{channel}" }
 }
 
-fn reason(fault: Fault, position: Position, settings: Settings) -> Text {
-  "stopped at line {fault.line}: {faults.describe(fault.cause, position, settings)}"
+fn reason(complaint: Complaint) -> Text {
+  "stopped at line {complaint.fault.line}: {complaint.describe()}"
 }
