@@ -50,17 +50,7 @@ pub fn Block.run(edit self, code: Program, edit work: Tally) -> Int {
     }
 
     spec before = @group()
-    prove every member in @pixels {
-      code.instructions.get(member.at) is some(instruction)
-        and layout.is_line(instruction.line)
-        and member.can_take(instruction.action)
-        and member.registers.size == code.register_count
-        and code.outline.reaches(member.at)
-    } by {
-      bounds.has_instruction(code, member)
-    }
-
-    proof bounds.holds_after_step(code, before, address)
+    proof bounds.can_step(code, before, address)
     working = @step(code, address)
     work.record(code.instructions[address].line, working, idle: @pixels.size - working)
     proof together.takes_step(code, before, address)
@@ -77,16 +67,7 @@ pub fn Block.advance(edit self, code: Program, index: Size) {
   claim bounds.holds_group(code, @group())
 
   while @next_address() is some(address) {
-    prove every member in @pixels {
-      code.instructions.get(member.at) is some(instruction)
-        and member.can_take(instruction.action)
-        and member.registers.size == code.register_count
-        and code.outline.reaches(member.at)
-    } by {
-      bounds.has_instruction(code, member)
-    }
-
-    proof bounds.holds_after_step(code, @group(), address)
+    proof bounds.can_step(code, @group(), address)
     is_its_turn = is_on(@pixels[index], address)
     _ = @step(code, address)
     if is_its_turn { return }

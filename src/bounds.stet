@@ -39,8 +39,27 @@ pub proof fn holds_at_start(code: Program, settings: Settings, within: Area) {
   claim holds_group(code, tiling.at_start(code, settings, within))
 }
 
+// Each pixel can take its instruction, so the group's next step is safe, and leaves it in bounds.
+pub proof fn can_step(code: Program, group: Group, address: Address) {
+  require holds_group(code, group)
+
+  claim every member in group.pixels {
+    code.instructions.get(member.at) is some(instruction)
+      and layout.is_line(instruction.line)
+      and member.can_take(instruction.action)
+      and member.registers.size == code.register_count
+      and code.outline.reaches(member.at)
+  } by {
+    has_instruction(code, member)
+  }
+
+  claim holds_group(code, group.after(code, address))
+
+  holds_after_step(code, group, address)
+}
+
 // The instruction that a pixel needs is there, and the pixel has all that it names.
-pub proof fn has_instruction(code: Program, member: Pixel) {
+proof fn has_instruction(code: Program, member: Pixel) {
   require holds(code, member)
 
   claim code.instructions.get(member.at) is some(instruction)
@@ -50,7 +69,7 @@ pub proof fn has_instruction(code: Program, member: Pixel) {
   claim code.outline.reaches(member.at)
 }
 
-pub proof fn holds_after_step(code: Program, group: Group, address: Address) {
+proof fn holds_after_step(code: Program, group: Group, address: Address) {
   require holds_group(code, group)
 
   claim holds_group(code, group.after(code, address))
