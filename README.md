@@ -251,7 +251,7 @@ Those errors are listed and counted apart from the ones about drawn neighbors.
 
 The proofs start at the compiled instructions, and end at the picture and the counts that are handed
 to the code that prints them. They hold for any texture that compiles, and any picture size, crop,
-block size and step limit. src/alone.stet, src/together.stet and src/tiling.stet say what running a
+block size and step limit. src/proofs/alone.stet, src/proofs/together.stet and src/proofs/tiling.stet say what running a
 pixel, a block and a picture means, and the real code is proved to do just that. For every rule
 below, compiling your source, the arithmetic and the printing are only tested.
 

@@ -5,13 +5,13 @@
 import ./area { Area, Extent, Position, Side, Span }
 import ./arithmetic { Operation }
 import ./block { Block }
-import ./bounds
 import ./picture
 import ./program { Program }
-import ./quads
+import ./proofs/in_bounds
+import ./proofs/quads
+import ./proofs/tiling
 import ./runs { Run }
 import ./settings { Settings }
-import ./tiling
 
 // `settings` are those of the ordinary run. The pixel has to get a color in both runs.
 pub fn line(code: Program, settings: Settings, position: Position, run: Run) -> Int? {
@@ -23,8 +23,8 @@ pub fn line(code: Program, settings: Settings, position: Position, run: Run) -> 
 }
 
 fn first_jump(code: Program, take ordinary: Block, take shifted: Block, index: Size) -> Int? {
-  proved require bounds.holds_group(code, ordinary.group())
-    and bounds.holds_group(code, shifted.group())
+  proved require in_bounds.holds_group(code, ordinary.group())
+    and in_bounds.holds_group(code, shifted.group())
 
   // Until a comparison comes out differently, the pixel runs the same instructions in both.
   while ordinary.pixels[index].state is :running {

@@ -5,15 +5,15 @@
 // part at a branch meet again at its end, provided that the code is laid out in the order of the
 // source, and that each loop jumps back only from its last instruction. A helper comes before its
 // callers, so a call ends before any pixel that skipped it moves on. layout.stet checks that the
-// code is like that, and passes.stet and calls.stet prove what follows.
-import ./alone
+// code is like that, and proofs/same_pass.stet and proofs/same_call.stet prove what follows.
 import ./area { Area }
-import ./bounds
 import ./layout
 import ./pixel { Pixel, Reply }
 import ./program { Address, Axis, Operand, Program }
+import ./proofs/alone
+import ./proofs/in_bounds
+import ./proofs/together { Group }
 import ./tally { Tally }
-import ./together { Group }
 
 pub data Block { area: Area, pixels: List<Pixel> }
 
@@ -21,7 +21,7 @@ pub spec fn Block.group(self) -> Group { Group { area: @area, pixels: @pixels } 
 
 // Runs until every pixel has finished or stopped, and returns how many steps that took.
 pub fn Block.run(edit self, code: Program, edit work: Tally) -> Int {
-  proved require bounds.holds_group(code, @group())
+  proved require in_bounds.holds_group(code, @group())
 
   claim never panics except [tally.count_is_full]
   claim @pixels.size == old @pixels.size
@@ -41,7 +41,7 @@ pub fn Block.run(edit self, code: Program, edit work: Tally) -> Int {
     invariant steps + @group().steps(code).size == (old self).group().steps(code).size
     invariant work.entries + together.entries(@group().steps(code))
       == old work.entries + together.entries((old self).group().steps(code))
-    invariant bounds.holds_group(code, @group())
+    invariant in_bounds.holds_group(code, @group())
     decreases @group().fuel()
     invariant if not code.compares_neighbors() {
       every index, start in old @pixels {
@@ -50,7 +50,7 @@ pub fn Block.run(edit self, code: Program, edit work: Tally) -> Int {
     }
 
     spec before = @group()
-    proof bounds.can_step(code, before, address)
+    proof in_bounds.can_step(code, before, address)
     working = @step(code, address)
     work.record(code.instructions[address].line, working, idle: @pixels.size - working)
     proof together.takes_step(code, before, address)
@@ -62,12 +62,12 @@ pub fn Block.run(edit self, code: Program, edit work: Tally) -> Int {
 
 // Runs until the pixel at `index` has taken one step.
 pub fn Block.advance(edit self, code: Program, index: Size) {
-  proved require bounds.holds_group(code, @group())
+  proved require in_bounds.holds_group(code, @group())
 
-  claim bounds.holds_group(code, @group())
+  claim in_bounds.holds_group(code, @group())
 
   while @next_address() is some(address) {
-    proof bounds.can_step(code, @group(), address)
+    proof in_bounds.can_step(code, @group(), address)
     is_its_turn = is_on(@pixels[index], address)
     _ = @step(code, address)
     if is_its_turn { return }

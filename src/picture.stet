@@ -1,18 +1,18 @@
 // Cuts a picture into blocks, and runs each of them.
 import ./area { Area, Position, Side }
 import ./block { Block }
-import ./bounds
-import ./drawing
-import ./gathering
-import ./paths
 import ./pixel { Pixel, State, StepCount }
 import ./program { Number, Program }
-import ./quads
+import ./proofs/drawing
+import ./proofs/gathering
+import ./proofs/in_bounds
+import ./proofs/one_path
+import ./proofs/quads
+import ./proofs/tiling
+import ./proofs/together
 import ./runs { Offset }
 import ./settings { Settings }
 import ./tally { Tally }
-import ./tiling
-import ./together
 
 // `idle_steps` counts the steps that the pixel's block took without it.
 pub data Cell { state: State, idle_steps: Int }
@@ -75,7 +75,7 @@ pub fn render(code: Program, settings: Settings) -> Picture {
     drawing.even_blocks_draw_as_quads(result, code)
   }
 
-  claim if paths.has_one_path(code, settings) { drawing.has_no_waste(result) } by {
+  claim if one_path.has_one_path(code, settings) { drawing.has_no_waste(result) } by {
     drawing.one_path_wastes_nothing(result, code)
   }
 
@@ -248,7 +248,7 @@ pub inline fn starting_block(code: Program, settings: Settings, within: Area) ->
 
   claim never panics
   claim identical(result.group(), tiling.at_start(code, settings, within))
-  claim bounds.holds_group(code, result.group())
+  claim in_bounds.holds_group(code, result.group())
 
   pixels = List.filled_by(within.width * within.height, index => {
     (x, y) = (within.coordinate(index, :across), within.coordinate(index, :down))

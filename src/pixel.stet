@@ -1,10 +1,10 @@
 // One pixel's state, and what an instruction does to it when it's switched on. Nothing here can see
 // another pixel.
-import ./alone
 import ./arithmetic { Operation }
 import ./layout
 import ./program { Action, Address, Axis, Instruction, Number, Operand, Program, Register }
-import ./together
+import ./proofs/alone
+import ./proofs/together
 
 pub type StepCount = Int where it >= 0
 pub data Color { red: Number, green: Number, blue: Number }

@@ -1,9 +1,9 @@
 // Draws the shifted runs of a picture, and gathers each pixel's outcome.
 import ./area { Position }
-import ./gathering
 import ./outcome { Outcome }
 import ./picture { Cell, Picture }
 import ./program { Program }
+import ./proofs/gathering
 import ./runs { Run }
 import ./settings { Settings }
 

@@ -1,9 +1,9 @@
 // What it means to draw a picture in blocks. Only claims use this.
-import ./area { Area, Side }
-import ./pixel { Pixel, State }
-import ./program { Number, Program }
-import ./runs { Offset }
-import ./settings { Settings }
+import ../area { Area, Side }
+import ../pixel { Pixel, State }
+import ../program { Number, Program }
+import ../runs { Offset }
+import ../settings { Settings }
 import ./together { Group, Step }
 
 // How the pixel in this column and row ends.

@@ -1,8 +1,8 @@
 // Proves that the pixels of a step in a helper all got there through the same calls.
-import ./area { Area }
-import ./bounds
-import ./program { Address, HelperId, Program }
-import ./settings { Settings }
+import ../area { Area }
+import ../program { Address, HelperId, Program }
+import ../settings { Settings }
+import ./in_bounds
 import ./tiling
 import ./together { Group, is_on }
 
@@ -22,7 +22,7 @@ pub proof fn same_step_is_same_call(code: Program, settings: Settings, block: Ar
   }
 
   // What follows rests on the block starting with every pixel in bounds.
-  bounds.holds_at_start(code, settings, block)
+  in_bounds.holds_at_start(code, settings, block)
   prove every index, member in pixels {
     if is_on(member, address) {
       way_back(code, member.return_to, address)
@@ -59,7 +59,7 @@ spec fn latest(code: Program, group: Group, time: Int) -> [Int] {
 
 // No helper is called again while a pixel is in it, since that pixel's instruction is earlier.
 proof fn follows_latest(code: Program, group: Group, index: Int, time: Int) {
-  require bounds.holds_group(code, group), 0 <= time <= group.steps(code).size
+  require in_bounds.holds_group(code, group), 0 <= time <= group.steps(code).size
   require every member in group.pixels { member.at == code.entry }
   require group.at_time(code, time).pixels.get(index) is some(member) and member.state is :running
 
@@ -71,13 +71,13 @@ proof fn follows_latest(code: Program, group: Group, index: Int, time: Int) {
   if time == 0 { return }
   (before, step) = (group.at_time(code, time - 1), group.steps(code)[time - 1])
   together.step_at(code, group, time - 1)
-  bounds.holds_at_time(code, group, time - 1)
+  in_bounds.holds_at_time(code, group, time - 1)
   follows_latest(code, group, index, time - 1)
   keeps_way_back(code, before, index, step.address, latest(code, group, time - 1))
 }
 
 proof fn keeps_way_back(code: Program, group: Group, index: Int, address: Address, table: [Int]) {
-  require bounds.holds_group(code, group), together.earliest(group.pixels) == address
+  require in_bounds.holds_group(code, group), together.earliest(group.pixels) == address
   require address < code.instructions.size, table.size == code.outline.exits.size
   require group.pixels.get(index) is some(member)
     and member.state is :running
@@ -96,7 +96,7 @@ proof fn keeps_way_back(code: Program, group: Group, index: Int, address: Addres
 
   member = group.pixels[index]
   leader = group.pixels.first_where(each => is_on(each, address)) else return
-  prove bounds.holds(code, leader) and bounds.holds(code, member)
+  prove in_bounds.holds(code, leader) and in_bounds.holds(code, member)
   if instruction.action is :call(helper, _) {
     prove code.outline.exits.get(helper) is some(exit) and exit < address
     ignores_earlier_helper(code, table, helper, address + 1, member.at)

@@ -1,10 +1,10 @@
 // Proves that a pixel stays within the code, so that no register, helper or address that it uses is
 // missing.
-import ./area { Area }
-import ./layout
-import ./pixel { Pixel }
-import ./program { Address, Program }
-import ./settings { Settings }
+import ../area { Area }
+import ../layout
+import ../pixel { Pixel }
+import ../program { Address, Program }
+import ../settings { Settings }
 import ./tiling
 import ./together { Group }
 

@@ -1,9 +1,9 @@
 // What it means to run a group of pixels in lockstep. Only claims use this.
+import ../area { Area }
+import ../pixel { Pixel, Reply }
+import ../program { Address, Axis, Instruction, Operand, Program, Register }
+import ../tally { Entry }
 import ./alone
-import ./area { Area }
-import ./pixel { Pixel, Reply }
-import ./program { Address, Axis, Instruction, Operand, Program, Register }
-import ./tally { Entry }
 
 // The pixels fill the area, row by row.
 pub spec data Group { area: Area, pixels: [Pixel] }

@@ -1,7 +1,7 @@
 // The path that a pixel takes through the code, and a proof that only differing paths waste work.
-import ./area
-import ./program { Address, Program }
-import ./settings { Settings }
+import ../area
+import ../program { Address, Program }
+import ../settings { Settings }
 import ./tiling
 import ./together { Group, Step }
 

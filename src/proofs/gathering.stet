@@ -1,10 +1,10 @@
 // What it means to gather a pixel's 17 runs, and proofs of what follows. Only claims use this.
+import ../area { Extent }
+import ../outcome { Outcome }
+import ../pixel { Color, State }
+import ../program { Program }
+import ../settings { Settings }
 import ./alone
-import ./area { Extent }
-import ./outcome { Outcome }
-import ./pixel { Color, State }
-import ./program { Program }
-import ./settings { Settings }
 import ./tiling
 
 // How the pixel in this column and row ends, in the run that the settings name.

@@ -1,11 +1,11 @@
 // Proves that the pixels of a step are exactly those at the same place in their own runs: the same
 // instruction, in the same pass of each loop and the same calls. So a difference never comes from
 // another pass or call, and a neighbor that comes to the same place is there to answer.
-import ./area { Area }
-import ./bounds
-import ./paths { path }
-import ./program { Address, Program }
-import ./settings { Settings }
+import ../area { Area }
+import ../program { Address, Program }
+import ../settings { Settings }
+import ./in_bounds
+import ./one_path { path }
 import ./tiling
 import ./together { Group, Step }
 
@@ -99,7 +99,7 @@ spec fn goes_backward(code: Program, address: Int) -> Bool {
 proof fn turns_are_visits(code: Program, group: Group, index: Int, time: Int, later: Int) {
   spec steps = group.steps(code)
 
-  require bounds.holds_group(code, group)
+  require in_bounds.holds_group(code, group)
   require steps.get(time) is some(step) and step.has(index) and later >= step.address
 
   claim turns(code, path(steps[..time], index), later) == visits(stream(steps[..time]), later)
@@ -125,7 +125,7 @@ proof fn passes_are_visits(code: Program, ran: [Address], top: Address, end: Int
 proof fn follows_stream(code: Program, group: Group, index: Int, time: Int, later: Int) {
   spec steps = group.steps(code)
 
-  require bounds.holds_group(code, group), 0 <= time <= steps.size
+  require in_bounds.holds_group(code, group), 0 <= time <= steps.size
   require group.at_time(code, time).pixels.get(index) is some(member)
     and member.state is :running
     and later >= member.at
@@ -138,13 +138,13 @@ proof fn follows_stream(code: Program, group: Group, index: Int, time: Int, late
   if time == 0 { return }
   (before, step) = (group.at_time(code, time - 1), steps[time - 1])
   together.step_at(code, group, time - 1)
-  bounds.holds_at_time(code, group, time - 1)
+  in_bounds.holds_at_time(code, group, time - 1)
   prove stream(steps[..time]) == stream(steps[..time - 1]) + [step.address]
   prove path(steps[..time], index)
     == path(steps[..time - 1], index) + if step.has(index) { [step.address] } else { [] }
 
   if later >= before.pixels[index].at { follows_stream(code, group, index, time - 1, later) }
-  if step.has(index) and later == step.address { bounds.moves_forward(code, before, index) }
+  if step.has(index) and later == step.address { in_bounds.moves_forward(code, before, index) }
 }
 
 proof fn visits_add_up(ran: [Address], more: [Address], address: Int) {

@@ -1,6 +1,6 @@
 // What it means to run one pixel alone, with no block and no mask. Only claims use this.
-import ./pixel { Cause, Color, Fault, Pixel }
-import ./program { Instruction, Number, Operand, Program, Register }
+import ../pixel { Cause, Color, Fault, Pixel }
+import ../program { Instruction, Number, Operand, Program, Register }
 
 // The pixel once it has finished or stopped.
 pub spec fn at_end(code: Program, start: Pixel) -> Pixel {

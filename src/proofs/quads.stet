@@ -1,8 +1,8 @@
 // Proves that a pixel's outcome depends only on its own quad, even if the texture compares
 // neighbors.
-import ./area { Extent, partner }
-import ./program { Address, Program }
-import ./settings { Settings }
+import ../area { Extent, partner }
+import ../program { Address, Program }
+import ../settings { Settings }
 import ./tiling
 import ./together { Group, is_on }
 

@@ -1,11 +1,11 @@
 // What a drawn picture's cells have to hold, and proofs of what follows. Only claims use this.
+import ../area { Area }
+import ../picture { Cell, Picture }
+import ../program { Program }
+import ../settings { Settings }
 import ./alone
-import ./area { Area }
-import ./paths
-import ./picture { Cell, Picture }
-import ./program { Program }
+import ./one_path
 import ./quads
-import ./settings { Settings }
 import ./tiling
 import ./together
 
@@ -96,15 +96,15 @@ pub proof fn one_path_wastes_nothing(drawn: Picture, code: Program) {
   spec settings = drawn.settings
   spec view = settings.view()
 
-  require paths.has_one_path(code, settings), are_as_in_blocks(drawn.rows, code, settings, view)
+  require one_path.has_one_path(code, settings), are_as_in_blocks(drawn.rows, code, settings, view)
   require drawn.work.entries == together.entries(tiling.steps(code, settings))
 
   claim has_no_waste(drawn)
 
-  paths.no_line_is_idle(code, settings)
+  one_path.no_line_is_idle(code, settings)
   prove every y, row in drawn.rows {
     every x, cell in row { cell.idle_steps == 0 }
   } by {
-    paths.no_pixel_is_idle(code, settings, view.left + x, view.top + y)
+    one_path.no_pixel_is_idle(code, settings, view.left + x, view.top + y)
   }
 }

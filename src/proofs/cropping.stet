@@ -1,11 +1,11 @@
 // Proves that a crop shows what the whole picture has there, even where it cuts blocks and quads.
-import ./area { Position }
-import ./blame
+import ../area { Position }
+import ../blame
+import ../program { Program }
+import ../runs { Run }
+import ../settings { Settings }
 import ./gathering
-import ./program { Program }
 import ./quads
-import ./runs { Run }
-import ./settings { Settings }
 import ./tiling
 
 spec fn uncropped(settings: Settings) -> Settings { Settings { ..settings, crop: none } }
