@@ -91,7 +91,8 @@ pub proof fn surroundings_are_enough(code: Program, settings: Settings, position
   quads.part_runs_alone(code, part, whole)
 }
 
-pub proof fn block_size_is_ignored(
+// Unless the texture compares neighbors, the same line is blamed for any block size.
+pub proof fn line_ignores_block_size(
   code: Program,
   settings: Settings,
   block: Extent,

@@ -42,7 +42,10 @@ pub spec fn Picture.is_of(self, code: Program, settings: Settings) -> Bool {
   @settings == settings and @rows.size == view.height and every y, row in @rows {
     row.size == view.width and every x, cell in row {
       cell.state is not :running
-        and identical(cell.state, gathering.state_at(code, settings, view.left + x, view.top + y))
+        and identical(
+          cell.state,
+          gathering.state_in_run(code, settings, view.left + x, view.top + y),
+        )
     }
   }
 }

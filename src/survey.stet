@@ -22,12 +22,12 @@ pub spec fn Survey.has_shifted_error(self) -> Bool {
 }
 
 pub spec fn Survey.is_of(self, code: Program, settings: Settings) -> Bool {
-  identical(@code, code) and @settings == settings and @has_runs(17)
+  identical(@code, code) and @settings == settings and @has_runs(gathering.run_count)
 }
 
 // Each pixel in view has the outcome of its own first `count` runs.
 spec fn Survey.has_runs(self, count: Int) -> Bool {
-  require 0 <= count <= 17
+  require 0 <= count <= gathering.run_count
 
   view = @settings.view()
   @rows.size == view.height and every y, row in @rows {
@@ -62,7 +62,10 @@ pub fn of(code: Program, settings: Settings, ordinary: Picture) -> Survey {
       prove every y, row in surveyed.rows {
         every x, pixel in row {
           identical(
-            gathering.gathered(gathering.states_at(code, settings, corner.x + x, corner.y + y), 17),
+            gathering.gathered(
+              gathering.states_at(code, settings, corner.x + x, corner.y + y),
+              gathering.run_count,
+            ),
             pixel,
           )
         }

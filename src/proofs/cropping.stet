@@ -25,8 +25,8 @@ pub proof fn pixel_is_unchanged(code: Program, settings: Settings, x: Int, y: In
     tiling.first_state(code, uncropped(settings), x, y),
   )
   claim identical(
-    gathering.state_at(code, settings, x, y),
-    gathering.state_at(code, uncropped(settings), x, y),
+    gathering.state_in_run(code, settings, x, y),
+    gathering.state_in_run(code, uncropped(settings), x, y),
   )
 
   if not code.compares_neighbors() { return }
@@ -47,7 +47,7 @@ pub proof fn runs_are_unchanged(code: Program, settings: Settings, x: Int, y: In
     gathering.states_at(code, uncropped(settings), x, y),
   )
 
-  prove every run in 0..17 {
+  prove every run in 0..gathering.run_count {
     identical(
       gathering.states_at(code, settings, x, y)[run],
       gathering.states_at(code, uncropped(settings), x, y)[run],

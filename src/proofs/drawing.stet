@@ -88,7 +88,7 @@ pub proof fn even_blocks_draw_as_quads(drawn: Picture, code: Program) {
       )
     }
   } by {
-    quads.block_size_is_ignored(code, settings, view.left + x, view.top + y)
+    quads.even_block_ends_as_quad(code, settings, view.left + x, view.top + y)
   }
 }
 

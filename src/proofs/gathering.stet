@@ -7,8 +7,15 @@ import ../settings { Settings }
 import ./alone
 import ./tiling
 
-// How the pixel in this column and row ends, in the run that the settings name.
-pub spec fn state_at(code: Program, settings: Settings, x: Int, y: Int) -> State {
+// These aren't taken from runs.stet, on purpose. They're the spec's own, so that a slip in the
+// code's numbers fails a proof.
+pub const run_count = 17
+const ordinary_run = 8
+
+// How the pixel in this column and row ends, in the run that the settings name. `tiling.state_at`
+// always runs the pixel's block. This runs the pixel alone wherever it can, and so doesn't depend
+// on the block size there. `picture.render` is proved to agree with both.
+pub spec fn state_in_run(code: Program, settings: Settings, x: Int, y: Int) -> State {
   if code.compares_neighbors() { return tiling.state_at(code, settings, x, y) else :running }
   alone.at_end(code, tiling.first_state(code, settings, x, y)).state
 }
@@ -17,22 +24,22 @@ pub spec fn state_at(code: Program, settings: Settings, x: Int, y: Int) -> State
 pub spec fn states_at(code: Program, settings: Settings, x: Int, y: Int) -> [State] {
   opaque
 
-  claim result.size == 17
-  claim every run in 0..17 {
-    identical(result[run], state_at(code, Settings { ..settings, run }, x, y))
+  claim result.size == run_count
+  claim every run in 0..run_count {
+    identical(result[run], state_in_run(code, Settings { ..settings, run }, x, y))
   }
 
-  range_list(0, 17).map(run => state_at(code, Settings { ..settings, run }, x, y))
+  range_list(0, run_count).map(run => state_in_run(code, Settings { ..settings, run }, x, y))
 }
 
 // The outcome once the first `count` runs have been added. It's none if one of them hadn't ended.
 pub spec fn gathered(states: [State], count: Int) -> Outcome? {
-  require states.size == 17, 0 <= count <= 17
+  require states.size == run_count, 0 <= count <= run_count
 
   decreases count
 
   if count == 0 {
-    return if states[8] is :running { none } else { Outcome(states[8]) }
+    return if states[ordinary_run] is :running { none } else { Outcome(states[ordinary_run]) }
   }
 
   earlier = try gathered(states, count - 1)
@@ -43,13 +50,13 @@ pub spec fn gathered(states: [State], count: Int) -> Outcome? {
 // A pixel is measured just if it got a color in every run. Otherwise it has the error of the
 // ordinary run, or else that of the lowest.
 pub proof fn no_error_is_lost(states: [State], count: Int) {
-  require states.size == 17, 0 <= count <= 17
+  require states.size == run_count, 0 <= count <= run_count
 
   claim if gathered(states, count) is some(found) {
     match found {
-      :measured(_) => states[8] is :finished(_) and have_colors(states, count)
-      :stopped(fault) => identical(states[8], :stopped(fault))
-      :stopped_when_shifted(fault) => states[8] is :finished(_) and any run in 0..count {
+      :measured(_) => states[ordinary_run] is :finished(_) and have_colors(states, count)
+      :stopped(fault) => identical(states[ordinary_run], :stopped(fault))
+      :stopped_when_shifted(fault) => states[ordinary_run] is :finished(_) and any run in 0..count {
         identical(states[run], :stopped(fault)) and have_colors(states, run)
       }
     }
@@ -65,16 +72,16 @@ spec fn have_colors(states: [State], count: Int) -> Bool {
 }
 
 pub proof fn equal_colors_are_kept(states: [State], color: Color) {
-  require states.size == 17,
+  require states.size == run_count,
     every state in states { state is :finished(own) and looks_same(own, color) }
 
-  claim gathered(states, 17) is some(:measured(spread))
+  claim gathered(states, run_count) is some(:measured(spread))
     and spread.shimmer() == 0.0
     and spread.smooth().red == color.red.clamp(0.0, 1.0)
     and spread.smooth().green == color.green.clamp(0.0, 1.0)
     and spread.smooth().blue == color.blue.clamp(0.0, 1.0)
 
-  never_drifts(states, color, 17)
+  never_drifts(states, color, run_count)
 }
 
 spec fn looks_same(one: Color, other: Color) -> Bool {
@@ -84,7 +91,7 @@ spec fn looks_same(one: Color, other: Color) -> Bool {
 }
 
 proof fn never_drifts(states: [State], color: Color, count: Int) {
-  require states.size == 17, 0 <= count <= 17
+  require states.size == run_count, 0 <= count <= run_count
   require every state in states { state is :finished(own) and looks_same(own, color) }
 
   claim gathered(states, count) is some(:measured(spread))
@@ -102,15 +109,19 @@ spec fn is_still(channel: outcome.Channel, level: F64) -> Bool {
 
 // So the later runs can be skipped once every pixel has stopped.
 pub proof fn stays_stopped(states: [State], count: Int) {
-  require states.size == 17, 0 <= count <= 17, gathered(states, count) is not some(:measured(_))
+  require states.size == run_count,
+    0 <= count <= run_count,
+    gathered(states, count) is not some(:measured(_))
 
-  claim identical(gathered(states, 17), gathered(states, count))
-  decreases 17 - count
+  claim identical(gathered(states, run_count), gathered(states, count))
+  decreases run_count - count
 
-  if count < 17 { stays_stopped(states, count + 1) }
+  if count < run_count { stays_stopped(states, count + 1) }
 }
 
-pub proof fn block_size_is_ignored(
+// Unless the texture compares neighbors, each of a pixel's runs ends the same for any block size.
+// So its smooth color, shimmer and error are the same too.
+pub proof fn runs_ignore_block_size(
   code: Program,
   settings: Settings,
   block: Extent,

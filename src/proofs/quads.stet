@@ -15,7 +15,7 @@ pub spec fn in_quads(settings: Settings) -> Settings {
 }
 
 // A pixel in a block with even sides ends just as it does when its quad runs alone.
-pub proof fn block_size_is_ignored(code: Program, settings: Settings, x: Int, y: Int) {
+pub proof fn even_block_ends_as_quad(code: Program, settings: Settings, x: Int, y: Int) {
   require has_even_blocks(settings)
 
   claim identical(
