@@ -1,10 +1,9 @@
 import ./compiler
+import ./helpers { quad, settings_of }
 
 // Follows the only pixel of a picture. Its u goes from 0.5 in the ordinary run to 1/34 in run 0.
 fn blamed_in(source: Str) -> Int? {
-  size = Extent { width: 1, height: 1 }
-  settings = Settings { size, block: Extent { width: 2, height: 2 }, max_steps: 1000 }
-  line(compiler.compile(source), settings, Position { x: 0, y: 0 }, run: 0)
+  line(compiler.compile(source), settings_of(1, 1, quad), Position { x: 0, y: 0 }, run: 0)
 }
 
 fn blamed(body: Str) -> Int? { blamed_in("fn texture(u, v) \{ {body}\nreturn u }") }

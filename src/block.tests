@@ -1,24 +1,14 @@
-import ./pixel { Color, State }
-import ./program { Action, Instruction }
+import ./helpers { gray, program_of }
 
 const u: Operand = :register(program.u_register)
 const zero: Operand = :constant(0.0)
 const one: Operand = :constant(1.0)
-
-// Each action gets a line of its own.
-fn program_of(actions: [Action]) -> Program {
-  instructions =
-    List.filled_by(actions.size, at => Instruction { action: actions[at], line: at + 1 })
-  Program.of(instructions, entry: 0, register_count: 3) else panic("a bad layout")
-}
 
 // Makes a row of pixels whose u is 0, 1, 2 and so on.
 fn row_of(width: Size, code: Program) -> Block {
   area = Area { left: 0, top: 0, width, height: 1 }
   Block { area, pixels: List.filled_by(width, x => Pixel(code, F64(x), 0.0, 100)) }
 }
-
-fn gray(level: F64) -> State { :finished(Color { red: level, green: level, blue: level }) }
 
 test "a pixel that skips a division by zero raises no error" {
   code = program_of([:jump_unless(u, 2), :compute(0, :divide, one, u, zero), :finish(u, u, u)])

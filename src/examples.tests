@@ -1,11 +1,9 @@
 // Checks that the textures in examples/ show what their comments say.
-import ./area { Area, Extent }
-import ./compiler
+import ./area { Area, Extent, Side }
 import ./faults
-import ./picture { Picture }
+import ./helpers { draw, settings_of, survey_of }
 import ./settings { Settings }
 import ./shimmer
-import ./survey
 
 const files = embed "../examples/"
 
@@ -14,14 +12,14 @@ fn source_of(name: Str) -> Text {
   bytes.utf8_lossy()
 }
 
-fn draw(source: Str, block_side: Int = 4) -> Picture {
-  size = Extent { width: 32, height: 16 }
-  block = Extent { width: block_side, height: block_side }
-  picture.render(compiler.compile(source), Settings { size, block, max_steps: 100_000 })
+fn in_blocks_of(side: Side) -> Settings {
+  settings_of(32, 16, Extent { width: side, height: side }, max_steps: 100_000)
 }
 
+fn errors_in(source: Str) -> List<Text> { faults.summarize(draw(source, in_blocks_of(4))) }
+
 fn reds(name: Str, y: Size) -> List<F64> {
-  draw(source_of(name)).rows[y].map(cell => {
+  draw(source_of(name), in_blocks_of(4)).rows[y].map(cell => {
     :finished(color) = cell.state else panic("a pixel has no color")
     F64(color.red)
   })
@@ -29,11 +27,11 @@ fn reds(name: Str, y: Size) -> List<F64> {
 
 test "the sound examples have no errors" {
   name = each("disc", "mandelbrot", "marble", "floor", "floor_speed", "floor_filtered")
-  expect faults.summarize(draw(source_of(name))).is_empty()
+  expect errors_in(source_of(name)).is_empty()
 }
 
 test "larger blocks waste more on the Mandelbrot set" {
-  idle = [1, 2, 16].map(side => draw(source_of("mandelbrot"), side).work.total().idle)
+  idle = [1, 2, 16].map(side => draw(source_of("mandelbrot"), in_blocks_of(side)).work.total().idle)
   expect 0 == idle[0] < idle[1] < idle[2]
 }
 
@@ -48,9 +46,8 @@ test "the floor changes too fast at the horizon, and filtering makes it gray the
 const small = Extent { width: 32, height: 8 }
 
 fn shimmer_total(source: Str, size: Extent = small, crop: Area? = none) -> Text {
-  code = compiler.compile(source)
   settings = Settings { size, block: small, max_steps: 100_000, crop }
-  shimmer.map(survey.of(code, settings, picture.render(code, settings))).lines()[small.height + 2]
+  shimmer.map(survey_of(source, settings)).lines()[small.height + 2]
 }
 
 test "the floor shimmers as README.md shows, and much less once it's filtered" {
@@ -68,9 +65,9 @@ test "a patch of the floor at 1920x1080 shimmers as README.md shows" {
 
 test "the broken rings are mended by comparing before the branch" {
   broken = source_of("rings_broken")
-  expect faults.summarize(draw(broken)).any(message => message.contains("it has returned"))
+  expect errors_in(broken).any(message => message.contains("it has returned"))
 
   blur = "  let blur = fwidth(r * 6)\n"
   mended = broken.replace(blur, "").replace("  if r >", "{blur}  if r >")
-  expect faults.summarize(draw(mended)).is_empty()
+  expect errors_in(mended).is_empty()
 }

@@ -1,10 +1,10 @@
 import ./area { Area, Extent }
-import ./compiler
+import ./helpers { draw, settings_of, single, survey_of, texture_of }
 
 fn messages(body: Str) -> List<Text> {
-  size = Extent { width: 4, height: 2 }
-  code = compiler.compile("fn texture(u, v) \{\n{body}\n}")
-  summarize(picture.render(code, Settings { size, block: size, max_steps: 100 }))
+  summarize(
+    draw(texture_of([body]), settings_of(4, 2, Extent { width: 4, height: 2 }, max_steps: 100))
+  )
 }
 
 test "errors are grouped by line and kind, and a good picture has none" {
@@ -31,20 +31,18 @@ test "a missing neighbor's message says why it's missing" {
   expect reason(`if v < 0.5 { u = dy(u) } return u`)
     == "dy needs a neighbor that is switched off on another path"
 
-  size = Extent { width: 2, height: 1 }
-  settings = Settings { size, block: Extent { width: 1, height: 1 }, max_steps: 100 }
+  settings = settings_of(2, 1, single)
   fault = Fault { line: 1, cause: :no_neighbor(:across, :in_another_block) }
   expect Complaint(fault, Position { x: 0, y: 0 }, settings).describe()
     == "dx needs a neighbor that is in another block (give --block even sides)"
 }
 
 test "a crop lists only its own errors, by their places in the whole picture" {
-  code = compiler.compile(`fn texture(u, v) { return sqrt(0.72 - u) }`)
-  size = Extent { width: 4, height: 4 }
+  source = `fn texture(u, v) { return sqrt(0.72 - u) }`
   crop = Area { left: 2, top: 1, width: 2, height: 2 }
-  settings = Settings { size, block: size, max_steps: 100, crop }
-  drawn = picture.render(code, settings)
-  expect summarize(drawn) == ["line 1: square root of a negative number, at pixel 3,1 and 1 more"]
-  expect summarize_shifted(survey.of(code, settings, drawn))
+  settings = settings_of(4, 4, Extent { width: 4, height: 4 }, max_steps: 100, crop: crop)
+  expect summarize(draw(source, settings))
+    == ["line 1: square root of a negative number, at pixel 3,1 and 1 more"]
+  expect summarize_shifted(survey_of(source, settings))
     == ["line 1: square root of a negative number, at pixel 2,1 and 1 more (shifted)"]
 }

@@ -1,6 +1,7 @@
 // These tests run the real main on a simulated machine.
 import server/scenarios { CommandResult, run_command, start_command }
 import ./area { Side }
+import ./helpers { texture_of }
 import ./samples
 
 const ramp = `fn texture(u, v) { return u }`
@@ -482,9 +483,6 @@ test "a shifted run's error counts only if a section needs that run" with scenar
     expect run_command("in -s 1x1 --show smooth").exit_code == 1
   })
 }
-
-// The first of these is line 2.
-fn texture_of(lines: [Str]) -> Text { "fn texture(u, v) \{\n  {lines.join("\n  ")}\n}\n" }
 
 test "a softened edge doesn't shimmer" with scenarios {
   with_texture(texture_of(["let w = fwidth(u)", "return smoothstep(0.3 - w, 0.3 + w, u)"]), () => {

@@ -7,14 +7,13 @@ import math
 import random
 import ./area { Area, Extent, Position }
 import ./blame
-import ./compiler
 import ./faults
+import ./helpers { draw, quad, settings_of, single, survey_of }
 import ./picture { Picture }
 import ./pixel { Absence, State }
-import ./program { Axis, Program }
+import ./program { Axis }
 import ./samples { Body, Builtin, Line, Operator, Sample, Term, Test }
 import ./settings { Settings }
-import ./survey { Survey }
 import ./tally { Work }
 import ./values
 import ./waste
@@ -452,10 +451,6 @@ fn ending_of(state: State) -> Ending? {
   }
 }
 
-fn draw(sample: Sample, settings: Settings) -> Picture {
-  picture.render(compiler.compile(sample.source), settings)
-}
-
 fn Model.shown(self, settings: Settings) -> List<Lane> {
   pixels = in_view(settings)
   @ended.filter(lane => pixels.has((lane.x, lane.y)))
@@ -476,9 +471,6 @@ fn expect_endings(drawn: Picture, lanes: [Lane]) {
 type Side = Int where 1 <= it <= 9
 type Quads = Int where 1 <= it <= 5
 
-const single = Extent { width: 1, height: 1 }
-const quad = Extent { width: 2, height: 2 }
-
 // Half of the runs get a step limit that some of their pixels may reach. Generated numbers would
 // mostly be tiny, so these come from the seed.
 fn settings_for(seed: u32, block: Extent) -> Settings {
@@ -495,7 +487,7 @@ test "without comparisons, each pixel ends as it does alone" (
   sample = samples.make_up(seed, compares: false)
   settings = settings_for(seed, Extent { width, height })
   alone = run_model(sample, Settings { ..settings, block: single })
-  expect_endings(draw(sample, settings), alone.ended)
+  expect_endings(draw(sample.source, settings), alone.ended)
 }
 
 test "with comparisons, any even block ends as its quads do alone" (
@@ -506,11 +498,11 @@ test "with comparisons, any even block ends as its quads do alone" (
   sample = samples.make_up(seed, compares: true)
   settings = settings_for(seed, Extent { width: 2 * across, height: 2 * down })
   in_quads = run_model(sample, Settings { ..settings, block: quad })
-  expect_endings(draw(sample, settings), in_quads.shown(settings))
+  expect_endings(draw(sample.source, settings), in_quads.shown(settings))
 }
 
 fn expect_as_model(sample: Sample, settings: Settings) {
-  (drawn, model) = (draw(sample, settings), run_model(sample, settings))
+  (drawn, model) = (draw(sample.source, settings), run_model(sample, settings))
   shown = model.shown(settings)
   expect_endings(drawn, shown)
   for lane in shown {
@@ -539,8 +531,8 @@ test "each line's steps and each pixel's idle steps are those of the model's mas
 
   // The block size changes only the waste.
   if not compares {
-    alone = draw(sample, Settings { ..settings, block: single }).work.total()
-    expect alone.idle == 0 and alone.working == draw(sample, settings).work.total().working
+    alone = draw(sample.source, Settings { ..settings, block: single }).work.total()
+    expect alone.idle == 0 and alone.working == draw(sample.source, settings).work.total().working
   }
 }
 
@@ -563,7 +555,7 @@ test "a crop's pixels end as in the whole picture, and its steps are the model's
   sample = samples.make_up(seed, compares, wavy)
   whole = settings_for(seed, Extent { width, height })
   settings = cropped(whole, seed)
-  expect_endings(draw(sample, settings), run_model(sample, whole).shown(settings))
+  expect_endings(draw(sample.source, settings), run_model(sample, whole).shown(settings))
   expect_as_model(sample, settings)
 }
 
@@ -605,7 +597,7 @@ test "the map's legend tells of just the neighbors that ran out of view" (
     legend.push("Some of the waiting may be for neighbors just {beyond(settings)}.")
   }
 
-  printed = waste.map(draw(sample, settings)).lines()
+  printed = waste.map(draw(sample.source, settings)).lines()
   expect printed.filter(line => line[0] is not '+' | '|').join("\n") == legend.join("\n")
 }
 
@@ -631,10 +623,10 @@ test "code that no pixel can reach changes no color and no count" (
 ) {
   sample = samples.make_up(seed, compares: false)
   settings = settings_for(seed, Extent { width, height })
-  plain = draw(sample, settings)
+  plain = draw(sample.source, settings)
   for expression in ["1 / 0", "dx(u)", "dy(v)", "fwidth(u * v)"] {
     source = with_unreached(sample.source, where_to, expression)
-    drawn = picture.render(compiler.compile(source), settings)
+    drawn = draw(source, settings)
     expect drawn.rows == plain.rows
     for line in 0..=source.lines().size {
       expect drawn.work.on_line(line) == plain.work.on_line(line)
@@ -644,16 +636,15 @@ test "code that no pixel can reach changes no color and no count" (
 
 test "an odd-sized picture is as the model says, at every step limit" {
   sample = samples.make_up(u32(each(0..12)), compares: true)
-  size = Extent { width: 3, height: 1 }
   for max_steps in 1..=80 {
-    expect_as_model(sample, Settings { size, block: Extent { width: 4, height: 2 }, max_steps })
+    expect_as_model(sample, settings_of(3, 1, Extent { width: 4, height: 2 }, max_steps))
   }
 }
 
 // Without this, the tests above could pass on textures that all end at their first line.
 test "the made-up textures reach every ending, and their pixels part" {
   var colors = 0, errors = 0, refusals = 0, parted = 0
-  settings = Settings { size: Extent { width: 8, height: 4 }, block: quad, max_steps: 1_000_000 }
+  settings = settings_of(8, 4, quad, max_steps: 1_000_000)
   for seed in 0..40 {
     ended = run_model(samples.make_up(u32(seed), compares: true), settings).ended
     colors += Int(ended.any(lane => lane.ending is some(:color(_))))
@@ -727,14 +718,9 @@ fn first_jump(ordinary: Lane, shifted: Lane) -> Int? {
   none
 }
 
-fn survey_of(code: Program, settings: Settings) -> Survey {
-  survey.of(code, settings, picture.render(code, settings))
-}
-
 // Returns the source of the line that's blamed for each shimmering pixel, or "-".
 fn expect_survey_as_model(sample: Sample, settings: Settings) -> List<Text> {
-  code = compiler.compile(sample.source)
-  surveyed = survey_of(code, settings)
+  surveyed = survey_of(sample.source, settings)
   var blamed = List<Text>()
   for lanes in run_all(sample, settings) {
     position = Position { x: lanes[8].x, y: lanes[8].y }
@@ -754,7 +740,7 @@ fn expect_survey_as_model(sample: Sample, settings: Settings) -> List<Text> {
     expect spread.furthest == colors.find_max_by(color => distance(color, colors[8]))
 
     line = first_jump(lanes[8], lanes[spread.furthest])
-    expect blame.line(code, settings, position, spread.furthest) == line
+    expect blame.line(surveyed.code, settings, position, spread.furthest) == line
     if spread.shimmer() >= 0.1 {
       blamed.push(if line is some(number) { sample.source.lines()[number - 1] } else { "-" })
     }
@@ -785,16 +771,14 @@ test "a crop's smooth colors, shimmer, errors and blame are the model's, and the
   settings = cropped(whole, seed)
   _ = expect_survey_as_model(sample, settings)
 
-  code = compiler.compile(sample.source)
-  (full, part) = (survey_of(code, whole), survey_of(code, settings))
+  (full, part) = (survey_of(sample.source, whole), survey_of(sample.source, settings))
   expect part.rows.flat_map(row => copy row) == in_view(settings).map(((x, y)) => full.rows[y][x])
 }
 
 // Without this, the tests above could pass on textures that never shimmer.
 test "the wavy textures are blamed on each kind of line, in blocks that cut quads too" {
   var blamed = List<Text>()
-  block = Extent { width: 3, height: 2 }
-  settings = Settings { size: Extent { width: 5, height: 3 }, block, max_steps: 1_000_000 }
+  settings = settings_of(5, 3, Extent { width: 3, height: 2 }, max_steps: 1_000_000)
   for seed in 0..150 {
     sample = samples.make_up(u32(seed), compares: true, wavy: true)
     blamed.append(expect_survey_as_model(sample, settings))
@@ -834,8 +818,7 @@ fn expect_listed(messages: [Text], lanes: [Lane], settings: Settings, suffix: St
 
 // Returns the errors that are listed.
 fn expect_complaints_as_model(sample: Sample, settings: Settings) -> List<Text> {
-  code = compiler.compile(sample.source)
-  drawn = picture.render(code, settings)
+  drawn = draw(sample.source, settings)
   all_runs = run_all(sample, settings)
   ordinary = all_runs.map(lanes => lanes[8])
   for lane in ordinary {
@@ -849,7 +832,7 @@ fn expect_complaints_as_model(sample: Sample, settings: Settings) -> List<Text> 
     .filter(lanes => lanes[8].clamped() is not none)
     .flat_map(lanes => copy lanes.filter(lane => lane.clamped() is none).first_items(1))
   listed = faults.summarize(drawn)
-  listed_shifted = faults.summarize_shifted(survey.of(code, settings, drawn))
+  listed_shifted = faults.summarize_shifted(survey_of(sample.source, settings))
   expect_listed(listed, ordinary, settings, "")
   expect_listed(listed_shifted, shifted, settings, " (shifted)")
   listed + listed_shifted

@@ -1,6 +1,6 @@
 import math
+import ./helpers { gray }
 
-fn gray(level: F64) -> State { :finished(Color { red: level, green: level, blue: level }) }
 fn fault_at(line: Int) -> Fault { Fault { line, cause: :out_of_steps } }
 
 fn gathered(state_in: fn(Run) -> State) -> Outcome {

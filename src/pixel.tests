@@ -1,14 +1,14 @@
+import ./helpers { program_of }
+
 const u: Operand = :register(program.u_register)
 const v: Operand = :register(program.v_register)
 const zero: Operand = :constant(0.0)
 
-// Runs a pixel at (6, 2). Each action gets a line of its own.
+// Runs a pixel at (6, 2).
 fn outcome(actions: [Action], max_steps: Size = 100) -> State {
-  instructions =
-    List.filled_by(actions.size, at => Instruction { action: actions[at], line: at + 1 })
-  code = Program.of(instructions, entry: 0, register_count: 3) else panic("a bad layout")
+  code = program_of(actions)
   var pixel = Pixel(code, 6.0, 2.0, max_steps)
-  while pixel.state is :running { pixel.step(instructions[pixel.at]) }
+  while pixel.state is :running { pixel.step(code.instructions[pixel.at]) }
   pixel.state
 }
 
