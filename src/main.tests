@@ -113,14 +113,12 @@ test "helpers, loops and early exits are each counted on their own lines" with s
 }
 
 test "`and` and `or` switch off the pixels that don't need their right side" with scenarios {
-  source = """
-    fn texture(u, v) \{
-      let d = u - 0.375
-      if d != 0 and 1 / d > 3 \{ return 1 }
-      if d == 0 or 1 / d < 0 \{ return 0.5 }
-      return 0
-    }
-    """
+  source = texture_of([
+    "let d = u - 0.375",
+    `if d != 0 and 1 / d > 3 { return 1 }`,
+    `if d == 0 or 1 / d < 0 { return 0.5 }`,
+    "return 0",
+  ])
   with_texture("", () => {
     stdout = """
       Every pixel's x, y, red, green and blue
@@ -178,14 +176,14 @@ test "an odd-sized picture's edges get their differences, and the waste outside 
 }
 
 test "the preview can be in color" with scenarios {
-  with_texture(`fn texture(u, v) { return rgb(2, u, -1) }`, () => {
+  with_texture(texture_of(["return rgb(2, u, -1)"]), () => {
     expect run_command("in -s 1x1 --show preview --color").stdout
       == "+-+\n|\u{1b}[48;2;255;128;0m \u{1b}[0m|\n+-+\n"
   })
 }
 
 test "color values are neither clamped nor, in the full list, rounded" with scenarios {
-  with_texture(`fn texture(u, v) { return rgb(u / 3, 2, -v) }`, () => {
+  with_texture(texture_of(["return rgb(u / 3, 2, -v)"]), () => {
     expect run_command("in -s 2x1 --show values").stdout
       == "0 0 0.08333333333333333 2 -0.5\n1 0 0.25 2 -0.5\n"
     expect run_command("in -s 2x1 --show colors --pixel 0,0").stdout
@@ -194,7 +192,7 @@ test "color values are neither clamped nor, in the full list, rounded" with scen
 }
 
 // Gives x as red and y as green, in a 4x3 picture.
-const grid = `fn texture(u, v) { return rgb(floor(u * 4), floor(v * 3), 7) }`
+const grid = texture_of(["return rgb(floor(u * 4), floor(v * 3), 7)"])
 
 test "each color is printed beside its own pixel's position" with scenarios {
   with_texture(grid, () => {
@@ -219,7 +217,7 @@ test "each color is printed beside its own pixel's position" with scenarios {
 }
 
 test "the preview and the map have their top row first" with scenarios {
-  with_texture(`fn texture(u, v) { if v > 0.5 { return u } return 0 + v + 0 }`, () => {
+  with_texture(texture_of([`if v > 0.5 { return u } return 0 + v + 0`]), () => {
     expect run_command("in -s 2x2 --show preview").stdout == "+--+\n|::|\n|:#|\n+--+\n"
     expect run_command("in -s 2x2 --show waste").stdout
       == "+--+\n|--|\n|@@|\n+--+\nBlank is never idle, and .:-=+*#%@ rises to 3 idle steps.\n"
@@ -230,19 +228,19 @@ test "green looks brightest and blue darkest, and a channel counts only from 0 t
     with scenarios {
   (color, shade) =
     each(("1, 0, 0", ":"), ("0, 1, 0", "#"), ("0, 0, 1", " "), ("9, 0, 0", ":"), ("-9, 1, 0", "#"))
-  with_texture("fn texture(u, v) \{ return rgb({color}) }", () => {
+  with_texture(texture_of(["return rgb({color})"]), () => {
     expect run_command("in -s 1x1 --show preview").stdout == "+-+\n|{shade}|\n+-+\n"
   })
 }
 
 test "a huge color value keeps its exponent" with scenarios {
-  with_texture(`fn texture(u, v) { return 1e300 }`, () => {
+  with_texture(texture_of(["return 1e300"]), () => {
     expect run_command("in -s 1x1 --show colors").stdout.ends_with("0,0  1e+300  1e+300  1e+300\n")
   })
 }
 
 test "an error stops only its own pixel, and the run exits with 1" with scenarios {
-  with_texture(`fn texture(u, v) { return 1 / (u - 0.25) }`, () => {
+  with_texture(texture_of(["return 1 / (u - 0.25)"]), () => {
     stdout = """
       Preview, 2x1 pixels
       +--+
@@ -251,21 +249,21 @@ test "an error stops only its own pixel, and the run exits with 1" with scenario
 
       Colors
       pixel     red   green    blue
-        0,0       -       -       -  stopped at line 1: division by zero
+        0,0       -       -       -  stopped at line 2: division by zero
         1,0  2.0000  2.0000  2.0000
 
       """
-    stderr = "lockstep: line 1: division by zero, at pixel 0,0\n"
+    stderr = "lockstep: line 2: division by zero, at pixel 0,0\n"
     expect run_command("in -s 2x1 --show preview --show colors")
       == CommandResult { exit_code: 1, stdout, stderr }
     expect run_command("in -s 2x1 --show values").stdout
-      == "0 0 stopped at line 1: division by zero\n1 0 2 2 2\n"
+      == "0 0 stopped at line 2: division by zero\n1 0 2 2 2\n"
     expect run_command("in -s 2x1 --show preview --color").stdout.contains("|!\u{1b}[")
   })
 }
 
 test "a request to a switched-off neighbor is marked and reported" with scenarios {
-  with_texture("fn texture(u, v) \{\nif u < 0.25 \{ return 1 }\nreturn dx(u) }", () => {
+  with_texture(texture_of([`if u < 0.25 { return 1 }`, "return dx(u)"]), () => {
     expect run_command("in -s 4x1 --show preview") == CommandResult {
       exit_code: 1,
       stdout: "+----+\n|@?::|\n+----+\n",
@@ -276,15 +274,13 @@ test "a request to a switched-off neighbor is marked and reported" with scenario
 }
 
 test "a neighbor in another pass of a loop is reported, and the other pixels go on" with scenarios {
-  source = """
-    fn texture(u, v) \{
-      for i in 0..2 \{
-        if i != floor(u * 4) \{ continue }
-        v = dx(u)
-      }
-      return dx(u * u)
-    }
-    """
+  source = texture_of([
+    "for i in 0..2 \{",
+    `  if i != floor(u * 4) { continue }`,
+    "  v = dx(u)",
+    "}",
+    "return dx(u * u)",
+  ])
   with_texture(source, () => {
     stdout = """
       0 0 stopped at line 4: dx needs a neighbor that is switched off on another path
@@ -328,7 +324,7 @@ test "a pixel that runs out of steps has no color in the table" with scenarios {
 }
 
 test "each kind of error is marked and reported, in a color preview too" with scenarios {
-  with_texture("fn texture(u, v) \{\nv = sqrt(u - 0.5)\nreturn dx(u) }", () => {
+  with_texture(texture_of(["v = sqrt(u - 0.5)", "return dx(u)"]), () => {
     expect run_command("in -s 2x2 --show preview --color") == CommandResult {
       exit_code: 1,
       stdout: "+--+\n|!?|\n|!?|\n+--+\n",
@@ -340,7 +336,7 @@ test "each kind of error is marked and reported, in a color preview too" with sc
 }
 
 test "a texture that can't be read or compiled is refused" with scenarios {
-  with_texture("fn texture(u, v) \{\n  return w\n}", () => {
+  with_texture(texture_of(["return w"]), () => {
     expect run_command("in") == refusal("line 2: there's no variable `w` here")
     expect run_command("x") == refusal(`"x": no such file or folder`)
     scenarios.write_file("binary", [u8(0xff)])
@@ -351,7 +347,7 @@ test "a texture that can't be read or compiled is refused" with scenarios {
 }
 
 test "a comment ends at a carriage return" with scenarios {
-  with_texture("fn texture(u, v) \{\n  u = 1 # white\r  u = 0.5\n  return u\n}", () => {
+  with_texture(texture_of(["u = 1 # white\r  u = 0.5", "return u"]), () => {
     expect run_command("in -s 1x1 --show values").stdout == "0 0 0.5 0.5 0.5\n"
   })
 }
@@ -445,7 +441,7 @@ test "a reader that goes away ends the tool with 141" with scenarios {
 }
 
 test "the smooth preview averages clamped colors" with scenarios {
-  with_texture(`fn texture(u, v) { return rgb(step(0.3, u) * 40 - 20, 0.4, u) }`, () => {
+  with_texture(texture_of(["return rgb(step(0.3, u) * 40 - 20, 0.4, u)"]), () => {
     expect run_command("in -s 2x1 --color --show smooth") == CommandResult {
       stdout: "+--+\n|\u{1b}[48;2;105;102;64m \u{1b}[0m\u{1b}[48;2;255;102;191m \u{1b}[0m|\n+--+\n",
     }
@@ -455,14 +451,12 @@ test "the smooth preview averages clamped colors" with scenarios {
 }
 
 test "a pixel that stops only when shifted is listed once, after the others" with scenarios {
-  source = """
-    fn texture(u, v) \{
-      let a = sqrt(abs(u - 0.25) - 0.05)
-      let b = log(abs(u - 0.02) - 0.02)
-      let c = sqrt(0.95 - u)
-      return 1 / (0.875 - u)
-    }
-    """
+  source = texture_of([
+    "let a = sqrt(abs(u - 0.25) - 0.05)",
+    "let b = log(abs(u - 0.02) - 0.02)",
+    "let c = sqrt(0.95 - u)",
+    "return 1 / (0.875 - u)",
+  ])
   with_texture(source, () => {
     expect run_command("in -s 4x2 --show smooth") == CommandResult {
       exit_code: 1,
@@ -478,7 +472,7 @@ test "a pixel that stops only when shifted is listed once, after the others" wit
 }
 
 test "a shifted run's error counts only if a section needs that run" with scenarios {
-  with_texture(`fn texture(u, v) { return sqrt(u - 0.1) }`, () => {
+  with_texture(texture_of(["return sqrt(u - 0.1)"]), () => {
     expect run_command("in -s 1x1") is CommandResult { exit_code: 0, stderr: "", .. }
     expect run_command("in -s 1x1 --show smooth").exit_code == 1
   })
@@ -503,11 +497,7 @@ test "if every pixel stops, there's no mean shimmer" with scenarios {
 }
 
 test "a hard edge shimmers, and its line is named" with scenarios {
-  source = """
-    fn texture(u, v) \{
-      return step(0.3, u)
-    }
-    """
+  source = texture_of(["return step(0.3, u)"])
   with_texture(source, () => {
     stdout = """
       +----+
@@ -566,13 +556,7 @@ test "the lines with most pixels come first, and pixels with no line last" with 
 }
 
 test "a pixel that stops in any run is marked, and left out of the total" with scenarios {
-  source = """
-    fn texture(u, v) \{
-      let a = sqrt(u - 0.05)
-      let b = 1 / (u - 0.875)
-      return step(0.55, u)
-    }
-    """
+  source = texture_of(["let a = sqrt(u - 0.05)", "let b = 1 / (u - 0.875)", "return step(0.55, u)"])
   with_texture(source, () => {
     stdout = """
       Preview, 4x1 pixels
@@ -602,14 +586,7 @@ test "a pixel that stops in any run is marked, and left out of the total" with s
 }
 
 test "a neighbor that's switched off in a shifted run doesn't answer from another" with scenarios {
-  source = """
-    fn texture(u, v) \{
-      if u < 0.1 \{
-        return 0
-      }
-      return 0.35 + dx(u)
-    }
-    """
+  source = texture_of(["if u < 0.1 \{", "  return 0", "}", "return 0.35 + dx(u)"])
   with_texture(source, () => {
     stdout = """
       Preview, 4x2 pixels
@@ -636,14 +613,7 @@ test "a neighbor that's switched off in a shifted run doesn't answer from anothe
 }
 
 test "each run has its own step limit, and only the ordinary one counts as work" with scenarios {
-  source = """
-    fn texture(u, v) \{
-      if u < 0.3 \{
-        return 0
-      }
-      return rgb(0.2, 5, v)
-    }
-    """
+  source = texture_of(["if u < 0.3 \{", "  return 0", "}", "return rgb(0.2, 5, v)"])
   with_texture(source, () => {
     stdout = """
       Shimmer
@@ -983,7 +953,8 @@ test "the map says that a crop may be waiting for neighbors outside it" with sce
   })
 }
 
-test "both of the legend's lines about neighbors name the crop" with scenarios {
+test "a neighbor outside a crop can stop a pixel, and the error and the legend name the crop"
+    with scenarios {
   with_texture(texture_of(["return dx(sqrt(u - 0.1))"]), () => {
     stdout = """
       Preview, 3x2 pixels at 1,0 of 8x2
@@ -1002,7 +973,10 @@ test "both of the legend's lines about neighbors name the crop" with scenarios {
       Some of the waiting may be for neighbors just outside the crop.
 
       """
-    expect run_command("in -s 8x2 --crop 1,0,3x2 --show preview --show waste").stdout == stdout
+    stderr = "lockstep: line 2: dx needs a neighbor outside the crop that is switched off because "
+      + "it stopped at line 2, at pixel 1,0 and 1 more\n"
+    expect run_command("in -s 8x2 --crop 1,0,3x2 --show preview --show waste")
+      == CommandResult { exit_code: 1, stdout, stderr }
   })
 }
 
@@ -1041,16 +1015,6 @@ test "an error says that the other block is outside the picture" with scenarios 
       lockstep: line 2: dy needs {reason}, at pixel 0,2 and 3 more
 
       """
-  })
-}
-
-test "a neighbor outside a crop can stop a pixel, and the error says where it is" with scenarios {
-  with_texture(texture_of(["return dx(sqrt(u - 0.1))"]), () => {
-    ran = run_command("in -s 8x2 --crop 1,0,3x2 --show preview --show waste")
-    expect ran.exit_code == 1
-    expect ran.stderr
-      == "lockstep: line 2: dx needs a neighbor outside the crop that is switched "
-        + "off because it stopped at line 2, at pixel 1,0 and 1 more\n"
   })
 }
 
