@@ -1,4 +1,4 @@
-// Makes up textures for model.tests, each as both source text and a tree of its own.
+// Makes up textures for the tests, each as both source text and a tree of its own.
 import random
 
 pub table Operator | spelling: Str {

@@ -1,33 +1,26 @@
-// Compares the program with a slow model of the spec. The model walks a tree and hands a mask down
-// to each part, so it shares neither the compiler nor the way that a block picks its next step.
+// A slow model of the spec, which the other files in this folder compare the program with. It walks
+// a tree and hands a mask down to each part, so it shares neither the compiler nor the way that a
+// block picks its next step.
 //
 // It counts steps as README.md defines them: an operation on one number, a copy or a jump. So a
 // compiler that emits more or fewer has to change the model too, as it changes what a user sees.
-import math
-import random
-import ./area { Area, Extent, Position }
-import ./blame
-import ./faults
-import ./helpers { draw, quad, settings_of, single, survey_of }
-import ./picture { Picture }
-import ./pixel { Absence, State }
-import ./program { Axis }
-import ./samples { Body, Builtin, Line, Operator, Sample, Term, Test }
-import ./settings { Settings }
-import ./tally { Work }
-import ./values
-import ./waste
+import ../area { Area }
+import ../pixel { Absence }
+import ../program { Axis }
+import ../samples { Body, Builtin, Line, Operator, Sample, Term, Test }
+import ../settings { Settings }
+import ../tally { Work }
 
-type Ending =
+pub type Ending =
   | color(List<F64>)
   | error(line: Int)
   | refused(line: Int, axis: Axis, absence: Absence)
   | out_of_steps(line: Int)
 
 // An answer that's to blame if another run's is more than `allowed` away from it.
-type Suspect { line: Int, answer: F64, allowed: F64 }
+pub data Suspect { line: Int, answer: F64, allowed: F64 }
 
-type Lane {
+pub data Lane {
   x: Int,
   y: Int,
   ending: Ending? = none,
@@ -48,17 +41,17 @@ type Path = ahead | left_loop | next_pass | returned
 // One call of a function.
 type Call { is_helper: Bool, variables: Map<Text, Value>, paths: List<Path>, result: Value = [] }
 
-type Model {
+pub type Model {
   helpers: Map<Text, Body>,
   max_steps: Int,
-  lanes: List<Lane> = [],        // the group that's running
-  ended: List<Lane> = [],        // the groups before it
-  work: Map<Int, Work> = Map(),  // by line
+  lanes: List<Lane> = [],            // the group that's running
+  pub ended: List<Lane> = [],        // the groups before it
+  pub work: Map<Int, Work> = Map(),  // by line
 }
 
 // Goes through the whole picture, in groups of the size of a block, and runs the pixels that the
 // crop needs.
-fn run_model(sample: Sample, settings: Settings) -> Model {
+pub fn run_model(sample: Sample, settings: Settings) -> Model {
   (size, group) = (settings.size, settings.block)
   var model = Model { helpers: sample.helpers, max_steps: settings.max_steps }
 
@@ -89,7 +82,7 @@ fn run_model(sample: Sample, settings: Settings) -> Model {
   model
 }
 
-fn in_view(settings: Settings) -> List<(Int, Int)> {
+pub fn in_view(settings: Settings) -> List<(Int, Int)> {
   crop = settings.crop
     else Area { left: 0, top: 0, width: settings.size.width, height: settings.size.height }
   var pixels = List<(Int, Int)>()
@@ -426,7 +419,7 @@ fn Model.differences(edit self, numbers: Numbers, axis: Axis, mask: Mask, line: 
   answers
 }
 
-fn Lane.neighbor(self, axis: Axis) -> (Int, Int) {
+pub fn Lane.neighbor(self, axis: Axis) -> (Int, Int) {
   if axis is :across { (@x ^ 1, @y) } else { (@x, @y ^ 1) }
 }
 
@@ -439,148 +432,37 @@ fn Model.absence(self, neighbor: Size?, mask: Mask) -> Absence? {
   }
 }
 
-fn ending_of(state: State) -> Ending? {
-  match state {
-    :running => none
-    :finished(color) => :color([color.red, color.green, color.blue])
-    :stopped(fault) => match fault.cause {
-      :no_answer(_, _, _) => :error(fault.line)
-      :no_neighbor(axis, absence) => :refused(fault.line, axis, absence)
-      :out_of_steps => :out_of_steps(fault.line)
-    }
-  }
-}
-
-fn Model.shown(self, settings: Settings) -> List<Lane> {
+pub fn Model.shown(self, settings: Settings) -> List<Lane> {
   pixels = in_view(settings)
   @ended.filter(lane => pixels.has((lane.x, lane.y)))
 }
 
-fn Lane.among<T: Copy>(self, rows: [List<T>], corner: Position) -> T {
-  rows[@y - corner.y][@x - corner.x]
+// Returns, for each pixel in view, its lane in each of the 17 runs.
+pub fn run_all(sample: Sample, settings: Settings) -> List<List<Lane>> {
+  pictures =
+    List.filled_by(17, run => run_model(sample, Settings { ..settings, run }).shown(settings))
+  List.filled_by(pictures[0].size, index => pictures.map(lanes => lanes[index]))
 }
 
-fn expect_endings(drawn: Picture, lanes: [Lane]) {
-  expect lanes.size == drawn.rows.sum(row => row.size)
-  for lane in lanes {
-    expect lane.ending is not none
-      and ending_of(lane.among(drawn.rows, drawn.corner()).state) == lane.ending
-  }
+pub fn Lane.clamped(self) -> List<F64>? {
+  some(:color(levels)) = @ending else return none
+  levels.map(level => min(max(level, 0.0), 1.0))
 }
 
-type Side = Int where 1 <= it <= 9
-type Quads = Int where 1 <= it <= 5
-
-// Half of the runs get a step limit that some of their pixels may reach. Generated numbers would
-// mostly be tiny, so these come from the seed.
-fn settings_for(seed: u32, block: Extent) -> Settings {
-  var rng = random.new(seed ^ 0xffff_ffff)
-  size = Extent { width: rng.between(1, 9), height: rng.between(1, 6) }
-  Settings { size, block, max_steps: if rng.chance(0.5) { rng.between(1, 80) } else { 1_000_000 } }
-}
-
-test "without comparisons, each pixel ends as it does alone" (
-  seed: u32,
-  width: Side,
-  height: Side,
-) {
-  sample = samples.make_up(seed, compares: false)
-  settings = settings_for(seed, Extent { width, height })
-  alone = run_model(sample, Settings { ..settings, block: single })
-  expect_endings(draw(sample.source, settings), alone.ended)
-}
-
-test "with comparisons, any even block ends as its quads do alone" (
-  seed: u32,
-  across: Quads,
-  down: Quads,
-) {
-  sample = samples.make_up(seed, compares: true)
-  settings = settings_for(seed, Extent { width: 2 * across, height: 2 * down })
-  in_quads = run_model(sample, Settings { ..settings, block: quad })
-  expect_endings(draw(sample.source, settings), in_quads.shown(settings))
-}
-
-fn expect_as_model(sample: Sample, settings: Settings) {
-  (drawn, model) = (draw(sample.source, settings), run_model(sample, settings))
-  shown = model.shown(settings)
-  expect_endings(drawn, shown)
-  for lane in shown {
-    expect lane.among(drawn.rows, drawn.corner()).idle_steps == lane.idle_steps
+// The line to blame, for one pixel's lanes in two runs.
+pub fn first_jump(ordinary: Lane, shifted: Lane) -> Int? {
+  for index, own in ordinary.suspects {
+    if (own.answer - shifted.suspects[index].answer).abs() > own.allowed { return own.line }
   }
 
-  for line in 0..=sample.source.lines().size {
-    expect drawn.work.on_line(line) == (model.work.get(line) else Work {})
-  }
-
-  // The lines tell of the waste that's on the map, and that of any pixels just outside it.
-  outside = model.ended.sum(lane => lane.idle_steps) - shown.sum(lane => lane.idle_steps)
-  expect drawn.rows.sum(row => row.sum(cell => cell.idle_steps)) + outside
-    == drawn.work.total().idle
+  none
 }
 
-test "each line's steps and each pixel's idle steps are those of the model's masks" (
-  seed: u32,
-  compares: Bool,
-  width: Side,
-  height: Side,
-) {
-  sample = samples.make_up(seed, compares)
-  settings = settings_for(seed, Extent { width, height })
-  expect_as_model(sample, settings)
-
-  // The block size changes only the waste.
-  if not compares {
-    alone = draw(sample.source, Settings { ..settings, block: single }).work.total()
-    expect alone.idle == 0 and alone.working == draw(sample.source, settings).work.total().working
-  }
-}
-
-// Crops a picture to any of its rectangles.
-fn cropped(settings: Settings, seed: u32) -> Settings {
-  var rng = random.new(seed ^ 0x5555_5555)
-  (x, y) = (rng.below(settings.size.width), rng.below(settings.size.height))
-  width = rng.between(1, settings.size.width - x)
-  height = rng.between(1, settings.size.height - y)
-  Settings { ..settings, crop: Area { left: x, top: y, width, height } }
-}
-
-test "a crop's pixels end as in the whole picture, and its steps are the model's" (
-  seed: u32,
-  compares: Bool,
-  wavy: Bool,
-  width: Side,
-  height: Side,
-) {
-  sample = samples.make_up(seed, compares, wavy)
-  whole = settings_for(seed, Extent { width, height })
-  settings = cropped(whole, seed)
-  expect_endings(draw(sample.source, settings), run_model(sample, whole).shown(settings))
-  expect_as_model(sample, settings)
-}
-
-// A picture, or half the time a crop of it.
-fn any_view(seed: u32, block: Extent) -> Settings {
-  whole = settings_for(seed, block)
-  if seed % 2 == 0 { whole } else { cropped(whole, seed) }
-}
-
-fn beyond(settings: Settings) -> Str {
-  if settings.crop is none { "outside the picture" } else { "outside the crop" }
-}
-
-test "the map's legend tells of just the neighbors that ran out of view" (
-  seed: u32,
-  compares: Bool,
-  width: Side,
-  height: Side,
-) {
-  sample = samples.make_up(seed, compares)
-  settings = any_view(seed, Extent { width, height })
-  model = run_model(sample, settings)
-  shown = model.shown(settings)
+// The lines under the waste map.
+pub fn Model.legend(self, settings: Settings) -> List<Text> {
+  shown = @shown(settings)
   most = shown.map(lane => lane.idle_steps).max() else panic("a view has pixels")
-  idle_outside = model.ended.sum(lane => lane.idle_steps) - shown.sum(lane => lane.idle_steps)
+  idle_outside = @ended.sum(lane => lane.idle_steps) - shown.sum(lane => lane.idle_steps)
   (longest, added) = (spell_steps(most), spell_steps(idle_outside))
 
   var legend = List<Text>()
@@ -593,205 +475,17 @@ test "the map's legend tells of just the neighbors that ran out of view" (
     legend.push("Neighbors that run just {beyond(settings)} add {added}.")
   }
 
-  if most > 0 and model.ended.size > shown.size {
+  if most > 0 and @ended.size > shown.size {
     legend.push("Some of the waiting may be for neighbors just {beyond(settings)}.")
   }
 
-  printed = waste.map(draw(sample.source, settings)).lines()
-  expect printed.filter(line => line[0] is not '+' | '|').join("\n") == legend.join("\n")
+  legend
 }
 
 fn spell_steps(count: Int) -> Text { count.with_noun("idle step", "idle steps") }
 
-type Unreached = helper_above | helper_below | after_return
-
-// Each addition goes on a line that's already there, so that the lines keep their numbers.
-fn with_unreached(source: Str, where_to: Unreached, expression: Str) -> Text {
-  spare = "fn spare(u, v) \{ return {expression} }"
-  match where_to {
-    :helper_above => "{spare} {source}"
-    :helper_below => "{source} {spare}"
-    :after_return => "{source.trim_suffix("}")} u = {expression} }"
-  }
-}
-
-test "code that no pixel can reach changes no color and no count" (
-  seed: u32,
-  where_to: Unreached,
-  width: Side,
-  height: Side,
-) {
-  sample = samples.make_up(seed, compares: false)
-  settings = settings_for(seed, Extent { width, height })
-  plain = draw(sample.source, settings)
-  for expression in ["1 / 0", "dx(u)", "dy(v)", "fwidth(u * v)"] {
-    source = with_unreached(sample.source, where_to, expression)
-    drawn = draw(source, settings)
-    expect drawn.rows == plain.rows
-    for line in 0..=source.lines().size {
-      expect drawn.work.on_line(line) == plain.work.on_line(line)
-    }
-  }
-}
-
-test "an odd-sized picture is as the model says, at every step limit" {
-  sample = samples.make_up(u32(each(0..12)), compares: true)
-  for max_steps in 1..=80 {
-    expect_as_model(sample, settings_of(3, 1, Extent { width: 4, height: 2 }, max_steps))
-  }
-}
-
-// Without this, the tests above could pass on textures that all end at their first line.
-test "the made-up textures reach every ending, and their pixels part" {
-  var colors = 0, errors = 0, refusals = 0, parted = 0
-  settings = settings_of(8, 4, quad, max_steps: 1_000_000)
-  for seed in 0..40 {
-    ended = run_model(samples.make_up(u32(seed), compares: true), settings).ended
-    colors += Int(ended.any(lane => lane.ending is some(:color(_))))
-    errors += Int(ended.any(lane => lane.ending is some(:error(_))))
-    refusals += Int(ended.any(lane => lane.ending is some(:refused(_, _, _))))
-    parted += Int(ended.any(lane => lane.ending is some(:color(_)) and lane.idle_steps > 0))
-  }
-
-  expect colors >= 30 and errors >= 10 and refusals >= 5 and parted >= 15
-}
-
-// Whether a lane has this neighbor, and was refused by it.
-fn Model.has_refusal(self, is_wanted: fn(Lane) -> Bool) -> Bool {
-  @ended.any(asker => {
-    some(:refused(_, axis, _)) = asker.ending else return false
-    @ended.any(other => (other.x, other.y) == asker.neighbor(axis) and is_wanted(other))
-  })
-}
-
-// These cases are too rare to leave to a hundred generated inputs, so this looks for them.
-test "a neighbor that's out of steps, or outside the picture, is missed as the model says" {
-  var out_of_steps = 0, outside = 0
-  for seed in 0..400 {
-    sample = samples.make_up(u32(seed), compares: true)
-    settings = settings_for(u32(seed), Extent { width: 4, height: 2 })
-    model = run_model(sample, settings)
-    is_late = model.has_refusal(lane => lane.ending is some(:out_of_steps(_)))
-    is_outside = model.has_refusal(lane => not settings.size.area()
-      .contains(Position { x: lane.x, y: lane.y }))
-    if is_late or is_outside { expect_as_model(sample, settings) }
-    out_of_steps += Int(is_late)
-    outside += Int(is_outside)
-  }
-
-  expect out_of_steps >= 5 and outside >= 5
-}
-
-test "the made-up textures use each part of the language" {
-  sources = List.filled_by(40, seed => samples.make_up(u32(seed), compares: true).source)
-  for words in [
-    "else if", "(not ", "fwidth(", "dy(vec(", "p = vec(", "normalize(", "= g(", "break",
-  ] {
-    expect sources.any(source => source.contains(words))
-  }
-
-  expect sources.any(source => source.cut_text("fn texture").0.contains("= f("))
-}
-
-// Returns, for each pixel in view, its lane in each of the 17 runs.
-fn run_all(sample: Sample, settings: Settings) -> List<List<Lane>> {
-  pictures =
-    List.filled_by(17, run => run_model(sample, Settings { ..settings, run }).shown(settings))
-  List.filled_by(pictures[0].size, index => pictures.map(lanes => lanes[index]))
-}
-
-fn Lane.clamped(self) -> List<F64>? {
-  some(:color(levels)) = @ending else return none
-  levels.map(level => min(max(level, 0.0), 1.0))
-}
-
-fn distance(one: [F64], other: [F64]) -> F64 {
-  [0, 1, 2].map(channel => (one[channel] - other[channel]).abs()).max()
-    else panic("there are three")
-}
-
-fn first_jump(ordinary: Lane, shifted: Lane) -> Int? {
-  for index, own in ordinary.suspects {
-    if (own.answer - shifted.suspects[index].answer).abs() > own.allowed { return own.line }
-  }
-
-  none
-}
-
-// Returns the source of the line that's blamed for each shimmering pixel, or "-".
-fn expect_survey_as_model(sample: Sample, settings: Settings) -> List<Text> {
-  surveyed = survey_of(sample.source, settings)
-  var blamed = List<Text>()
-  for lanes in run_all(sample, settings) {
-    position = Position { x: lanes[8].x, y: lanes[8].y }
-    found = lanes[8].among(surveyed.rows, surveyed.corner())
-    if lanes.find_where(lane => lane.clamped() is none) is some(lowest) {
-      is_shifted = lanes[8].clamped() is not none
-      expect ending_of(found.smooth_state()) == lanes[if is_shifted { lowest } else { 8 }].ending
-      expect (found is :stopped_when_shifted(_)) == is_shifted
-      continue
-    }
-
-    colors = lanes.filter_map(lane => lane.clamped())
-    mean = [0, 1, 2].map(channel => math.exact_sum(colors.map(color => color[channel])) / 17.0)
-    (:measured(spread), :finished(smooth)) = (found, found.smooth_state()) else panic("no color")
-    expect distance([smooth.red, smooth.green, smooth.blue], mean) < 1e-14
-    expect (spread.shimmer() - distance(colors[8], mean)).abs() < 1e-14
-    expect spread.furthest == colors.find_max_by(color => distance(color, colors[8]))
-
-    line = first_jump(lanes[8], lanes[spread.furthest])
-    expect blame.line(surveyed.code, settings, position, spread.furthest) == line
-    if spread.shimmer() >= 0.1 {
-      blamed.push(if line is some(number) { sample.source.lines()[number - 1] } else { "-" })
-    }
-  }
-
-  blamed
-}
-
-test "each pixel's smooth color, shimmer, error and blame are the model's" (
-  seed: u32,
-  compares: Bool,
-  wavy: Bool,
-  width: Side,
-  height: Side,
-) {
-  sample = samples.make_up(seed, compares, wavy)
-  _ = expect_survey_as_model(sample, settings_for(seed, Extent { width, height }))
-}
-
-test "a crop's smooth colors, shimmer, errors and blame are the model's, and the whole picture's" (
-  seed: u32,
-  compares: Bool,
-  width: Side,
-  height: Side,
-) {
-  sample = samples.make_up(seed, compares, wavy: true)
-  whole = settings_for(seed, Extent { width, height })
-  settings = cropped(whole, seed)
-  _ = expect_survey_as_model(sample, settings)
-
-  (full, part) = (survey_of(sample.source, whole), survey_of(sample.source, settings))
-  expect part.rows.flat_map(row => copy row) == in_view(settings).map(((x, y)) => full.rows[y][x])
-}
-
-// Without this, the tests above could pass on textures that never shimmer.
-test "the wavy textures are blamed on each kind of line, in blocks that cut quads too" {
-  var blamed = List<Text>()
-  settings = settings_of(5, 3, Extent { width: 3, height: 2 }, max_steps: 1_000_000)
-  for seed in 0..150 {
-    sample = samples.make_up(u32(seed), compares: true, wavy: true)
-    blamed.append(expect_survey_as_model(sample, settings))
-  }
-
-  expect blamed.has("-")
-  for words in ["if ", "for ", "while ", "fract(", "sin(", " % "] {
-    expect blamed.any(line => line.contains(words))
-  }
-}
-
 // What a lane is told, if it missed its neighbor.
-fn Lane.complaint(self, settings: Settings) -> Text? {
+pub fn Lane.complaint(self, settings: Settings) -> Text? {
   some(:refused(line, axis, absence)) = @ending else return none
   place = if in_view(settings).has(@neighbor(axis)) { "" } else { " {beyond(settings)}" }
   reason = match absence {
@@ -804,62 +498,6 @@ fn Lane.complaint(self, settings: Settings) -> Text? {
   "line {line}: {axis.function} needs a neighbor{place} that is {reason}"
 }
 
-// Each different complaint is listed once, with its first pixel and a count.
-fn expect_listed(messages: [Text], lanes: [Lane], settings: Settings, suffix: Str) {
-  in_rows = lanes.sorted_by(lane => (lane.y, lane.x))
-  expected = Set.of(in_rows.filter_map(lane => lane.complaint(settings))).keys().map(complaint => {
-    alike = in_rows.filter(lane => lane.complaint(settings) == complaint)
-    more = if alike.size > 1 { " and {alike.size - 1} more" } else { "" }
-    "{complaint}, at pixel {alike[0].x},{alike[0].y}{more}{suffix}"
-  })
-
-  expect messages.filter(message => message.contains("neighbor")).sorted() == expected.sorted()
-}
-
-// Returns the errors that are listed.
-fn expect_complaints_as_model(sample: Sample, settings: Settings) -> List<Text> {
-  drawn = draw(sample.source, settings)
-  all_runs = run_all(sample, settings)
-  ordinary = all_runs.map(lanes => lanes[8])
-  for lane in ordinary {
-    complaint = lane.complaint(settings) else continue
-    row = values.of_row(drawn, lane.y - drawn.corner().y)
-    expect row.lines().has("{lane.x} {lane.y} stopped at {complaint}")
-    expect values.sample(drawn, [Position { x: lane.x, y: lane.y }]).ends_with(" {complaint}\n")
-  }
-
-  shifted = all_runs
-    .filter(lanes => lanes[8].clamped() is not none)
-    .flat_map(lanes => copy lanes.filter(lane => lane.clamped() is none).first_items(1))
-  listed = faults.summarize(drawn)
-  listed_shifted = faults.summarize_shifted(survey_of(sample.source, settings))
-  expect_listed(listed, ordinary, settings, "")
-  expect_listed(listed_shifted, shifted, settings, " (shifted)")
-  listed + listed_shifted
-}
-
-test "a missing neighbor is said to be outside just if it isn't drawn" (
-  seed: u32,
-  width: Side,
-  height: Side,
-) {
-  sample = samples.make_up(seed, compares: true, wavy: true)
-  _ = expect_complaints_as_model(sample, any_view(seed, Extent { width, height }))
-}
-
-// Without this, the test above could pass on textures that never miss a neighbor outside.
-test "neighbors are missed inside and outside, for every reason, in shifted runs too" {
-  var listed = List<Text>()
-  for seed in 0..1000 {
-    sample = samples.make_up(u32(seed), compares: true, wavy: true)
-    settings = any_view(u32(seed), Extent { width: 3, height: 2 })
-    listed.append(expect_complaints_as_model(sample, settings))
-  }
-
-  for place in ["neighbor that", "outside the picture that", "outside the crop that"] {
-    there = listed.filter(message => message.contains(place))
-    for words in ["dx", "dy", "block", "path", "returned", "stopped", "(shifted)"] {
-      expect there.any(message => message.contains(words))
-    }
-  }
+fn beyond(settings: Settings) -> Str {
+  if settings.crop is none { "outside the picture" } else { "outside the crop" }
 }
