@@ -1,6 +1,9 @@
 #!/bin/sh
 # Runs the built program, $PROGRAM, on a large picture, an endless loop and huge sources.
+#
+# Warning: one run draws the most pixels that are allowed, and needs over 4 GB of memory.
 set -eu
+. "$(dirname "$0")/expect.sh"
 
 cat > specks <<'END'
 fn texture(u, v) {
@@ -13,25 +16,26 @@ fn texture(u, v) {
 }
 END
 
+# Keeps what the last run printed under its block's name, and compares that with the run in 1x1.
+expect_same_as_1x1() {
+  mv out "$1.out"
+  mv err "$1.err"
+  cmp 1x1.out "$1.out"
+  cmp 1x1.err "$1.err"
+}
+
 # The colors and the errors are the same to the last digit, whatever the block size.
 for block in 1x1 8x4 37x11 5000x5000; do
-  code=0
-  "$PROGRAM" specks --size 640x480 --block $block --show values > "$block.out" 2> "$block.err" || code=$?
-  [ $code = 1 ]
-  cmp 1x1.out "$block.out"
-  cmp 1x1.err "$block.err"
+  expect_exit 1 "$PROGRAM" specks --size 640x480 --block $block --show values
+  expect_same_as_1x1 $block
 done
 [ "$(wc -l < 1x1.out)" -eq 307200 ]
 grep -q 'line 4: square root of a negative number' 1x1.err
 
 # So are the shimmer, its blame and the smooth colors.
 for block in 1x1 37x11 5000x5000; do
-  code=0
-  "$PROGRAM" specks --size 320x240 --block $block --color --show shimmer --show smooth \
-    > "$block.out" 2> "$block.err" || code=$?
-  [ $code = 1 ]
-  cmp 1x1.out "$block.out"
-  cmp 1x1.err "$block.err"
+  expect_exit 1 "$PROGRAM" specks --size 320x240 --block $block --color --show shimmer --show smooth
+  expect_same_as_1x1 $block
 done
 grep -q 'line 4: square root of a negative number, .* (shifted)$' 1x1.err
 
@@ -60,25 +64,21 @@ echo 'fn texture(u, v) { return fwidth(u * v) }' > slope
 grep -q 'In all, 0.0% idle' out
 
 # The most pixels that are allowed are drawn, and a picture far past that is refused at once.
-"$PROGRAM" slope --size 8192x8192 --show colors > out
+echo 'Warning: drawing 8192x8192 pixels, which needs over 4 GB of memory.' >&2
+expect_exit 0 "$PROGRAM" slope --size 8192x8192 --show colors
 grep -q '^8191,8191 ' out
 
-code=0
-timeout 20 "$PROGRAM" slope --size 100000x60000 > out 2> err || code=$?
-[ $code = 2 ]
+expect_exit 2 timeout 20 "$PROGRAM" slope --size 100000x60000
 [ ! -s out ]
 grep -q '67,108,864 pixels .* --crop' err
 
 echo 'fn texture(u, v) { while true { u += 1 } }' > endless
-code=0
-"$PROGRAM" endless > out 2> err || code=$?
-[ $code = 1 ]
+expect_exit 1 "$PROGRAM" endless
 grep -q 'limit of --max-steps, at pixel 0,0 and 2047 more' err
 
-code=0
-"$PROGRAM" endless --show shimmer > out 2> shimmer.err || code=$?
-[ $code = 1 ]
-cmp err shimmer.err
+mv err ordinary.err
+expect_exit 1 "$PROGRAM" endless --show shimmer
+cmp ordinary.err err
 
 repeat() { awk -v text="$1" -v count="$2" 'BEGIN { while (count-- > 0) printf "%s", text }'; }
 
@@ -93,7 +93,5 @@ echo "fn texture(u, v) { $(repeat 'while u > 2 { ' 998) $(repeat 'while v > 2 { 
 "$PROGRAM" loops --show preview > out
 
 echo "fn texture(u, v) { return 0 $(repeat '+ 1' 200000) }" > long
-code=0
-"$PROGRAM" long > out 2> err || code=$?
-[ $code = 2 ]
+expect_exit 2 "$PROGRAM" long
 grep -q 'too long for one expression' err
