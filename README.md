@@ -1,10 +1,29 @@
 # Textures in Lockstep
 
-`lockstep` shows why a procedural texture is slow or shimmers. You write a function from surface
-position to color. It runs blocks of pixels through one instruction stream, as a GPU does, and
-switches off those that take another path. Then it prints a preview, a map of the work that
-branching wasted, color values, and the idle share of each line. If you ask, it also measures the
-shimmer, and names the lines behind it.
+`lockstep` shows why a procedural texture is slow or shimmers. It's for people who write ray tracers
+or shaders. You write a function from surface position to color, in a small language. The command
+runs blocks of pixels through one instruction stream, as a GPU does, and switches off those that
+take another path. Then it shows you which pixels and which lines wasted work. If you ask, it also
+measures the shimmer, and names the lines behind it.
+
+## A first run
+
+This texture, examples/disc.texture, paints a noisy disc on black:
+
+```text
+fn texture(u, v) {
+  if length(vec(u, v, 0.5) - 0.5) > 0.45 {
+    return 0
+  }
+  let sum = 0
+  for i in 1..5 {
+    sum += noise(u * 4 * i, v * 4 * i) / i
+  }
+  return sum * rgb(0.9, 0.7, 0.4)
+}
+```
+
+Build the command, and draw the texture at 24x8 pixels, in blocks of 4x2:
 
     stet build -o tmp/lockstep
     tmp/lockstep examples/disc.texture --size 24x8 --block 4x2 --pixel 12,4
@@ -54,9 +73,16 @@ line  steps   idle  waste               source
 In all, 16.6% idle: 1,888 of 11,360 pixel steps.
 ```
 
-A *step* is one instruction that a block ran: an operation on one number, a copy or a jump. Each
-counts the same, whether it's `+` or `noise`. A line's *idle* is the share of pixels that were
-switched off during its steps, and *waste* is that line's part of all the idling.
+The report has four sections. The preview draws the picture, from dark to bright. The map shows how
+long each pixel sat switched off: here the pixels outside the disc return early, and then wait for
+the rest of their block. The colors are those of the pixels that you name with `--pixel`.
+
+The last section has a row for each line of the source. A *step* is one instruction that a block
+ran: an operation on one number, a copy or a jump. Each counts the same, whether it's `+` or
+`noise`. A line's *idle* is the share of pixels that were switched off during its steps, and *waste*
+is that line's part of all the idling.
+
+`--show` picks the sections to print, and `--help` lists all the options. Here are more runs to try:
 
 | To see | Run |
 |-|-|
@@ -69,15 +95,49 @@ switched off during its steps, and *waste* is that line's part of all the idling
 | a preview in color | `tmp/lockstep examples/marble.texture --color` |
 | every pixel's color, to all its digits | `tmp/lockstep examples/marble.texture --show values` |
 
-`--help` lists the options. The exit code is 0 if every pixel got a color, 1 if some stopped, 2 for
-a bad texture or option, and 3 if the report couldn't be written. It's 141 if the reader went away,
-as with `| head`, and 102 if memory ran out. A megapixel of an example takes up to four seconds, and
-about 64 MB.
+## The language
 
-At most 67,108,864 pixels (8192x8192) are drawn, which takes over 4 GB. More are refused at once,
-with exit code 2. With `--crop` only the crop's pixels count, so use it to look at a larger picture.
+The file defines `fn texture(u, v)`, which returns `rgb(r, g, b)`, or one number for a gray. u goes
+from 0 at the left to 1 at the right, and v from the top down. `#` starts a comment.
 
-## Shimmer
+- **Statements** are `let x = …`, `x = …`, `+=`, `-=`, `*=`, `/=`, `break`, `continue`, `return …`,
+  `if … { } else if … { } else { }`, `while … { }` and `for i in 0..8 { }`, which stops before 8.
+  Three dots in a row are refused outside a comment, so a range up to .5 is `0.. .5` or `0..0.5`.
+- **Values** are numbers, bools and vecs. `vec(x, y, z)` and `rgb(r, g, b)` are the same, and have
+  `.x .y .z` or `.r .g .b`. Arithmetic works on each part of a vec, and mixes vecs with numbers.
+- **Operators** are `+ - * / %`, `< <= > >= == !=`, `and`, `or` and `not`. The names `true`, `false`
+  and `pi` are built in.
+- **Functions** that work as in GLSL are `abs floor fract sqrt exp log sin cos tan atan2 pow min max
+  step clamp mix smoothstep dot length normalize`. There's also `noise`, which is smooth, and
+  `random`, which isn't. Both give 0 to 1, for a vec or up to three numbers.
+- **Lengths** have a limited range. `length` and `normalize` square a vec's parts, as GLSL's formula
+  does, so they're good for lengths from about 1e-154 to 1e154. Above that the pixel stops, blaming
+  `*`. Below it they lose digits, and under about 1e-162 the length is 0.
+- **Periods** repeat evenly across 0. `fract(x)` runs from 0 up to, but not including, 1. `a % b`
+  does so up to b, and has b's sign. Both agree with `floor`: `floor(x) + fract(x)` is x, and
+  `floor(a / b) * b + a % b` is a, apart from rounding in the last digits. So `0.5 % 0.1` is 0, and
+  `fract(0.3 - 0.1 - 0.2)` is just under 1.
+- **Your own functions** go above their callers, as in `fn glow(p: vec, power) { … }`. A parameter
+  is a number unless it says `vec` or `bool`.
+- **Neighbors** are paired in 2x2 *quads*. `dx(e)` is e in the right pixel of the pair minus e in
+  the left, `dy(e)` is the lower minus the upper, and `fwidth(e)` is `abs(dx(e)) + abs(dy(e))`. A
+  pattern that changes by a whole feature in one pixel will shimmer. Pixels that part at a branch, a
+  loop or a call meet again at its end, and can compare values from there on. A texture that uses
+  any of these three is said to *compare neighbors*.
+
+A pixel stops, and is reported with its line, if it asks a neighbor that's switched off (`?` in the
+preview). It also stops if a result isn't a finite number, as with `1 / 0`, or if it uses up
+`--max-steps` (`!`). The other pixels go on.
+
+If a texture compares neighbors and the picture has an odd side, one more column or row runs just
+outside it, to fill the last quads. A neighbor there can be missing too, and the error then says
+`needs a neighbor outside the picture`, or at the edge of a crop, `outside the crop`. Those errors
+are listed and counted apart from the ones about drawn neighbors.
+
+## Measuring shimmer
+
+A texture shimmers where its pattern changes so fast that a pixel's color depends on just which
+point of the pixel is sampled.
 
 `--show shimmer` and `--show smooth` draw the picture 17 times. Run k, from 0 to 16, samples each
 pixel (k + ½)/17 of the way across and ((4k + 10) mod 17 + ½)/17 of the way down. Run 8 is the
@@ -211,137 +271,134 @@ Not every patch gains as much. Over the whole picture at this size, the mean fal
 - A crop that's malformed, empty or not wholly inside the picture is refused with exit code 2, and
   so is a `--pixel` outside the crop.
 
-## The language
+## Exit codes, time and memory
 
-The file defines `fn texture(u, v)`, which returns `rgb(r, g, b)`, or one number for a gray. u goes
-from 0 at the left to 1 at the right, and v from the top down. `#` starts a comment.
+The exit code is 0 if every pixel got a color, 1 if some stopped, 2 for a bad texture or option, and
+3 if the report couldn't be written. It's 141 if the reader went away, as with `| head`, and 102 if
+memory ran out.
 
-- **Statements:** `let x = …`, `x = …`, `+=`, `-=`, `*=`, `/=`, `if … { } else if … { } else { }`,
-  `while … { }`, `for i in 0..8 { }` (which stops before 8), `break`, `continue` and `return …`.
-  Three dots in a row are refused outside a comment, so a range up to .5 is `0.. .5` or `0..0.5`.
-- **Values** are numbers, bools and vecs. `vec(x, y, z)` and `rgb(r, g, b)` are the same, and have
-  `.x .y .z` or `.r .g .b`. Arithmetic works on each part of a vec, and mixes vecs with numbers.
-- **Operators:** `+ - * / %`, `< <= > >= == !=`, and `and`, `or` and `not`. `true`, `false` and `pi`
-  are built in.
-- **Functions,** as in GLSL: `abs floor fract sqrt exp log sin cos tan atan2 pow min max step clamp
-  mix smoothstep dot length normalize`. `noise` is smooth and `random` isn't. Both give 0 to 1, for
-  a vec or up to three numbers. `length` and `normalize` square a vec's parts, as GLSL's formula
-  does, so they're good for lengths from about 1e-154 to 1e154. Above that the pixel stops, blaming
-  `*`. Below it they lose digits, and under about 1e-162 the length is 0.
-- **Periods:** `fract(x)` runs from 0 up to, but not including, 1. `a % b` does so up to b, and has
-  b's sign, so patterns repeat evenly across 0. Both agree with `floor`: `floor(x) + fract(x)` is x,
-  and `floor(a / b) * b + a % b` is a, apart from rounding in the last digits. So `0.5 % 0.1` is 0,
-  and `fract(0.3 - 0.1 - 0.2)` is just under 1.
-- **Your own functions** go above their callers, as in `fn glow(p: vec, power) { … }`. A parameter
-  is a number unless it says `vec` or `bool`.
-- **Neighbors:** pixels are paired in 2x2 quads. `dx(e)` is e in the right pixel of the pair minus e
-  in the left, `dy(e)` is the lower minus the upper, and `fwidth(e)` is `abs(dx(e)) + abs(dy(e))`. A
-  pattern that changes by a whole feature in one pixel will shimmer. Pixels that part at a branch, a
-  loop or a call meet again at its end, and can compare values from there on.
+A megapixel of an example takes up to four seconds, and about 64 MB. One huge block is slow out of
+proportion: at 1000x1000, examples/mandelbrot.texture takes at least eight times as long with
+`--block 1000x1000`, for about four times the pixel steps.
 
-A pixel stops, and is reported with its line, if it asks a neighbor that's switched off (`?` in the
-preview). It also stops if a result isn't a finite number, as with `1 / 0`, or if it uses up
-`--max-steps` (`!`). The other pixels go on.
+At most 67,108,864 pixels (8192x8192) are drawn, which takes over 4 GB. More are refused at once,
+with exit code 2. With `--crop` only the crop's pixels count, so use it to look at a larger picture.
 
-A neighbor that isn't drawn, at the edge of a crop or of an odd-sized picture, can be missing too.
-The error then says `needs a neighbor outside the picture`, or with `--crop`, `outside the crop`.
-Those errors are listed and counted apart from the ones about drawn neighbors.
-
-## What's proved, and what's tested
+## What's proved
 
 The proofs start at the compiled instructions, and end at the picture and the counts that are handed
 to the code that prints them. They hold for any texture that compiles, and any picture size, crop,
-block size and step limit. src/proofs/alone.stet, src/proofs/together.stet and src/proofs/tiling.stet say what running a
-pixel, a block and a picture means, and the real code is proved to do just that. For every rule
-below, compiling your source, the arithmetic and the printing are only tested.
+block size and step limit. With a crop, "the picture" below is the part that's drawn.
 
-With a crop, "the picture" is the part that's drawn. A texture "compares neighbors" if it uses `dx`,
-`dy` or `fwidth`.
+**Colors.** An instruction leaves each switched-off pixel exactly as it was. If the texture doesn't
+compare neighbors, every pixel ends with the color or the error that it gets by running alone. If it
+does, and the block's sides are even, every pixel ends as it does when its quad runs alone. A block
+with an odd side cuts some quads, so there the block size can change the result.
 
-**Colors**
-- An instruction leaves each switched-off pixel exactly as it was. It changes no variable there and
-  raises no error.
-- If the texture doesn't compare neighbors, every pixel of the picture ends with the color or the
-  error that it gets by running alone.
-- If it does, and the block's sides are even, every pixel ends as it does when its 2x2 quad runs
-  alone. A block with an odd side cuts some quads, so there the block size can change the result.
+**Neighbors.** A pixel gets a difference only if its neighbor is in its block and switched on for
+the same instruction. It then gets the difference of their present values, or an error if that
+overflows, and no other variable changes. Otherwise it stops with the right line, axis and reason,
+and no variable changes. Two pixels of a block run an instruction in the same step just if they come
+to it in the same pass of each loop and through the same calls. Given the pixel that asked, a
+missing neighbor is called outside the picture, or the crop, just if it isn't drawn.
 
-**Neighbors**
-- A pixel that asks for a difference gets one only if its quad neighbor is in its block and switched
-  on for that same instruction. It then gets the difference of their present values, or an error if
-  that overflows, and no other variable changes. Otherwise it stops with an error that has the right
-  line, axis and reason, and no variable changes.
-- Pixels that are switched on together are in the same pass of each loop, and came through the same
-  calls.
-- Two pixels of a block that come to the same instruction, in the same passes and calls, run it in
-  the same step. So a neighbor on the same path is there to answer, if it's in the same block.
-- Given a pixel and an axis, its neighbor is called outside the picture, or the crop, just if it
-  isn't drawn. That each error is worded for its own pixel is only tested.
+**Waste.** A line's counts are the steps that the blocks ran on it, and the pixels that were on and
+off at each. The totals are those of all the steps, and a pixel's idle steps are those that its
+block took without it. If all the pixels that run take the same path, no line and no pixel is ever
+idle. All of this counts the neighbors that run just outside a crop or an odd-sized picture, so
+there can be waste even though all the pixels that you see take one path.
 
-**Waste**
-- A line's counts are the steps that the blocks ran on it, and the pixels that were on and off at
-  each. The totals are those of all the steps, and a pixel's idle steps are those that its block
-  took without it.
-- If all the pixels that run take the same path, no line and no pixel is ever idle.
+**Shimmer.** A pixel that gets a color in all 17 runs has a smooth color and a shimmer, which come
+from those 17 colors. Any other pixel has its ordinary run's error, or else that of the first run it
+stopped in. Seventeen colors that are equal once clamped give exactly that color, and no shimmer. If
+the texture doesn't compare neighbors, a pixel's smooth color, shimmer, error and line to blame are
+the same for any block size. If it does, a pixel's result depends only on the part of its quad
+that's in its block. Asking for `shimmer` or `smooth` doesn't change the picture or the counts
+behind the other sections. If every pixel stops in the ordinary run, no shifted run is drawn.
 
-Both rules count the neighbors that run just outside a crop or an odd-sized picture. So there can be
-waste even though all the pixels that you see take one path.
+**Crops.** In each of the 17 runs, a pixel of a crop has the same u and v as in the whole picture,
+and ends with the same color or error, even if the texture compares neighbors. Its smooth color,
+shimmer and line to blame are the same too. Only the crop's pixels run and are counted, with the
+rest of their quads if the texture compares neighbors.
 
-**Shimmer**
-- A pixel that gets a color in all 17 runs has a smooth color and a shimmer, which come from those
-  17 colors. Any other pixel has its ordinary run's error, or else that of the first run it stopped
-  in.
-- Seventeen colors that are equal once clamped give exactly that color, and a shimmer of 0.
-- If the texture doesn't compare neighbors, a pixel's smooth color, shimmer, error and line to blame
-  are the same for any block size.
-- If it does, a pixel's result depends only on the part of its quad that's in its block. Blame
-  reruns just that part, and the rerun itself is only tested.
-- Asking for `shimmer` or `smooth` doesn't change the picture or the counts that the other sections
-  are printed from.
-- If every pixel stops in the ordinary run, no shifted run is drawn.
+**Errors.** Running a picture's pixels ends, with a color or an error for each. It doesn't crash,
+unless memory runs out or a count of steps passes 2^63. No run draws more than 67,108,864 pixels.
+Once the report is written, the exit code is 1 if a pixel of the picture stopped, and 0 if none did.
+With `shimmer` or `smooth`, that includes the shifted runs. A pixel's symbol in `preview`, `smooth`
+and `shimmer` is `?` or `!` just if it stopped, with or without `--color`.
 
-**Crops**
-- In each of the 17 runs, a pixel of a crop starts with the same u and v as in the whole picture,
-  and ends with the same color or error. That's so even if the texture compares neighbors.
-- Its smooth color, shimmer and line to blame are the same as in the whole picture too. Adding up
-  the crop's pixels for the total and the table is only tested.
-- The blocks hold the crop's pixels, and the rest of their quads if the texture compares neighbors.
-  They hold no others, and only their steps are counted.
+**The proofs rely on a check that's made on every run.** The compiler isn't proved, so
+src/layout.stet checks its output before any pixel runs. In all the code that a pixel can reach,
+every register, helper and address has to exist. A helper has to come before its callers, and be
+entered only by a call. Loops have to nest, and jump back only from their last instruction. If a bug
+in the compiler broke any of that, the command would crash there, and not draw a wrong picture.
 
-**Errors**
-- Running a picture's pixels ends, with a color or an error for each. It doesn't crash, unless
-  memory runs out or a count of steps passes 2^63.
-- No run draws more than 67,108,864 pixels. The refusal itself, and that any size up to the limit is
-  allowed, are only tested.
-- Once the report is written, the exit code is 1 if a pixel of the picture stopped, and 0 if none
-  did. With `shimmer` or `smooth`, that includes the shifted runs. That each error is then printed
-  is only tested.
-- A pixel's symbol is `?` or `!` if it stopped, and never otherwise. That goes for `preview`,
-  `smooth` and `shimmer`, with or without `--color`.
+## What's only tested
 
-**Checked on every run.** The compiler isn't proved, so src/layout.stet checks its output before any
-pixel runs, and the proofs above rely on that check. In all the code that a pixel can reach, every
-register, helper and address has to exist. A helper has to come before its callers, and be entered
-only by a call. Loops have to nest, and jump back only from their last instruction. If a bug in the
-compiler broke any of that, the command would crash there, and not draw a wrong picture.
+For every rule above, compiling your source, the arithmetic and the printing are only tested.
 
-**Only tested.** The first six are compared with a separate, slow model on made-up textures. Those
-have vecs, branches, loops, nested calls, `dx` and `dy`, and run at odd and even sizes, with and
-without a crop or a low step limit.
+Some tests compare the program with a separate, slow model, on made-up textures that have vecs,
+branches, loops, nested calls, `dx` and `dy`. They run at odd and even sizes, with and without a
+crop or a low step limit. They check these things:
 
-- The compiler: that variables, vecs, branches, loops, returns and calls mean what the source says.
-- That each step and each error is put down to the right line.
-- That a loop or a call in the source becomes one loop or call in the instructions.
-- That a `dx` which no pixel can reach, as in an unused helper, doesn't count as comparing
-  neighbors.
-- Where the 17 points lie, the mean and the shimmer of colors that differ, and which run is
-  furthest.
-- That the right line is blamed, and that measuring and blaming end and don't crash.
-- Reading and refusing `--crop`, the columns and rows that are printed, and that a small crop is
-  quick. Its memory was measured by hand.
-- That the source which is compiled is the file's text, whatever its line endings.
-- That reading and compiling a source ends and doesn't crash, and that the code passes the check.
-- What each operator and built-in function works out, and that `fract` and `%` stay in range and
+- Variables, vecs, branches, loops, returns and calls mean what the source says, and a loop or a
+  call in the source becomes one loop or call in the instructions.
+- Each step and each error is put down to the right line, and each error about a neighbor is worded
+  for its own pixel.
+- A `dx` that no pixel can reach, as in an unused helper, doesn't count as comparing neighbors.
+- The 17 points lie where they should. The mean and the shimmer of colors that differ are right, and
+  so is the choice of the furthest run.
+- Blame reruns the pixel's part of its quad, and names the right line. Measuring and blaming end,
+  and don't crash.
+
+Other tests check the rest:
+
+- The source that's compiled is the file's text, whatever its line endings. Reading and compiling it
+  ends and doesn't crash, and the code passes the check above.
+- Each operator and built-in function gives the right answer, and `fract` and `%` stay in range and
   agree with `floor`. The proofs use the code's own arithmetic.
-- The rest of the printing: where each symbol goes, the percentages, the waste map's marks and
-  legend, the shimmer's digits, total and table, the colors, and the errors' counts and other words.
+- `--crop` is read, or refused, as it should be. A crop's columns and rows are printed rightly, and
+  its pixels add up to its shimmer's total and table. A small crop is quick, but its memory was only
+  measured by hand.
+- More pixels than the limit are refused, and any size up to it is allowed.
+- Each error is printed, with the right count and words. So is the rest of the report: the places of
+  the symbols, the colors, the percentages, the waste map's marks and legend, and the shimmer's
+  digits, total and table.
+
+## For programmers
+
+Run the proofs with `stet prove --thorough`, and the tests with `stet test --thorough --scripts`.
+**With `--scripts`, the tests need over 4 GB of memory,** because test/large.sh draws 8192x8192.
+
+src/main.stet is the command. It has src/compiler.stet turn the source into instructions, and
+src/picture.stet cut the picture into blocks, which src/block.stet runs. A module's own tests are
+beside it. Those that run the whole command are in src/command/, with a file for each subject. The
+slow model is src/model/model.tests, and its comparisons are beside it.
+
+Nothing in src/proofs/ runs. Five of its files say what the program should do, and the claims on the
+real code say that it does just that. Each builds on those before it:
+
+| File | What it defines |
+|-|-|
+| alone.stet | how one pixel runs, with no block and no mask |
+| together.stet | how a block runs in lockstep |
+| tiling.stet | which pixels run, and in which blocks |
+| gathering.stet | what a pixel's 17 runs come to |
+| drawing.stet | what a drawn picture's cells hold |
+
+The other six prove what follows from those. This table says where each rule of NOTES.md is proved,
+as far as the sections above say that it is. A name such as `quads.f` is `f` in quads.stet, and the
+names in bold are in src/proofs/.
+
+| Rule | Where it's proved |
+|-|-|
+| 1. A switched-off pixel is left alone. | `Block.step` |
+| 2. The block size changes no result. | `picture.render`, **`gathering.runs_ignore_block_size`**, `blame.line_ignores_block_size` |
+| 3. A difference is true, or refused. | `Block.step`, **`same_pass.same_step_is_same_place`**, **`same_call.same_step_is_same_call`**, **`quads.even_block_ends_as_quad`**, `blame.surroundings_are_enough`, and for "outside", `Complaint.new` |
+| 4. The idle shares are honest. | `picture.render`, `Tally`, **`one_path.no_line_is_idle`**, **`one_path.no_pixel_is_idle`** |
+| 5. An error is no crash and no color. | `picture.render`, **`in_bounds.can_step`**, `main`, `faults.summarize`, `preview.shade` |
+| 6. A smooth color takes all 17 runs. | `survey.of`, **`gathering.no_error_is_lost`**, **`gathering.equal_colors_are_kept`** |
+| 7. Shimmer changes no other section. | `main` |
+| 8. Cropping moves no pixel. | **`cropping.pixel_is_unchanged`**, **`cropping.runs_are_unchanged`**, **`cropping.blame_is_unchanged`** |
+| 9. A small crop is cheap. | **`cropping.little_else_runs`** says which pixels run. The time is only tested. |
+| 10. `fract` and `%` agree with `floor`. | It's only tested, in src/arithmetic.tests. |
