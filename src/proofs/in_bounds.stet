@@ -49,24 +49,11 @@ pub proof fn can_step(code: Program, group: Group, address: Address) {
       and member.can_take(instruction.action)
       and member.registers.size == code.register_count
       and code.outline.reaches(member.at)
-  } by {
-    has_instruction(code, member)
   }
 
   claim holds_group(code, group.after(code, address))
 
   holds_after_step(code, group, address)
-}
-
-// The instruction that a pixel needs is there, and the pixel has all that it names.
-proof fn has_instruction(code: Program, member: Pixel) {
-  require holds(code, member)
-
-  claim code.instructions.get(member.at) is some(instruction)
-    and layout.is_line(instruction.line)
-    and member.can_take(instruction.action)
-  claim member.registers.size == code.register_count
-  claim code.outline.reaches(member.at)
 }
 
 proof fn holds_after_step(code: Program, group: Group, address: Address) {
